@@ -1,0 +1,109 @@
+import math { tau }
+import ./units { ticks_per_second }
+
+// A key that's left in force for up to a second and a half.
+data Move { action: Action, ticks: Hold }
+type Hold = Int where 1 <= it <= 45
+
+fn released(length: F64, degrees: F64) -> Rig {
+  Rig(point(degrees.to_radians().sin(), degrees.to_radians().cos()) * length)
+}
+
+fn Rig.hold(edit self, action: Action, ticks: Int) {
+  for _ in 0..ticks { @tick(action) }
+}
+
+fn Rig.angle(self) -> F64 { @position.x.atan2(@position.y) }
+
+// For each kilogram of basket.
+fn Rig.energy(self) -> F64 { @velocity.length_squared() / 2.0 - gravity * @position.y }
+
+// Brakes, and measures how far out the basket then swings.
+fn widest_degrees(take rig: Rig) -> F64 {
+  var widest = 0.0
+  for _ in 0..10 * ticks_per_second {
+    rig.tick(:brake)
+    widest = max(widest, rig.angle().abs())
+  }
+
+  widest.to_degrees()
+}
+
+// The bottom of a swing is the half of the time when it has more speed than height.
+fn Rig.is_at_bottom(self) -> Bool {
+  across = @velocity.cross(@position) / @length
+  across * across / 2.0 > gravity * (@length - @position.y)
+}
+
+fn after_timing(take rig: Rig, at_bottom: Action, at_ends: Action) -> Rig {
+  for _ in 0..10 * ticks_per_second {
+    rig.tick(if rig.is_at_bottom() { at_bottom } else { at_ends })
+  }
+
+  rig
+}
+
+test "hauling at the bottom and paying out at the ends grows a swing" {
+  start = released(each(5.0, 8.0, 12.0), each(-10.0, 10.0, 20.0))
+  expect widest_degrees(after_timing(start, :haul, :pay_out)) > 1.5 * widest_degrees(start)
+}
+
+test "the opposite timing quiets it" {
+  start = released(each(5.0, 8.0, 12.0), each(-10.0, 20.0, 40.0))
+  expect widest_degrees(after_timing(start, :pay_out, :haul)) < 0.6 * widest_degrees(start)
+}
+
+test "a small swing has a pendulum's period" {
+  length = each(3.0, 9.8, 18.0)
+  var rig = released(length, 3.0), ticks = 0
+  while rig.position.x > 0.0 {
+    rig.tick(:brake)
+    ticks += 1
+  }
+
+  expect units.to_seconds(ticks).is_near(tau * (length / 9.8).sqrt() / 4.0, 0.04)
+}
+
+// The textbook equation for a pendulum whose length changes: (L² θ')' = -g L sin θ. It's told only
+// the rope's length after each tick.
+test "the swing follows the equation of a pendulum of changing length" (moves: [Move; 6]) {
+  var rig = released(10.0, 15.0), angle = rig.angle(), momentum = 0.0
+  for move in moves {
+    for _ in 0..min(move.ticks, 15) {
+      before = rig.length
+      rig.tick(move.action)
+      for slice in 0..50 {
+        length = before + (rig.length - before) * (F64(slice) + 0.5) / 50.0
+        momentum -= 9.8 * length * angle.sin() / 1500.0
+        angle += momentum / (length * length) / 1500.0
+      }
+
+      expect (rig.angle() - angle).abs() < 0.003
+    }
+  }
+}
+
+test "no keys start a swing in a basket that hangs still" (moves: List<Move>) {
+  var rig = released(5.0, 0.0)
+  for move in moves {
+    rig.hold(move.action, move.ticks)
+    expect rig.position.x == 0.0
+  }
+}
+
+test "a braked basket never gains energy, even from a slack rope" {
+  var rig = released(each(2.0, 7.0, 20.0), each(5.0, 60.0, 130.0))
+  start = rig.energy()
+  for _ in 0..20 * ticks_per_second {
+    rig.tick(:brake)
+    expect rig.energy() <= start
+  }
+}
+
+test "the rope stops at both of its ends" {
+  var rig = released(5.0, 0.0)
+  rig.hold(:pay_out, 15 * ticks_per_second)
+  expect rig.position.y.is_near(20.0, 0.001)
+  rig.hold(:haul, 15 * ticks_per_second)
+  expect rig.position.y.is_near(2.0, 0.001)
+}

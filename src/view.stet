@@ -1,0 +1,18 @@
+// What the screen shows, and what each key does.
+import extra/term_ui as ui
+import ./game { Game }
+import ./units
+
+const tick_time = 1s / units.ticks_per_second
+
+// This runs again after every key or timer, so it changes the game only inside a handler.
+pub fn show(edit game: Game) {
+  ui.label("Rope {game.rig.length.to_fixed(1)} m")
+  ui.spacer()
+  if ui.is_pressed(:up, help: "haul") { game.act(:haul) }
+  if ui.is_pressed(:down, help: "pay out") { game.act(:pay_out) }
+  if ui.is_pressed(:char(' '), help: "brake") { game.act(:brake) }
+  if ui.is_pressed(:char('q'), help: "quit") { ui.quit() }
+  if ui.every("tick", tick_time) { game.tick() }
+  ui.key_help()
+}
