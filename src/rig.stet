@@ -13,6 +13,9 @@ pub const gravity = 9.8
 pub const shortest_rope = 2.0
 pub const longest_rope = 20.0
 
+// The air's push on the basket, in meters a second squared, when they differ by a meter a second.
+const drag = 0.01
+
 // How quickly the gatherer changes the rope's speed. It's less than gravity, so that starting to
 // pay out doesn't drop the basket.
 const reel_acceleration = 8.0
@@ -36,10 +39,11 @@ pub type Rig {
 // A basket that's at rest at `position`, on a taut rope.
 pub fn Rig.new(position: Point) -> Rig { Rig { position, length: position.length() } }
 
-pub fn Rig.tick(edit self, action: Action) {
+// `wind` is the air's speed to the right.
+pub fn Rig.tick(edit self, action: Action, wind: F64) {
   for _ in 0..steps_per_tick {
     @reel(action)
-    @fly()
+    @fly(wind)
   }
 }
 
@@ -50,9 +54,11 @@ fn Rig.reel(edit self, action: Action) {
   @length += @reel_speed * step_time
 }
 
-// The basket falls freely for one step, and then the rope pulls it back if it has gone too far.
-fn Rig.fly(edit self) {
-  unheld = @position + (@velocity + point(0.0, gravity) * step_time) * step_time
+// The basket flies freely for one step, and then the rope pulls it back if it has gone too far.
+fn Rig.fly(edit self, wind: F64) {
+  airflow = point(wind, 0.0) - @velocity
+  acceleration = point(0.0, gravity) + airflow * (drag * airflow.length())
+  unheld = @position + (@velocity + acceleration * step_time) * step_time
   target = @within_rope(unheld)
   @velocity = (target - @position) / step_time
   @position = target

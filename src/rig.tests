@@ -10,7 +10,7 @@ fn released(length: F64, degrees: F64) -> Rig {
 }
 
 fn Rig.hold(edit self, action: Action, ticks: Int) {
-  for _ in 0..ticks { @tick(action) }
+  for _ in 0..ticks { @tick(action, 0.0) }
 }
 
 fn Rig.angle(self) -> F64 { @position.x.atan2(@position.y) }
@@ -22,7 +22,7 @@ fn Rig.energy(self) -> F64 { @velocity.length_squared() / 2.0 - gravity * @posit
 fn widest_degrees(take rig: Rig) -> F64 {
   var widest = 0.0
   for _ in 0..10 * ticks_per_second {
-    rig.tick(:brake)
+    rig.hold(:brake, 1)
     widest = max(widest, rig.angle().abs())
   }
 
@@ -37,7 +37,7 @@ fn Rig.is_at_bottom(self) -> Bool {
 
 fn after_timing(take rig: Rig, at_bottom: Action, at_ends: Action) -> Rig {
   for _ in 0..10 * ticks_per_second {
-    rig.tick(if rig.is_at_bottom() { at_bottom } else { at_ends })
+    rig.hold(if rig.is_at_bottom() { at_bottom } else { at_ends }, 1)
   }
 
   rig
@@ -57,24 +57,28 @@ test "a small swing has a pendulum's period" {
   length = each(3.0, 9.8, 18.0)
   var rig = released(length, 3.0), ticks = 0
   while rig.position.x > 0.0 {
-    rig.tick(:brake)
+    rig.hold(:brake, 1)
     ticks += 1
   }
 
   expect units.to_seconds(ticks).is_near(tau * (length / 9.8).sqrt() / 4.0, 0.04)
 }
 
-// The textbook equation for a pendulum whose length changes: (L² θ')' = -g L sin θ. It's told only
-// the rope's length after each tick.
+// The textbook equation for a pendulum whose length changes: (L² θ')' = L F, where F is the
+// force across the rope. It's told only the wind, and the rope's length after each tick.
 test "the swing follows the equation of a pendulum of changing length" (moves: [Move; 6]) {
+  wind = each(0.0, -6.0)
   var rig = released(10.0, 15.0), angle = rig.angle(), momentum = 0.0
   for move in moves {
     for _ in 0..min(move.ticks, 15) {
       before = rig.length
-      rig.tick(move.action)
+      rig.tick(move.action, wind)
       for slice in 0..50 {
         length = before + (rig.length - before) * (F64(slice) + 0.5) / 50.0
-        momentum -= 9.8 * length * angle.sin() / 1500.0
+        air_across = wind * angle.cos() - momentum / length
+        air_along = wind * angle.sin() - (rig.length - before) * 30.0
+        force = 0.01 * air_across * air_across.hypot(air_along) - 9.8 * angle.sin()
+        momentum += length * force / 1500.0
         angle += momentum / (length * length) / 1500.0
       }
 
@@ -83,7 +87,7 @@ test "the swing follows the equation of a pendulum of changing length" (moves: [
   }
 }
 
-test "no keys start a swing in a basket that hangs still" (moves: List<Move>) {
+test "no keys start a swing in a basket that hangs still in still air" (moves: List<Move>) {
   var rig = released(5.0, 0.0)
   for move in moves {
     rig.hold(move.action, move.ticks)
@@ -95,7 +99,7 @@ test "a braked basket never gains energy, even from a slack rope" {
   var rig = released(each(2.0, 7.0, 20.0), each(5.0, 60.0, 130.0))
   start = rig.energy()
   for _ in 0..20 * ticks_per_second {
-    rig.tick(:brake)
+    rig.hold(:brake, 1)
     expect rig.energy() <= start
   }
 }
@@ -106,4 +110,11 @@ test "the rope stops at both of its ends" {
   expect rig.position.y.is_near(20.0, 0.001)
   rig.hold(:haul, 15 * ticks_per_second)
   expect rig.position.y.is_near(2.0, 0.001)
+}
+
+test "wind pushes the basket the way that it blows" {
+  var rig = released(5.0, 0.0)
+  wind = each(-8.0, 8.0)
+  for _ in 0..ticks_per_second { rig.tick(:brake, wind) }
+  expect rig.position.x * wind.sign() > 0.2
 }
