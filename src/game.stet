@@ -20,5 +20,5 @@ pub fn Game.wind_speed(self) -> F64 { breeze.speed_at(units.to_seconds(@ticks)) 
 
 pub fn Game.tick(edit self) {
   @ticks += 1
-  @rig.tick(@action, @wind_speed())
+  _ = @rig.tick(@action, @wind_speed(), [])
 }

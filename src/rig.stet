@@ -1,5 +1,6 @@
 // The basket on its rope. The player's action only ever changes the rope's length, so all pumping
 // and calming of the swing comes out of the physics.
+import ./rock { Contact, Rock }
 import ./units { Point, point }
 
 // `speed` is how fast the rope gets longer, in meters a second.
@@ -15,6 +16,14 @@ pub const longest_rope = 20.0
 
 // The air's push on the basket, in meters a second squared, when they differ by a meter a second.
 const drag = 0.01
+
+const friction = 0.6
+
+// The gatherer stops paying out when the basket has come to rest and this much rope hangs loose.
+const most_slack = 1.0
+
+// The rope gives this much before it slips in the gatherer's hands.
+const stretch = 0.0005
 
 // How quickly the gatherer changes the rope's speed. It's less than gravity, so that starting to
 // pay out doesn't drop the basket.
@@ -39,29 +48,68 @@ pub type Rig {
 // A basket that's at rest at `position`, on a taut rope.
 pub fn Rig.new(position: Point) -> Rig { Rig { position, length: position.length() } }
 
-// `wind` is the air's speed to the right.
-pub fn Rig.tick(edit self, action: Action, wind: F64) {
+pub fn Rig.slack(self) -> F64 { @length - @position.length() }
+
+// `wind` is the air's speed to the right. Returns the speed of the tick's hardest blow against
+// rock, which is 0 if there was none.
+pub fn Rig.tick(edit self, action: Action, wind: F64, rocks: [Rock]) -> F64 {
+  var impact = 0.0
   for _ in 0..steps_per_tick {
     @reel(action)
-    @fly(wind)
+    impact = max(impact, @advance(@velocity_on_rope(wind), rocks))
+
+    // Hauling stalls while rock holds the basket back.
+    if @slack() < -stretch { @length -= @slack() + stretch }
   }
+
+  impact
 }
 
 fn Rig.reel(edit self, action: Action) {
-  wanted = action.speed.clamp((shortest_rope - @length) * easing, (longest_rope - @length) * easing)
+  spare = max(min(longest_rope - @length, most_slack - @slack()), 0.0)
+  wanted = action.speed.clamp(min(shortest_rope - @length, 0.0) * easing, spare * easing)
   most = reel_acceleration * step_time
   @reel_speed += (wanted - @reel_speed).clamp(-most, most)
   @length += @reel_speed * step_time
 }
 
-// The basket flies freely for one step, and then the rope pulls it back if it has gone too far.
-fn Rig.fly(edit self, wind: F64) {
+// The basket's velocity for the next step if no rock is in the way. It flies freely, and then the
+// rope pulls it back if it has gone too far.
+fn Rig.velocity_on_rope(self, wind: F64) -> Point {
   airflow = point(wind, 0.0) - @velocity
   acceleration = point(0.0, gravity) + airflow * (drag * airflow.length())
   unheld = @position + (@velocity + acceleration * step_time) * step_time
-  target = @within_rope(unheld)
-  @velocity = (target - @position) / step_time
-  @position = target
+  (@within_rope(unheld) - @position) / step_time
+}
+
+// Moves for one step, and slides along any rock that it meets. Returns the speed of the blow.
+fn Rig.advance(edit self, velocity: Point, rocks: [Rock]) -> F64 {
+  arriving = replace(edit @velocity, velocity)
+  first = @travel(step_time, rocks) else return 0.0
+  impact = -arriving.dot(first.normal)
+
+  @velocity = slide(velocity, first.normal)
+  second = @travel(step_time * (1.0 - first.fraction), rocks) else return impact
+
+  // It's wedged between two faces.
+  @velocity = point(0.0, 0.0)
+  max(impact, -arriving.dot(second.normal))
+}
+
+// Moves in a straight line for `time`, or until it meets rock.
+fn Rig.travel(edit self, time: F64, rocks: [Rock]) -> Contact? {
+  move = @velocity * time
+  contact = rock.first_contact(rocks, @position, @position + move)
+  @position += move * (contact?.fraction else 1.0)
+  contact
+}
+
+// Wicker doesn't bounce. Rock takes all the speed into its face, and friction takes some of the
+// rest.
+fn slide(velocity: Point, normal: Point) -> Point {
+  into_face = -velocity.dot(normal)
+  along_face = velocity + normal * into_face
+  along_face.normalize_or_zero() * max(along_face.length() - friction * into_face, 0.0)
 }
 
 // The nearest place to `place` that the rope reaches. A rope pulls, but never pushes.

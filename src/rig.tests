@@ -10,7 +10,7 @@ fn released(length: F64, degrees: F64) -> Rig {
 }
 
 fn Rig.hold(edit self, action: Action, ticks: Int) {
-  for _ in 0..ticks { @tick(action, 0.0) }
+  for _ in 0..ticks { _ = @tick(action, 0.0, []) }
 }
 
 fn Rig.angle(self) -> F64 { @position.x.atan2(@position.y) }
@@ -72,7 +72,7 @@ test "the swing follows the equation of a pendulum of changing length" (moves: [
   for move in moves {
     for _ in 0..min(move.ticks, 15) {
       before = rig.length
-      rig.tick(move.action, wind)
+      _ = rig.tick(move.action, wind, [])
       for slice in 0..50 {
         length = before + (rig.length - before) * (F64(slice) + 0.5) / 50.0
         air_across = wind * angle.cos() - momentum / length
@@ -115,6 +115,42 @@ test "the rope stops at both of its ends" {
 test "wind pushes the basket the way that it blows" {
   var rig = released(5.0, 0.0)
   wind = each(-8.0, 8.0)
-  for _ in 0..ticks_per_second { rig.tick(:brake, wind) }
+  for _ in 0..ticks_per_second { _ = rig.tick(:brake, wind, []) }
   expect rig.position.x * wind.sign() > 0.2
+}
+
+const floor = Rock([(-9.0, 8.0), (9.0, 8.0), (9.0, 9.0), (-9.0, 9.0)])
+
+// Returns the speed of each blow that's more than a touch.
+fn Rig.blows(edit self, action: Action, seconds: Int, rocks: [Rock]) -> List<F64> {
+  var blows = List<F64>()
+  for _ in 0..seconds * ticks_per_second {
+    impact = @tick(action, 0.0, rocks)
+    if impact > 0.1 { blows.push(impact) }
+  }
+
+  blows
+}
+
+test "a basket that's paid out onto a ledge strikes it once, and lifts off again" {
+  var rig = released(5.0, 0.0)
+  [blow] = rig.blows(:pay_out, 10, [floor]) else panic("there wasn't one blow")
+  expect blow.is_near(2.0, 0.01)
+  expect rig.position.y.is_near(7.98, 1e-6) and rig.slack().is_near(1.0, 0.01)
+  expect rig.blows(:haul, 2, [floor]).is_empty() and rig.position.y < 6.0
+}
+
+test "a wall stops a swing, with a blow at the swing's speed" {
+  wall = Rock([(-2.0, 1.0), (0.0, 1.0), (0.0, 9.0), (-2.0, 9.0)])
+  var rig = released(5.0, 20.0)
+  blows = rig.blows(:brake, 5, [wall])
+  expect blows[0].is_near((2.0 * 9.8 * 5.0 * (1.0 - 20.0.to_radians().cos())).sqrt(), 0.05)
+  expect rig.position.x > 0.0 and rig.velocity.length() < 0.1
+}
+
+test "the brake holds a basket that hangs against a steep face" {
+  slope = Rock([(-1.0, 2.0), (2.0, 9.0), (-1.0, 9.0)])
+  var rig = released(6.0, 12.0)
+  _ = rig.blows(:brake, 30, [slope])
+  expect rig.length == released(6.0, 12.0).length and rig.slack().abs() < 0.001
 }
