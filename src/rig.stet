@@ -1,6 +1,7 @@
 // The basket on its rope. The player's action only ever changes the rope's length, so all pumping
 // and calming of the swing comes out of the physics.
 import ./rock { Contact, Rock }
+import ./route { Route }
 import ./units { Point, point }
 
 // `speed` is how fast the rope gets longer, in meters a second.
@@ -25,6 +26,9 @@ const most_slack = 1.0
 // The rope gives this much before it slips in the gatherer's hands.
 const stretch = 0.0005
 
+// A basket that's hauled this close to a corner rides up over it.
+const lip_distance = 0.15
+
 // How quickly the gatherer changes the rope's speed. It's less than gravity, so that starting to
 // pay out doesn't drop the basket.
 const reel_acceleration = 8.0
@@ -42,13 +46,17 @@ pub type Rig {
   pub readonly velocity: Point = point(0.0, 0.0),
   // All the rope that's out, including any slack.
   pub readonly length: F64,
+  pub readonly route: Route = Route(),
   reel_speed: F64 = 0.0,
 }
 
 // A basket that's at rest at `position`, on a taut rope.
 pub fn Rig.new(position: Point) -> Rig { Rig { position, length: position.length() } }
 
-pub fn Rig.slack(self) -> F64 { @length - @position.length() }
+// The rope below the pivot, which sets the pace of the swing.
+pub fn Rig.free_length(self) -> F64 { @length - @route.length() }
+
+pub fn Rig.slack(self) -> F64 { @free_length() - (@position - @route.pivot()).length() }
 
 // `wind` is the air's speed to the right. Returns the speed of the tick's hardest blow against
 // rock, which is 0 if there was none.
@@ -56,6 +64,7 @@ pub fn Rig.tick(edit self, action: Action, wind: F64, rocks: [Rock]) -> F64 {
   var impact = 0.0
   for _ in 0..steps_per_tick {
     @reel(action)
+    if @reel_speed < 0.0 and @free_length() < lip_distance { @ride_over_lip() }
     impact = max(impact, @advance(@velocity_on_rope(wind), rocks))
 
     // Hauling stalls while rock holds the basket back.
@@ -71,6 +80,14 @@ fn Rig.reel(edit self, action: Action) {
   most = reel_acceleration * step_time
   @reel_speed += (wanted - @reel_speed).clamp(-most, most)
   @length += @reel_speed * step_time
+}
+
+// The rope can't pull the basket through the corner that it's bent over, so the basket scrapes
+// around it, and loses its swing.
+fn Rig.ride_over_lip(edit self) {
+  @position = @route.lift_over_corner() else return
+  @velocity = point(0.0, 0.0)
+  @length -= @slack()
 }
 
 // The basket's velocity for the next step if no rock is in the way. It flies freely, and then the
@@ -100,7 +117,9 @@ fn Rig.advance(edit self, velocity: Point, rocks: [Rock]) -> F64 {
 fn Rig.travel(edit self, time: F64, rocks: [Rock]) -> Contact? {
   move = @velocity * time
   contact = rock.first_contact(rocks, @position, @position + move)
-  @position += move * (contact?.fraction else 1.0)
+  reached = @position + move * (contact?.fraction else 1.0)
+  @route.follow(@position, reached, rocks)
+  @position = reached
   contact
 }
 
@@ -114,6 +133,8 @@ fn slide(velocity: Point, normal: Point) -> Point {
 
 // The nearest place to `place` that the rope reaches. A rope pulls, but never pushes.
 fn Rig.within_rope(self, place: Point) -> Point {
-  distance = place.length()
-  if distance <= @length { place } else { place * (@length / distance) }
+  pivot = @route.pivot()
+  distance = (place - pivot).length()
+  if distance <= @free_length() { return place }
+  pivot + (place - pivot) * (@free_length() / distance)
 }

@@ -154,3 +154,57 @@ test "the brake holds a basket that hangs against a steep face" {
   _ = rig.blows(:brake, 30, [slope])
   expect rig.length == released(6.0, 12.0).length and rig.slack().abs() < 0.001
 }
+
+const overhang = Rock([(-9.0, 3.0), (1.0, 4.0), (0.8, 4.5), (-9.0, 6.0)])
+
+const crags = [
+  overhang,
+  Rock([(-1.5, 10.0), (9.0, 9.0), (9.0, 13.0), (-1.0, 10.6)]),
+  Rock([(5.0, -2.0), (9.0, -2.0), (9.0, 20.0), (4.0, 20.0)]),
+  Rock([(-9.0, -2.0), (-4.0, -2.0), (-6.0, 20.0), (-9.0, 20.0)]),
+]
+
+test "below an overhang the basket hangs from the lip, and can be hauled back over it" {
+  var rig = released(8.0, 20.0)
+  _ = rig.blows(:brake, 1, [overhang])
+  expect rig.route.pivot() == point(1.0, 4.0)
+  expect rig.free_length().is_near(8.0 - 17.0.sqrt(), 1e-9)
+
+  _ = rig.blows(:haul, 10, [overhang])
+  expect rig.route.pivot() == point(0.0, 0.0) and rig.length.is_near(2.0, 0.001)
+}
+
+// Samples the rope every few centimeters. It may touch rock, but not enter it.
+fn Rig.is_clear_of(self, rocks: [Rock]) -> Bool {
+  points = @route.points() + [@position]
+  for index in 1..points.size {
+    for sample in 0..=40 {
+      place = points[index - 1].mix(points[index], F64(sample) / 40.0)
+      if rocks.any(stone => stone.depth_at(place) > 1e-6) { return false }
+    }
+  }
+
+  true
+}
+
+test "no keys or wind take the basket or the rope into rock" (moves: [(Move, i8); 12]) {
+  var rig = released(6.0, 40.0)
+  for (move, gust) in moves {
+    for _ in 0..move.ticks { _ = rig.tick(move.action, F64(gust) / 8.0, crags) }
+    expect rig.is_clear_of(crags) and rig.slack() > -0.001
+  }
+}
+
+test "rock never gives energy to a braked basket" (moves: [Move; 6]) {
+  var rig = released(6.0, 40.0)
+  for move in moves {
+    for _ in 0..move.ticks { _ = rig.tick(move.action, 0.0, crags) }
+  }
+
+  _ = rig.blows(:brake, 1, crags)
+  start = rig.energy()
+  for _ in 0..4 * ticks_per_second {
+    _ = rig.tick(:brake, 0.0, crags)
+    expect rig.energy() <= start + gravity * stretch
+  }
+}

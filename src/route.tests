@@ -1,0 +1,42 @@
+// Its nose has two corners, at (3, 4) and (3, 5).
+const overhang = Rock([(-9.0, 4.0), (3.0, 4.0), (3.0, 5.0), (-9.0, 7.0)])
+
+// Carries the basket in straight lines through these places, in `moves` moves each.
+fn route_through(places: [(F64, F64)], moves: Int) -> Route {
+  var route = Route(), basket = point(0.0, 2.0)
+  for (x, y) in places {
+    start = basket
+    for move in 1..=moves {
+      next = start.mix(point(x, y), F64(move) / F64(moves))
+      route.follow(basket, next, [overhang])
+      basket = next
+    }
+  }
+
+  route
+}
+
+test "the rope bends over each corner in turn" {
+  route = route_through([(6.0, 2.0), (6.0, 9.0), (0.0, 9.0)], each(1, 7, 100))
+  expect route.points() == [anchor, point(3.0, 4.0), point(3.0, 5.0)]
+  expect route.pivot() == point(3.0, 5.0) and route.length() == 6.0
+}
+
+test "it comes free again when the basket swings back out" {
+  route = route_through([(6.0, 2.0), (6.0, 9.0), (0.0, 9.0), (9.0, 9.0)], each(1, 7, 100))
+  expect route.points() == [anchor] and route.length() == 0.0
+}
+
+test "it passes a corner that's farther away than the basket" {
+  expect route_through([(3.5, 2.0), (1.0, 3.5)], 50).points() == [anchor]
+}
+
+test "a basket that's hauled over a corner arrives clear of the rock" {
+  var route = route_through([(6.0, 2.0), (6.0, 9.0), (0.0, 9.0)], 50)
+  for _ in 0..2 {
+    place = route.lift_over_corner() else panic("the rope was straight")
+    expect overhang.depth_at(place) < 0.0
+  }
+
+  expect route.lift_over_corner() is none
+}
