@@ -7,8 +7,9 @@ const tick_time = 1s / units.ticks_per_second
 
 // This runs again after every key or timer, so it changes the game only inside a handler.
 pub fn show(edit game: Game) {
-  ui.label("Rope {game.rig.length.to_fixed(1)} m")
-  ui.label("Wind {game.wind_speed().to_fixed(0)} m/s")
+  ui.label("Rope {game.delivery.rig.length.to_fixed(1)} m")
+  ui.label("Wind {game.delivery.wind_speed().to_fixed(0)} m/s")
+  ui.label("Delivered {game.delivery.honey.delivered} g")
   ui.spacer()
   if ui.is_pressed(:up, help: "haul") { game.act(:haul) }
   if ui.is_pressed(:down, help: "pay out") { game.act(:pay_out) }

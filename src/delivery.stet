@@ -1,0 +1,80 @@
+// One basket's way down a cliff, from the gatherer to the helper.
+import ./cliffs { Cliff }
+import ./helper { Verdict }
+import ./honey { Grams, Honey }
+import ./rig { Action, Rig }
+import ./units { Point, point }
+
+const start = point(0.0, 4.0)
+
+// A blow up to this speed, in meters a second, is only a touch.
+const gentle_speed = 0.5
+
+// A harder one spills this many grams, times its speed squared.
+const spill_rate = 100.0
+
+pub data Bump { place: Point, tick: Int, speed: F64, grams: Grams }
+
+pub type Status = under_way | accepted | emptied
+
+pub type Delivery {
+  pub readonly cliff: Cliff,
+  pub readonly rig: Rig = Rig(start),
+  pub readonly honey: Honey = Honey(),
+  pub readonly bumps: List<Bump> = [],
+  pub readonly ticks: Int = 0,
+  pub readonly status: Status = :under_way,
+}
+  // Once it's over, delivered and spilled honey add up to the starting load.
+  claim if @status is not :under_way { @honey.delivered + @honey.spilled() == 5000 }
+
+  // Honey is delivered only by a basket that the helper took, which was near and slow.
+  claim (@honey.delivered > 0) == (@status is :accepted)
+  claim if @status is :accepted {
+    helper.is_near_and_slow(@cliff.helper.hands(), @rig.position, @rig.velocity)
+  }
+
+  // All that's blamed on bumps was spilled by blows that were more than a touch.
+  claim @honey.spilled_by_bumps == @bumps.sum(bump => bump.grams)
+  claim every bump in @bumps { bump.speed > 0.5 }
+
+pub fn Delivery.new(cliff: Cliff) -> Delivery { Delivery { cliff } }
+
+pub fn Delivery.seconds(self) -> F64 { units.to_seconds(@ticks) }
+
+// The screen shows this same value.
+pub fn Delivery.wind_speed(self) -> F64 { @cliff.wind.speed_at(@seconds()) }
+
+pub fn Delivery.verdict(self) -> Verdict { @cliff.helper.judge(@rig.position, @rig.velocity) }
+
+pub fn Delivery.tick(edit self, action: Action) {
+  // The helper never lets a basket go by that they could take, and an empty one ends the delivery.
+  claim if @status is :under_way {
+    @honey.carried > 0
+      and not helper.is_near_and_slow(@cliff.helper.hands(), @rig.position, @rig.velocity)
+  }
+
+  // What has been weighed can't change.
+  claim if old @status is not :under_way { identical(self, old self) }
+
+  if @status is not :under_way { return }
+  @ticks += 1
+  wind = @wind_speed()
+  impact = @rig.tick(action, wind, @cliff.rocks)
+  if impact > gentle_speed {
+    grams = @honey.spill_by_bump(grams_spilled_at(impact))
+    @bumps.push(Bump { place: @rig.position, tick: @ticks, speed: impact, grams })
+  }
+
+  if @honey.carried == 0 {
+    @status = :emptied
+  } else if @verdict() is :taken {
+    @honey.hand_over()
+    @status = :accepted
+  }
+}
+
+fn grams_spilled_at(speed: F64) -> Size {
+  (spill_rate * speed * speed).round().to_int(0, 1_000_000_000)
+    else panic("the basket's speed ran away")
+}

@@ -1,0 +1,59 @@
+import ./helper { Helper }
+import ./rock { Rock }
+import ./units { ticks_per_second }
+import ./wind { Wind }
+
+// The helper's hands are 10 m straight below the anchor, and there's no wind.
+const open_air = Cliff {
+  name: "",
+  advice: "",
+  rocks: [],
+  helper: Helper { feet: point(0.75, 11.5), facing: :left },
+  wind: Wind { peak: 0.0, period: 10.0 },
+}
+
+fn with_floor_at(depth: F64) -> Cliff {
+  Cliff { ..open_air, rocks: [Rock([(-9.0, depth), (9.0, depth), (0.0, depth + 1.0)])] }
+}
+
+fn Delivery.hold(edit self, action: Action, seconds: Int) {
+  for _ in 0..seconds * ticks_per_second { @tick(action) }
+}
+
+test "a basket that's braked within reach is delivered whole" {
+  var delivery = Delivery(open_air)
+  delivery.hold(:pay_out, 3)
+  expect delivery.verdict() is :too_fast and delivery.status is :under_way
+  delivery.hold(:brake, 1)
+  expect delivery.status is :accepted and delivery.honey.delivered == 5000
+}
+
+test "a basket that's paid out past the helper isn't taken" {
+  var delivery = Delivery(open_air)
+  delivery.hold(:pay_out, 4)
+  delivery.hold(:brake, 1)
+  expect delivery.verdict() is :too_far and delivery.honey.delivered == 0
+}
+
+test "a basket that's dropped at the helper's feet is delivered short" {
+  var delivery = Delivery(with_floor_at(11.0))
+  delivery.hold(:pay_out, 4)
+  expect delivery.status is :accepted and delivery.bumps.size == 1
+  expect delivery.honey.delivered == 4600 and delivery.honey.spilled() == 400
+}
+
+test "enough bumps empty the basket" {
+  var delivery = Delivery(with_floor_at(5.0))
+  for _ in 0..13 {
+    delivery.hold(:pay_out, 1)
+    delivery.hold(:haul, 1)
+  }
+
+  expect delivery.status is :emptied and delivery.honey.spilled() == 5000
+}
+
+test grams_spilled_at {
+  0.6 => 36
+  2.0 => 400
+  8.0 => 6400
+}

@@ -1,0 +1,37 @@
+// Where each gram of one basket's honey is.
+
+pub const full_load = 5000
+
+pub type Grams = Int where 0 <= it <= full_load
+
+pub type Honey {
+  pub readonly carried: Grams = full_load,
+  pub readonly delivered: Grams = 0,
+  pub readonly spilled_by_bumps: Grams = 0,
+}
+  // None appears, and none goes missing.
+  claim @carried + @delivered + @spilled_by_bumps == full_load
+
+pub fn Honey.new() -> Honey { Honey {} }
+
+pub fn Honey.spilled(self) -> Int { @spilled_by_bumps }
+
+// Returns how much was lost, which is less than `grams` if the basket runs out.
+pub fn Honey.spill_by_bump(edit self, grams: Size) -> Grams {
+  lost = min(grams, @carried)
+  @carried -= lost
+  @spilled_by_bumps += lost
+  lost
+}
+
+pub fn Honey.hand_over(edit self) {
+  @delivered += @carried
+  @carried = 0
+}
+
+test "a basket can't spill more than it holds" {
+  var honey = Honey()
+  expect honey.spill_by_bump(4000) == 4000
+  expect honey.spill_by_bump(4000) == 1000
+  expect honey.carried == 0 and honey.spilled() == 5000
+}
