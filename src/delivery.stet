@@ -1,4 +1,5 @@
 // One basket's way down a cliff, from the gatherer to the helper.
+import ./bees { Swarm }
 import ./cliffs { Cliff }
 import ./helper { Verdict }
 import ./honey { Grams, Honey }
@@ -22,6 +23,7 @@ pub type Delivery {
   pub readonly rig: Rig = Rig(start),
   pub readonly honey: Honey = Honey(),
   pub readonly bumps: List<Bump> = [],
+  pub readonly swarm: Swarm = Swarm(),
   pub readonly ticks: Int = 0,
   pub readonly status: Status = :under_way,
 }
@@ -37,6 +39,9 @@ pub type Delivery {
   // All that's blamed on bumps was spilled by blows that were more than a touch.
   claim @honey.spilled_by_bumps == @bumps.sum(bump => bump.grams)
   claim every bump in @bumps { bump.speed > 0.5 }
+
+  // Nothing is blamed on bees until one has come.
+  claim if @swarm.count() == 0 { @honey.spilled_by_bees == 0 }
 
 pub fn Delivery.new(cliff: Cliff) -> Delivery { Delivery { cliff } }
 
@@ -65,6 +70,9 @@ pub fn Delivery.tick(edit self, action: Action) {
     grams = @honey.spill_by_bump(grams_spilled_at(impact))
     @bumps.push(Bump { place: @rig.position, tick: @ticks, speed: impact, grams })
   }
+
+  @swarm.tick(@rig.is_rope_still())
+  if @ticks % units.ticks_per_second == 0 { @honey.spill_by_bees(@swarm.drips()) }
 
   if @honey.carried == 0 {
     @status = :emptied

@@ -50,6 +50,25 @@ test "enough bumps empty the basket" {
   }
 
   expect delivery.status is :emptied and delivery.honey.spilled() == 5000
+  expect delivery.bumps.size == 13
+}
+
+test "waiting draws bees four times as fast as working the rope" {
+  var waiting = Delivery(open_air), working = Delivery(open_air)
+  waiting.hold(:brake, 16)
+  for _ in 0..8 {
+    working.hold(:pay_out, 1)
+    working.hold(:haul, 1)
+  }
+
+  expect waiting.swarm.count() == 8 and waiting.honey.spilled_by_bees == 128
+  expect working.swarm.count() == 2 and working.honey.spilled_by_bees == 20
+}
+
+test "bees empty a basket that's left hanging, whichever key was pressed last" {
+  var delivery = Delivery(open_air)
+  delivery.hold(each(Action.all), 110)
+  expect delivery.status is :emptied and delivery.honey.spilled_by_bees == 5000
 }
 
 test grams_spilled_at {

@@ -8,13 +8,14 @@ pub type Honey {
   pub readonly carried: Grams = full_load,
   pub readonly delivered: Grams = 0,
   pub readonly spilled_by_bumps: Grams = 0,
+  pub readonly spilled_by_bees: Grams = 0,
 }
   // None appears, and none goes missing.
-  claim @carried + @delivered + @spilled_by_bumps == full_load
+  claim @carried + @delivered + @spilled_by_bumps + @spilled_by_bees == full_load
 
 pub fn Honey.new() -> Honey { Honey {} }
 
-pub fn Honey.spilled(self) -> Int { @spilled_by_bumps }
+pub fn Honey.spilled(self) -> Int { @spilled_by_bumps + @spilled_by_bees }
 
 // Returns how much was lost, which is less than `grams` if the basket runs out.
 pub fn Honey.spill_by_bump(edit self, grams: Size) -> Grams {
@@ -22,6 +23,12 @@ pub fn Honey.spill_by_bump(edit self, grams: Size) -> Grams {
   @carried -= lost
   @spilled_by_bumps += lost
   lost
+}
+
+pub fn Honey.spill_by_bees(edit self, grams: Size) {
+  lost = min(grams, @carried)
+  @carried -= lost
+  @spilled_by_bees += lost
 }
 
 pub fn Honey.hand_over(edit self) {
@@ -33,5 +40,6 @@ test "a basket can't spill more than it holds" {
   var honey = Honey()
   expect honey.spill_by_bump(4000) == 4000
   expect honey.spill_by_bump(4000) == 1000
+  honey.spill_by_bees(10)
   expect honey.carried == 0 and honey.spilled() == 5000
 }

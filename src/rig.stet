@@ -58,6 +58,8 @@ pub fn Rig.free_length(self) -> F64 { @length - @route.length() }
 
 pub fn Rig.slack(self) -> F64 { @free_length() - (@position - @route.pivot()).length() }
 
+pub fn Rig.is_rope_still(self) -> Bool { @reel_speed.abs() < 0.1 }
+
 // `wind` is the air's speed to the right. Returns the speed of the tick's hardest blow against
 // rock, which is 0 if there was none.
 pub fn Rig.tick(edit self, action: Action, wind: F64, rocks: [Rock]) -> F64 {
