@@ -1,0 +1,48 @@
+import math { tau }
+import ./delivery { Delivery }
+import ./pilot
+import ./rig { Action }
+
+test "every rock is convex, with its corners clockwise" {
+  for stone in each(all).rocks {
+    expect stone.depth_at(stone.center) > 0.0
+    expect stone.corners.all(corner => stone.depth_at(corner).abs() < 1e-9)
+  }
+}
+
+test "every helper stands on a ledge, and can't reach through rock" {
+  cliff = each(all)
+  expect cliff.rocks.any(stone => stone.depth_at(cliff.helper.feet).abs() < 1e-9)
+  for spoke in 0..36 {
+    angle = tau * F64(spoke) / 36.0
+    fingertips = cliff.helper.hands() + point(angle.cos(), angle.sin()) * helper.reach
+    expect rock.first_contact(cliff.rocks, cliff.helper.hands(), fingertips) is none
+  }
+}
+
+test "a player who follows the cues can make every delivery without a bump" {
+  index = each(0..all.size)
+  (landed, _) = pilot.fly(all[index], pilot.plans[index], reaction_ticks: each(6, 8))
+  expect landed.status is :accepted and landed.bumps.is_empty()
+  expect landed.honey.delivered >= 4750
+}
+
+test "only the first delivery can be made by paying out at once and then braking" {
+  cliff = all[each(1..all.size)]
+  (landed, _) = pilot.fly(cliff, [:pay_out_to(each(11.5, 16.0, 18.3))], reaction_ticks: 8)
+  expect landed.status is :emptied
+}
+
+test "any keys on any cliff end with all the honey weighed" (
+  choice: u8,
+  moves: [(Action, u8); 12],
+) {
+  var attempt = Delivery(all[choice % all.size])
+  for (action, ticks) in moves {
+    for _ in 0..ticks / 4 { attempt.tick(action) }
+    expect attempt.cliff.rocks.all(stone => stone.depth_at(attempt.rig.position) < 0.0)
+  }
+
+  for _ in 0..110 * units.ticks_per_second { attempt.tick(:brake) }
+  expect attempt.honey.delivered + attempt.honey.spilled() == 5000
+}
