@@ -1,16 +1,18 @@
 // What the screen shows, and what each key does.
 import extra/term_ui as ui
 import ./game { Game }
+import ./scene
 import ./units
 
 const tick_time = 1s / units.ticks_per_second
 
 // This runs again after every key or timer, so it changes the game only inside a handler.
 pub fn show(edit game: Game) {
-  ui.label("Rope {game.delivery.rig.length.to_fixed(1)} m")
-  ui.label("Wind {game.delivery.wind_speed().to_fixed(0)} m/s")
-  ui.label("Delivered {game.delivery.honey.delivered} g")
-  ui.spacer()
+  ui.row(height: :fill, () => {
+    ui.canvas((edit frame) => scene.of(game.delivery, frame.columns, frame.rows).draw(edit frame))
+    ui.column(width: :fixed(24), () => ui.label("Rope {game.delivery.rig.length.to_fixed(1)} m"))
+  })
+
   if ui.is_pressed(:up, help: "haul") { game.act(:haul) }
   if ui.is_pressed(:down, help: "pay out") { game.act(:pay_out) }
   if ui.is_pressed(:char(' '), help: "brake") { game.act(:brake) }

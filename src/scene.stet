@@ -1,0 +1,68 @@
+// The picture of a delivery that's under way.
+import math { tau }
+import extra/tui { Color }
+import ./delivery { Delivery }
+import ./helper
+import ./honey { Honey }
+import ./palette
+import ./picture { Picture }
+import ./rig { Rig }
+import ./scenery
+import ./units { Point, point }
+
+pub fn of(delivery: Delivery, columns: Size, rows: Size) -> Picture {
+  var picture = scenery.sky(columns, rows)
+  draw_wind(edit picture, delivery)
+  draw_reach(edit picture, delivery)
+  scenery.draw_cliff(edit picture, delivery.cliff)
+  draw_rope(edit picture, delivery.rig)
+  draw_basket(edit picture, delivery.rig.position, delivery.honey)
+  picture
+}
+
+// A number from 0 to 1. Successive indexes are spread evenly, with no pattern that the eye sees.
+fn scatter(index: Int, stride: F64) -> F64 { (F64(index) * stride).floor_mod(1.0) }
+
+// Streaks move with the air, and are longer when it's faster.
+fn draw_wind(edit picture: Picture, delivery: Delivery) {
+  speed = delivery.wind_speed()
+  if speed == 0.0 { return }
+  drift = delivery.cliff.wind.drift_at(delivery.seconds())
+  for streak in 0..26 {
+    x = (scatter(streak, 0.7549) * 30.0 + drift).floor_mod(30.0) - 15.0
+    head = point(x, scatter(streak, 0.5698) * 22.0 - 2.0)
+    picture.line(head - point(speed * 0.15, 0.0), head, palette.wind)
+  }
+}
+
+fn draw_reach(edit picture: Picture, delivery: Delivery) {
+  color = if delivery.verdict() is :too_fast { palette.bad } else { palette.good }
+  for spoke in 0..16 {
+    edge = point((tau * F64(spoke) / 16.0).cos(), (tau * F64(spoke) / 16.0).sin()) * helper.reach
+    picture.dot(delivery.cliff.helper.hands() + edge, color)
+  }
+}
+
+// Slack shows as a wave in the rope below the pivot.
+fn draw_rope(edit picture: Picture, basket: Rig) {
+  points = basket.route.points()
+  for index in 1..points.size { picture.line(points[index - 1], points[index], palette.rope) }
+
+  pivot = basket.route.pivot()
+  sideways = (basket.position - pivot).perpendicular().normalize_or_zero()
+  var previous = pivot
+  for piece in 1..=16 {
+    along = F64(piece) / 16.0
+    next = pivot.mix(basket.position, along)
+      + sideways * (basket.slack() * along * (along * 1.5 * tau).sin())
+    picture.line(previous, next, palette.rope)
+    previous = next
+  }
+}
+
+// The heap of comb shrinks as honey is spilled.
+pub fn draw_basket(edit picture: Picture, place: Point, load: Honey) {
+  thirds = ((load.carried + load.delivered) * 3).ceil_div(honey.full_load)
+  heap = ["...", ".h.", "hh.", "hhh"][thirds]
+  scenery.draw_sprite(edit picture, [heap, "www"], place, :right)
+}

@@ -1,0 +1,34 @@
+import extra/tui { Frame }
+import ./cliffs
+
+fn drawn(delivery: Delivery) -> Frame {
+  var frame = Frame.new((56, 23))
+  of(delivery, 56, 23).draw(edit frame)
+  frame
+}
+
+// The rows that have any ink of this color.
+fn rows_with(delivery: Delivery, color: Color) -> List<Int> {
+  var rows = List<Int>()
+  for row, runs in drawn(delivery).runs() {
+    if runs.any(run => run.style.color == color or run.style.background == color) { rows.push(row) }
+  }
+
+  rows
+}
+
+test "wind is drawn whenever it blows, and only then" {
+  var delivery = Delivery(each(cliffs.all))
+  for _ in 0..4 * units.ticks_per_second {
+    expect rows_with(delivery, palette.wind).is_empty() == (delivery.wind_speed() == 0.0)
+    delivery.tick(:brake)
+  }
+}
+
+test "the basket is drawn at the end of the rope, a row down for each meter" {
+  var delivery = Delivery(cliffs.all[0])
+  expect rows_with(delivery, palette.wicker) == [6]
+  for _ in 0..3 * units.ticks_per_second { delivery.tick(:pay_out) }
+  expect rows_with(delivery, palette.wicker) == [12]
+  expect rows_with(delivery, palette.rope).count(row => 3 <= row < 11) == 8
+}
