@@ -13,6 +13,9 @@ pub fn Swarm.new() -> Swarm { Swarm {} }
 
 pub fn Swarm.count(self) -> Size { @scent / scent_per_bee }
 
+// How much of the way the next bee has come, from 0 to 1.
+pub fn Swarm.approach(self) -> F64 { F64(@scent % scent_per_bee) / F64(scent_per_bee) }
+
 pub fn Swarm.tick(edit self, is_waiting: Bool) {
   @scent += if is_waiting { waiting_scent } else { 1 }
 }

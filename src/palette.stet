@@ -6,6 +6,7 @@ pub const wax: Color = :rgb(205, 130, 25)
 pub const wicker: Color = :rgb(190, 110, 60)
 pub const rope: Color = :rgb(240, 228, 200)
 pub const bamboo: Color = :rgb(190, 200, 110)
+pub const bee: Color = :rgb(255, 235, 90)
 pub const wind: Color = :rgb(150, 205, 235)
 pub const grass: Color = :rgb(95, 150, 75)
 pub const good: Color = :rgb(120, 225, 130)

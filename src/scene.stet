@@ -10,11 +10,17 @@ import ./rig { Rig }
 import ./scenery
 import ./units { Point, point }
 
+const forecast_ticks = 45
+const splash_seconds = 1.2
+
 pub fn of(delivery: Delivery, columns: Size, rows: Size) -> Picture {
   var picture = scenery.sky(columns, rows)
   draw_wind(edit picture, delivery)
+  draw_forecast(edit picture, delivery)
   draw_reach(edit picture, delivery)
   scenery.draw_cliff(edit picture, delivery.cliff)
+  draw_spills(edit picture, delivery)
+  draw_bees(edit picture, delivery)
   draw_rope(edit picture, delivery.rig)
   draw_basket(edit picture, delivery.rig.position, delivery.honey)
   picture
@@ -32,6 +38,52 @@ fn draw_wind(edit picture: Picture, delivery: Delivery) {
     x = (scatter(streak, 0.7549) * 30.0 + drift).floor_mod(30.0) - 15.0
     head = point(x, scatter(streak, 0.5698) * 22.0 - 2.0)
     picture.line(head - point(speed * 0.15, 0.0), head, palette.wind)
+  }
+}
+
+// A dotted line shows where the basket would go next if the rope were braked.
+fn draw_forecast(edit picture: Picture, delivery: Delivery) {
+  var future = copy delivery
+  for tick in 1..=forecast_ticks {
+    future.tick(:brake)
+    if tick % 5 == 0 { picture.dot(future.rig.position, palette.faint) }
+  }
+}
+
+fn draw_spills(edit picture: Picture, delivery: Delivery) {
+  for bump in delivery.bumps {
+    (x, y) = picture.pixel_at(bump.place)
+    picture.paint(x, y, palette.wax)
+
+    age = units.to_seconds(delivery.ticks - bump.tick)
+    if age > splash_seconds { continue }
+    for drop in 0..3 + bump.grams / 60 {
+      thrown = point(scatter(drop, 0.7549) * 6.0 - 3.0, scatter(drop, 0.5698) * -5.0)
+      picture.letter(bump.place + thrown * age + fall(age), '•', palette.honey)
+    }
+  }
+
+  // The bees knock off a drip each second.
+  if delivery.swarm.count() > 0 {
+    age = units.to_seconds(delivery.ticks % units.ticks_per_second)
+    picture.letter(
+      delivery.rig.position - delivery.rig.velocity * (age / 2.0) + fall(age),
+      '·',
+      palette.honey,
+    )
+  }
+}
+
+fn fall(seconds: F64) -> Point { point(0.0, rig.gravity * seconds * seconds / 2.0) }
+
+// Each bee circles the basket, and the next one can be seen on its way from the hive.
+fn draw_bees(edit picture: Picture, delivery: Delivery) {
+  for bee in 0..=delivery.swarm.count() {
+    is_on_its_way = bee == delivery.swarm.count()
+    along = if is_on_its_way { delivery.swarm.approach() } else { 1.0 }
+    turn = delivery.seconds() * (2.0 + 2.0 * scatter(bee, 0.5698)) + F64(bee)
+    circling = point(turn.cos(), (turn * 1.3).sin()) * (1.3 + scatter(bee, 0.7549))
+    picture.letter(scenery.hive.mix(delivery.rig.position, along) + circling, '*', palette.bee)
   }
 }
 

@@ -32,3 +32,25 @@ test "the basket is drawn at the end of the rope, a row down for each meter" {
   expect rows_with(delivery, palette.wicker) == [12]
   expect rows_with(delivery, palette.rope).count(row => 3 <= row < 11) == 8
 }
+
+test "bees gather around a basket that waits" {
+  var delivery = Delivery(cliffs.all[0])
+  expect drawn(delivery).text().count("*") == 1
+  for _ in 0..30 * units.ticks_per_second { delivery.tick(:brake) }
+  expect drawn(delivery).text().count("*") >= 8
+}
+
+test "a bump throws drops of honey, which fall away" {
+  var delivery = Delivery(cliffs.all[3])
+  while delivery.bumps.is_empty() { delivery.tick(:pay_out) }
+  for _ in 0..10 { delivery.tick(:brake) }
+  expect drawn(delivery).text().contains("•")
+  for _ in 0..30 { delivery.tick(:brake) }
+  expect not drawn(delivery).text().contains("•")
+}
+
+test "the forecast shows where a swing is going" {
+  var delivery = Delivery(cliffs.all[2])
+  for _ in 0..4 * units.ticks_per_second { delivery.tick(:brake) }
+  expect not rows_with(delivery, palette.faint).is_empty()
+}
