@@ -12,6 +12,7 @@ pub const grass: Color = :rgb(95, 150, 75)
 pub const good: Color = :rgb(120, 225, 130)
 pub const bad: Color = :rgb(255, 105, 90)
 pub const faint: Color = :rgb(120, 135, 160)
+pub const panel: Color = :rgb(16, 18, 26)
 
 pub const lit_rock: Color = :rgb(146, 128, 112)
 pub const rock_layers: [Color; 3] = [:rgb(104, 92, 86), :rgb(94, 84, 80), :rgb(84, 76, 75)]

@@ -25,8 +25,8 @@ test "each rope key lasts until the next" {
   var player = Player()
   player.press(down, 30)
   player.press(" ", 30)
-  expect player.screen().contains("Rope 6.0 m")
+  expect player.screen().contains("6.0 m ■ brake")
   player.press(up, 15)
   player.press(" ", 30)
-  expect player.screen().contains("Rope 5.0 m")
+  expect player.screen().contains("5.0 m ■ brake")
 }

@@ -28,9 +28,9 @@ fn main() {
   :started(child) = exec.start(program, options) else panic("it didn't start")
   terminal = Exec.stream(child, :input) else panic("it has no terminal")
   var screen = tui.Pane.new(80, 24, 0)
-  wait_for(terminal, edit screen, "Rope 4.0 m")
+  wait_for(terminal, edit screen, "4.0 m ■ brake")
   terminal.add("\x1b[A".bytes)
-  wait_for(terminal, edit screen, "Rope 2.0 m")
+  wait_for(terminal, edit screen, "2.0 m ↑ haul")
   terminal.add("q".bytes)
 
   // Read to the end, since it can't end while the terminal's buffer is full.
