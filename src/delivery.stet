@@ -16,6 +16,9 @@ const spill_rate = 100.0
 
 pub data Bump { place: Point, tick: Int, speed: F64, grams: Grams }
 
+// Where the basket was after a tick, and what the rope was doing.
+pub data Waypoint { place: Point, action: Action }
+
 pub type Status = under_way | accepted | emptied
 
 pub type Delivery {
@@ -23,6 +26,7 @@ pub type Delivery {
   pub readonly rig: Rig = Rig(start),
   pub readonly honey: Honey = Honey(),
   pub readonly bumps: List<Bump> = [],
+  pub readonly path: List<Waypoint> = [Waypoint { place: start, action: :brake }],
   pub readonly swarm: Swarm = Swarm(),
   pub readonly ticks: Int = 0,
   pub readonly status: Status = :under_way,
@@ -43,11 +47,14 @@ pub type Delivery {
   // Nothing is blamed on bees until one has come.
   claim if @swarm.count() == 0 { @honey.spilled_by_bees == 0 }
 
+  // The path has the start and every tick since, and ends at the basket.
+  claim @path.size == @ticks + 1 and @ticks >= 0 and identical(@path[@ticks].place, @rig.position)
+
 pub fn Delivery.new(cliff: Cliff) -> Delivery { Delivery { cliff } }
 
 pub fn Delivery.seconds(self) -> F64 { units.to_seconds(@ticks) }
 
-// The screen shows this same value.
+// The screen shows this value, and the next tick blows with it.
 pub fn Delivery.wind_speed(self) -> F64 { @cliff.wind.speed_at(@seconds()) }
 
 pub fn Delivery.verdict(self) -> Verdict { @cliff.helper.judge(@rig.position, @rig.velocity) }
@@ -63,9 +70,10 @@ pub fn Delivery.tick(edit self, action: Action) {
   claim if old @status is not :under_way { identical(self, old self) }
 
   if @status is not :under_way { return }
-  @ticks += 1
   wind = @wind_speed()
+  @ticks += 1
   impact = @rig.tick(action, wind, @cliff.rocks)
+  @path.push(Waypoint { place: @rig.position, action })
   if impact > gentle_speed {
     grams = @honey.spill_by_bump(grams_spilled_at(impact))
     @bumps.push(Bump { place: @rig.position, tick: @ticks, speed: impact, grams })

@@ -29,7 +29,7 @@ pub table action_color(action: Action) -> Color {
 pub fn kilograms(grams: Int) -> Text { "{grams / 1000}.{(grams % 1000).zero_pad(3)} kg" }
 
 // One row, with a name and then a value.
-pub fn reading(name: Str, value: Str, color: Color = palette.rope) {
+fn reading(name: Str, value: Str, color: Color = palette.rope) {
   runs: List<Run> = [
     Run { text: name.pad_end(7), style: Style { color: palette.faint } },
     Run { text: value, style: Style { color } },

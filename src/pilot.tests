@@ -18,7 +18,7 @@ pub type Step =
 pub const plans: List<List<Step>> = [
   [:pay_out_to(11.5)],
   [:work(:grow, 6.0, 3.0), :reach_out(12.0)],
-  [:pay_out_to(6.0), :work(:calm, 7.0, 0.5), :pay_out_to(15.7)],
+  [:wait_for(-0.5), :work(:calm, 5.0, 0.6), :pay_out_to(15.7)],
   [
     :work(:grow, 5.0, 3.0),
     :pay_out_to(6.3),

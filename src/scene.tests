@@ -51,6 +51,8 @@ test "a bump throws drops of honey, which fall away" {
 
 test "the forecast shows where a swing is going" {
   var delivery = Delivery(cliffs.all[2])
-  for _ in 0..4 * units.ticks_per_second { delivery.tick(:brake) }
+
+  // By now it's crossing the bottom. Near an end, the basket itself can hide the dots.
+  for _ in 0..165 { delivery.tick(:brake) }
   expect not rows_with(delivery, palette.faint).is_empty()
 }

@@ -4,27 +4,57 @@ import extra/tui { Style }
 import ./game { Game }
 import ./gauges
 import ./palette
+import ./picture { Picture }
 import ./scene
 import ./units
+import ./weighing
 
 const tick_time = 1s / units.ticks_per_second
+const panel_columns = 25
 const panel_style = Style { color: palette.rope, background: palette.panel }
 
 // This runs again after every key or timer, so it changes the game only inside a handler.
 pub fn show(edit game: Game) {
+  match game.stage {
+    :lowering => show_lowering(edit game)
+    :weighing(ticks) => show_weighing(game, ticks)
+  }
+
+  if ui.is_pressed(:char('q'), help: "quit") { ui.quit() }
+  if ui.every("tick", tick_time) { game.tick() }
+  ui.key_help()
+}
+
+// Every screen has a picture on the left, and a panel beside it.
+fn layout(title: Str, picture: fn(Size, Size) -> Picture, panel: fn()) {
   ui.row(height: :fill, () => {
-    ui.canvas((edit frame) => scene.of(game.delivery, frame.columns, frame.rows).draw(edit frame))
-    ui.column(width: :fixed(25), gap: 1, padding: (1, 0), style: panel_style, () => {
-      ui.label(game.delivery.cliff.name, style: Style { color: palette.honey, bold: true })
-      gauges.show(game.delivery, game.action)
-      ui.text(game.delivery.cliff.advice)
+    ui.canvas((edit frame) => picture(frame.columns, frame.rows).draw(edit frame))
+    ui.column(width: :fixed(panel_columns), gap: 1, padding: (1, 0), style: panel_style, () => {
+      ui.label(title, style: Style { color: palette.honey, bold: true })
+      panel()
     })
   })
+}
+
+fn show_lowering(edit game: Game) {
+  layout(
+    game.delivery.cliff.name,
+    (columns, rows) => scene.of(game.delivery, columns, rows),
+    () => {
+      gauges.show(game.delivery, game.action)
+      ui.text(game.delivery.cliff.advice)
+    },
+  )
 
   if ui.is_pressed(:up, help: "haul") { game.act(:haul) }
   if ui.is_pressed(:down, help: "pay out") { game.act(:pay_out) }
   if ui.is_pressed(:char(' '), help: "brake") { game.act(:brake) }
-  if ui.is_pressed(:char('q'), help: "quit") { ui.quit() }
-  if ui.every("tick", tick_time) { game.tick() }
-  ui.key_help()
+}
+
+fn show_weighing(game: Game, ticks: Int) {
+  layout(
+    game.delivery.cliff.name,
+    (columns, rows) => weighing.trace_picture(game.delivery, columns, rows),
+    () => weighing.show(game.delivery, units.to_seconds(ticks)),
+  )
 }

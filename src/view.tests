@@ -30,3 +30,11 @@ test "each rope key lasts until the next" {
   player.press(" ", 30)
   expect player.screen().contains("5.0 m ■ brake")
 }
+
+test "a basket that's taken is weighed" {
+  var player = Player()
+  player.press(down, 125)
+  player.press(" ", 10)
+  expect player.screen().contains("Delivered      5.000 kg")
+  expect player.screen().contains("Not a drop lost!")
+}

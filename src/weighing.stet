@@ -1,0 +1,107 @@
+// The end of a delivery: a trace of the basket's path, and beside it the scale.
+import math { pi }
+import extra/term_ui as ui
+import extra/tui { Color, Style }
+import ./delivery { Delivery }
+import ./gauges { kilograms }
+import ./honey { Honey }
+import ./palette
+import ./picture { Picture }
+import ./rig { Action }
+import ./scene
+import ./scenery
+import ./units { Point, point }
+
+// The path takes its color from what the rope was doing, so a player can check their timing.
+pub fn trace_picture(delivery: Delivery, columns: Size, rows: Size) -> Picture {
+  var picture = scenery.sky(columns, rows)
+  scenery.draw_cliff(edit picture, delivery.cliff)
+  var previous = delivery.path[0].place
+  for waypoint in delivery.path {
+    picture.line(previous, waypoint.place, gauges.action_color(waypoint.action))
+    previous = waypoint.place
+  }
+
+  scene.draw_basket(edit picture, delivery.rig.position, delivery.honey)
+  for bump in delivery.bumps { picture.letter(bump.place, 'X', palette.bad) }
+  picture
+}
+
+// `seconds` is how long the basket has been on the scale.
+pub fn show(delivery: Delivery, seconds: F64) {
+  load = delivery.honey
+  ui.column(() => {
+    ui.canvas(height: :fixed(6), (edit frame) => {
+      dial(load.delivered, seconds, frame.columns, frame.rows).draw(edit frame)
+    })
+
+    ui.label(remark(load), style: Style { color: palette.honey, bold: true }, align: :center)
+  })
+
+  ui.column(() => {
+    weight("Delivered", load.delivered, palette.honey)
+    weight("Spilled", load.spilled(), palette.rope)
+    weight(
+      " by {delivery.bumps.size.with_noun("bump", "bumps")}",
+      load.spilled_by_bumps,
+      palette.faint,
+    )
+    weight(
+      " by {delivery.swarm.count().with_noun("bee", "bees")}",
+      load.spilled_by_bees,
+      palette.faint,
+    )
+    weight("Load", honey.full_load, palette.rope)
+  })
+
+  ui.column(() => {
+    ui.label("Its path, in {delivery.seconds().to_fixed(1)} s:")
+    for action in Action.all {
+      ui.label("⠒⠒⠒ {gauges.action_label(action)}", style: Style {
+        color: gauges.action_color(action),
+      })
+    }
+
+    ui.label(" X  bump", style: Style { color: palette.bad })
+  })
+}
+
+pub fn weight(name: Str, grams: Int, color: Color) {
+  ui.label("{name.pad_end(14)}{kilograms(grams).pad_start(9)}", style: Style { color })
+}
+
+fn remark(load: Honey) -> Str {
+  match load.delivered {
+    0 => "Nothing left to weigh"
+    honey.full_load => "Not a drop lost!"
+    grams if grams >= 4750 => "A fine basket"
+    grams if grams >= 3500 => "Sticky, but welcome"
+    else => "More wax than honey"
+  }
+}
+
+// Where the needle points for this weight, from the left at 0 to the right at a full load.
+fn needle_direction(grams: F64) -> Point {
+  angle = pi * (0.08 + 0.84 * grams / F64(honey.full_load))
+  point(-angle.cos(), -angle.sin())
+}
+
+// A spring scale, whose needle overshoots and settles.
+fn dial(grams: Int, seconds: F64, columns: Size, rows: Size) -> Picture {
+  var picture = Picture(columns, rows, point(-11.5, -11.5), point(11.5, 0.5))
+  for row in 0..rows {
+    for column in 0..columns { picture.set_backdrop(column, row, palette.panel) }
+  }
+
+  for notch in 0..=honey.full_load by 50 {
+    picture.dot(needle_direction(F64(notch)) * 8.5, palette.faint)
+  }
+
+  for kilogram, digit in "012345".char_list() {
+    picture.letter(needle_direction(F64(kilogram * 1000)) * 10.6, digit, palette.rope)
+  }
+
+  settled = 1.0 - (-4.0 * seconds).exp() * (6.0 * seconds).cos()
+  picture.line(point(0.0, 0.0), needle_direction(F64(grams) * settled) * 8.0, palette.honey)
+  picture
+}
