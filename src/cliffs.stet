@@ -13,7 +13,9 @@ const gorge = [
   Rock([(-12.0, 0.5), (-3.5, 0.5), (-4.2, 1.4), (-12.0, 3.5)]),
 ]
 
-pub const all: List<Cliff> = [
+pub const count = 6
+
+pub const all: [Cliff; count] = [
   Cliff {
     name: "Straight down",
     advice: "Pay out, and brake as the basket nears the helper's hands.",

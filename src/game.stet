@@ -1,26 +1,58 @@
-// What the player is doing. This module knows nothing about the screen.
+// What the player is doing, and their best weights. This module knows nothing about the screen.
 import ./cliffs
 import ./delivery { Delivery }
+import ./honey { Grams }
 import ./rig { Action }
 
-pub type Stage = lowering | weighing(ticks: Int)
+pub type CliffNumber = Int where 0 <= it < cliffs.count
+
+pub type Stage = choosing | lowering | weighing(ticks: Int)
 
 pub type Game {
-  pub readonly stage: Stage = :lowering,
-  pub readonly delivery: Delivery,
+  pub readonly stage: Stage = :choosing,
+  pub readonly cliff: CliffNumber = 0,
+  pub readonly delivery: Delivery = Delivery(cliffs.all[0]),
   // A terminal doesn't say when a key is released, so an action lasts until the next one.
   pub readonly action: Action = :brake,
+  // The heaviest delivery on each cliff, or none if no basket has been weighed there.
+  pub readonly best: [Grams?; cliffs.count] = [none; cliffs.count],
 }
 
-pub fn Game.new() -> Game { Game { delivery: Delivery(cliffs.all[0]) } }
+pub fn Game.new() -> Game { Game {} }
+
+pub fn Game.total(self) -> Int { @best.sum(grams => grams else 0) }
+
+// Leaves any basket that's on its way, which is never weighed, and hangs a full one on this cliff.
+fn Game.set_up(edit self, cliff: CliffNumber, stage: Stage) {
+  self = Game { stage, cliff, delivery: Delivery(cliffs.all[cliff]), best: @best }
+}
+
+// Moves through the list of cliffs, and wraps around at its ends.
+pub fn Game.choose(edit self, step: Int) {
+  @set_up((@cliff + step).floor_mod(cliffs.count), :choosing)
+}
+
+pub fn Game.start(edit self) { @set_up(@cliff, :lowering) }
+
+// Goes on to the next cliff, or after the last to the list with its total.
+pub fn Game.move_on(edit self) {
+  if CliffNumber.of(@cliff + 1) is some(next) { @set_up(next, :lowering) } else { @choose(1) }
+}
 
 pub fn Game.act(edit self, action: Action) { @action = action }
 
 pub fn Game.tick(edit self) {
+  // A worse try never costs the player a better one.
+  claim every index in 0..cliffs.count { (@best[index] else 0) >= ((old @best)[index] else 0) }
+
   match @stage {
+    :choosing => {}
     :lowering => {
       @delivery.tick(@action)
-      if @delivery.status is not :under_way { @stage = :weighing(0) }
+      if @delivery.status is not :under_way {
+        @best[@cliff] = max(@best[@cliff] else 0, @delivery.honey.delivered)
+        @stage = :weighing(0)
+      }
     }
     :weighing(ticks) => @stage = :weighing(ticks + 1)
   }

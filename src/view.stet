@@ -6,6 +6,7 @@ import ./gauges
 import ./palette
 import ./picture { Picture }
 import ./scene
+import ./tally
 import ./units
 import ./weighing
 
@@ -16,8 +17,14 @@ const panel_style = Style { color: palette.rope, background: palette.panel }
 // This runs again after every key or timer, so it changes the game only inside a handler.
 pub fn show(edit game: Game) {
   match game.stage {
+    :choosing => show_choosing(edit game)
     :lowering => show_lowering(edit game)
-    :weighing(ticks) => show_weighing(game, ticks)
+    :weighing(ticks) => show_weighing(edit game, ticks)
+  }
+
+  if game.stage is not :choosing {
+    if ui.is_pressed(:char('r'), help: "retry") { game.start() }
+    if ui.is_pressed(:escape, help: "cliffs") { game.choose(0) }
   }
 
   if ui.is_pressed(:char('q'), help: "quit") { ui.quit() }
@@ -36,6 +43,18 @@ fn layout(title: Str, picture: fn(Size, Size) -> Picture, panel: fn()) {
   })
 }
 
+fn show_choosing(edit game: Game) {
+  layout(
+    "Honey on a Long Rope",
+    (columns, rows) => scene.of(game.delivery, columns, rows),
+    () => tally.show(game),
+  )
+
+  if ui.is_pressed(:enter, help: "start") { game.start() }
+  if ui.is_pressed(:up, help: "previous cliff") { game.choose(-1) }
+  if ui.is_pressed(:down, help: "next cliff") { game.choose(1) }
+}
+
 fn show_lowering(edit game: Game) {
   layout(
     game.delivery.cliff.name,
@@ -51,10 +70,12 @@ fn show_lowering(edit game: Game) {
   if ui.is_pressed(:char(' '), help: "brake") { game.act(:brake) }
 }
 
-fn show_weighing(game: Game, ticks: Int) {
+fn show_weighing(edit game: Game, ticks: Int) {
   layout(
     game.delivery.cliff.name,
     (columns, rows) => weighing.trace_picture(game.delivery, columns, rows),
     () => weighing.show(game.delivery, units.to_seconds(ticks)),
   )
+
+  if ui.is_pressed(:enter, help: "go on") { game.move_on() }
 }

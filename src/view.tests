@@ -1,5 +1,10 @@
 // A Session runs the view with no terminal.
+import ./cliffs
+import ./pilot
+import ./rig { Action }
 
+const escape = "\x1b"
+const enter = "\r"
 const up = "\x1b[A"
 const down = "\x1b[B"
 
@@ -21,8 +26,20 @@ fn Player.press(edit self, keys: Str, ticks: Int = 0) {
   }
 }
 
+fn Player.deliver_first_basket(edit self) {
+  @press(down, 125)
+  @press(" ", 10)
+}
+
+table key_for(action: Action) -> Str {
+  :haul    => up
+  :brake   => " "
+  :pay_out => down
+}
+
 test "each rope key lasts until the next" {
   var player = Player()
+  player.press(enter)
   player.press(down, 30)
   player.press(" ", 30)
   expect player.screen().contains("6.0 m ■ brake")
@@ -33,8 +50,57 @@ test "each rope key lasts until the next" {
 
 test "a basket that's taken is weighed" {
   var player = Player()
-  player.press(down, 125)
-  player.press(" ", 10)
+  player.press(enter)
+  player.deliver_first_basket()
   expect player.screen().contains("Delivered      5.000 kg")
   expect player.screen().contains("Not a drop lost!")
+}
+
+test "the list of cliffs wraps around, and Enter starts the one that's chosen" {
+  var player = Player()
+  player.press(up + up + down + enter)
+  expect player.game.stage is :lowering and player.screen().contains("The long way down")
+  player.press(escape)
+  expect player.game.stage is :choosing and player.game.cliff == 5
+}
+
+test "a retry hangs a full basket, and a worse one leaves the best weight alone" {
+  var player = Player()
+  player.press(enter)
+  player.deliver_first_basket()
+  player.press("r")
+  expect player.screen().contains("4.0 m ■ brake") and player.game.delivery.ticks == 0
+  player.press(" ", 150)
+  player.deliver_first_basket()
+  expect player.game.stage is :weighing(_) and player.game.delivery.honey.delivered < 5000
+  player.press(escape)
+  expect player.screen().contains("Straight down     5.000")
+}
+
+test "a basket that's abandoned isn't weighed" {
+  var player = Player()
+  player.press(enter + down, 30)
+  player.press(escape)
+  expect player.game.best[0] is none
+}
+
+test "a whole day can be played by its keys, and ends with the total" {
+  var player = Player(), total = 0
+  player.press(enter)
+  for index, cliff in cliffs.all {
+    (landed, actions) = pilot.fly(cliff, pilot.plans[index], reaction_ticks: 8)
+
+    // Drawing every tick would make this slow, so the game is ticked directly between keys.
+    for tick, action in actions {
+      if tick == 0 or action != actions[tick - 1] { player.press(key_for(action)) }
+      player.game.tick()
+    }
+
+    expect player.screen().contains("Delivered      {gauges.kilograms(landed.honey.delivered)}")
+    total += landed.honey.delivered
+    player.press(enter)
+  }
+
+  expect player.screen().contains("Delivered     {gauges.kilograms(total)}")
+  expect player.screen().contains("Every helper has")
 }

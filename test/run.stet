@@ -28,6 +28,8 @@ fn main() {
   :started(child) = exec.start(program, options) else panic("it didn't start")
   terminal = Exec.stream(child, :input) else panic("it has no terminal")
   var screen = tui.Pane.new(80, 24, 0)
+  wait_for(terminal, edit screen, "Honey on a Long Rope")
+  terminal.add("\r".bytes)
   wait_for(terminal, edit screen, "4.0 m ■ brake")
   terminal.add("\x1b[A".bytes)
   wait_for(terminal, edit screen, "2.0 m ↑ haul")
