@@ -6,7 +6,8 @@ import ./rig { Action }
 
 pub type CliffNumber = Int where 0 <= it < cliffs.count
 
-pub type Stage = choosing | lowering | weighing(ticks: Int)
+// A delivery begins paused, so that there's time to look at the cliff.
+pub type Stage = choosing | paused | lowering | weighing(ticks: Int)
 
 pub type Game {
   pub readonly stage: Stage = :choosing,
@@ -32,21 +33,28 @@ pub fn Game.choose(edit self, step: Int) {
   @set_up((@cliff + step).floor_mod(cliffs.count), :choosing)
 }
 
-pub fn Game.start(edit self) { @set_up(@cliff, :lowering) }
+pub fn Game.start(edit self) { @set_up(@cliff, :paused) }
 
 // Goes on to the next cliff, or after the last to the list with its total.
 pub fn Game.move_on(edit self) {
-  if CliffNumber.of(@cliff + 1) is some(next) { @set_up(next, :lowering) } else { @choose(1) }
+  if CliffNumber.of(@cliff + 1) is some(next) { @set_up(next, :paused) } else { @choose(1) }
 }
 
-pub fn Game.act(edit self, action: Action) { @action = action }
+pub fn Game.act(edit self, action: Action) {
+  @action = action
+  if @stage is :paused { @stage = :lowering }
+}
+
+pub fn Game.pause(edit self) {
+  if @stage is :lowering { @stage = :paused }
+}
 
 pub fn Game.tick(edit self) {
   // A worse try never costs the player a better one.
   claim every index in 0..cliffs.count { (@best[index] else 0) >= ((old @best)[index] else 0) }
 
   match @stage {
-    :choosing => {}
+    :choosing | :paused => {}
     :lowering => {
       @delivery.tick(@action)
       if @delivery.status is not :under_way {

@@ -1,7 +1,7 @@
 // What the screen shows, and what each key does.
 import extra/term_ui as ui
 import extra/tui { Style }
-import ./game { Game }
+import ./game { Game, Stage }
 import ./gauges
 import ./palette
 import ./picture { Picture }
@@ -11,14 +11,30 @@ import ./units
 import ./weighing
 
 const tick_time = 1s / units.ticks_per_second
+const least_columns = 76
+const least_rows = 22
 const panel_columns = 25
 const panel_style = Style { color: palette.rope, background: palette.panel }
 
 // This runs again after every key or timer, so it changes the game only inside a handler.
 pub fn show(edit game: Game) {
+  ui.with_size((columns, rows) => {
+    if columns >= least_columns and rows >= least_rows {
+      show_stage(edit game)
+    } else {
+      // The clock doesn't run here, so the game waits while it can't be seen.
+      ui.text("Make the terminal at least {least_columns} by {least_rows}.")
+    }
+
+    if ui.is_pressed(:char('q'), help: "quit") { ui.quit() }
+    ui.key_help()
+  })
+}
+
+fn show_stage(edit game: Game) {
   match game.stage {
     :choosing => show_choosing(edit game)
-    :lowering => show_lowering(edit game)
+    :paused | :lowering => show_lowering(edit game)
     :weighing(ticks) => show_weighing(edit game, ticks)
   }
 
@@ -27,9 +43,16 @@ pub fn show(edit game: Game) {
     if ui.is_pressed(:escape, help: "cliffs") { game.choose(0) }
   }
 
-  if ui.is_pressed(:char('q'), help: "quit") { ui.quit() }
-  if ui.every("tick", tick_time) { game.tick() }
-  ui.key_help()
+  if is_moving(game.stage) and ui.every("tick", tick_time) { game.tick() }
+}
+
+// A screen that's still needs no clock.
+fn is_moving(stage: Stage) -> Bool {
+  match stage {
+    :choosing | :paused => false
+    :lowering => true
+    :weighing(ticks) => units.to_seconds(ticks) < weighing.settling_seconds
+  }
 }
 
 // Every screen has a picture on the left, and a panel beside it.
@@ -62,12 +85,21 @@ fn show_lowering(edit game: Game) {
     () => {
       gauges.show(game.delivery, game.action)
       ui.text(game.delivery.cliff.advice)
+      if game.stage is :paused {
+        prompt = if game.delivery.ticks == 0 { "begins" } else { "resumes" }
+        ui.label(
+          "↑, ↓ or Space {prompt}",
+          style: Style { color: palette.honey, reverse: true },
+          align: :center,
+        )
+      }
     },
   )
 
   if ui.is_pressed(:up, help: "haul") { game.act(:haul) }
   if ui.is_pressed(:down, help: "pay out") { game.act(:pay_out) }
   if ui.is_pressed(:char(' '), help: "brake") { game.act(:brake) }
+  if ui.is_pressed(:char('p'), help: "pause") { game.pause() }
 }
 
 fn show_weighing(edit game: Game, ticks: Int) {

@@ -59,7 +59,7 @@ test "a basket that's taken is weighed" {
 test "the list of cliffs wraps around, and Enter starts the one that's chosen" {
   var player = Player()
   player.press(up + up + down + enter)
-  expect player.game.stage is :lowering and player.screen().contains("The long way down")
+  expect player.game.stage is :paused and player.screen().contains("The long way down")
   player.press(escape)
   expect player.game.stage is :choosing and player.game.cliff == 5
 }
@@ -103,4 +103,48 @@ test "a whole day can be played by its keys, and ends with the total" {
 
   expect player.screen().contains("Delivered     {gauges.kilograms(total)}")
   expect player.screen().contains("Every helper has")
+}
+
+test "nothing moves before the first rope key, or during a pause" {
+  var player = Player()
+  player.press(enter, 30)
+  expect player.game.delivery.ticks == 0 and player.screen().contains("Space begins")
+  player.press(down, 10)
+  player.press("p", 30)
+  expect player.game.delivery.ticks == 10 and player.screen().contains("Space resumes")
+  player.press(up, 5)
+  expect player.game.delivery.ticks == 15 and player.game.action is :haul
+}
+
+test "the game waits while the terminal is too small" {
+  var player = Player()
+  player.press(enter + down, 10)
+  player.session.resize(each((75, 22), (76, 21)))
+  player.press("", 30)
+  expect player.game.delivery.ticks == 10 and player.screen().contains("at least 76 by 22")
+  player.session.resize((76, 22))
+  player.press("", 5)
+  expect player.game.delivery.ticks == 15
+}
+
+test "nothing is cut short at the smallest size" {
+  var player = Player()
+  player.session.resize((least_columns, least_rows))
+  player.press(down.repeat(each(0..cliffs.count)))
+  expect not player.screen().contains("…")
+  player.press(enter)
+  expect not player.screen().contains("…") and player.screen().contains("q quit")
+  player.press(down)
+  while player.game.stage is :lowering { player.game.tick() }
+  expect not player.screen().contains("…")
+}
+
+test "any keys can be pressed, on a screen of any size" (columns: u8, rows: u8, choices: [u8; 12]) {
+  var player = Player()
+  player.session.resize((Int(columns / 2), Int(rows / 6)))
+  for choice in choices {
+    player.press([up, down, " ", enter, escape, "p", "r"][choice % 7])
+    for _ in 0..choice { player.game.tick() }
+    expect player.game.delivery.cliff.name == cliffs.all[player.game.cliff].name
+  }
 }

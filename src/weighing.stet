@@ -12,6 +12,9 @@ import ./scene
 import ./scenery
 import ./units { Point, point }
 
+// After this long, the scale's needle has stopped.
+pub const settling_seconds = 2.0
+
 // The path takes its color from what the rope was doing, so a player can check their timing.
 pub fn trace_picture(delivery: Delivery, columns: Size, rows: Size) -> Picture {
   var picture = scenery.sky(columns, rows)
