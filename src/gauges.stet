@@ -11,6 +11,9 @@ import ./swing { Swing }
 // A swing that's smaller than this, in degrees, can't be seen, so it gets no cues.
 const smallest_swing = 0.5
 
+// With more loose rope than this, in meters, the basket is resting or falling, and isn't swinging.
+const visible_slack = 0.1
+
 // Cells on each side of the middle of the swing's track.
 const track_reach = 10
 
@@ -59,7 +62,13 @@ pub fn show(delivery: Delivery, action: Action) {
     speed_reading(delivery)
   })
 
-  ui.column(() => swing_gauge(Swing.of(delivery.rig)))
+  ui.column(() => {
+    if delivery.rig.slack() > visible_slack {
+      slack_notice()
+    } else {
+      swing_gauge(Swing.of(delivery.rig))
+    }
+  })
 }
 
 fn wind_text(delivery: Delivery) -> Text {
@@ -79,6 +88,14 @@ fn speed_reading(delivery: Delivery) {
   } else {
     reading("Speed", shown, if speed <= helper.safe_speed { palette.good } else { palette.rope })
   }
+}
+
+// It's as tall as the gauge that it replaces, so that nothing below it jumps.
+fn slack_notice() {
+  ui.column(height: :fixed(5), () => {
+    reading("Swing", "none")
+    ui.text("The rope is slack. Haul to lift the basket.", style: Style { color: palette.bad })
+  })
 }
 
 // The track always spans the whole swing, so the timing is as easy to see in a small one.

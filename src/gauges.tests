@@ -35,3 +35,8 @@ test "the two cues are always opposite, and no reading is cut short" {
   expect shown.contains("To grow ↓ pay out") == shown.contains("To calm ↑ haul")
   expect not shown.contains("…")
 }
+
+test "a basket that's lying on rock gets no swing cues" {
+  shown = gauges_after(3, :pay_out, 120)
+  expect shown.contains("The rope is slack") and not shown.contains("To grow")
+}

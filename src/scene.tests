@@ -56,3 +56,10 @@ test "the forecast shows where a swing is going" {
   for _ in 0..165 { delivery.tick(:brake) }
   expect not rows_with(delivery, palette.faint).is_empty()
 }
+
+test "the gorge's wall reaches the edge of a very wide or tall picture" {
+  (columns, rows) = each((300, 21), (51, 80))
+  var frame = Frame.new((columns, rows))
+  of(Delivery(cliffs.all[0]), columns, rows).draw(edit frame)
+  expect frame.text().lines().all(line => line.starts_with("█") or line.starts_with("▀"))
+}

@@ -1,7 +1,7 @@
 // The parts of the picture that stay still: the sky, the rock, the combs and the two people.
 import extra/tui { Color }
 import ./cliffs { Cliff }
-import ./helper { Facing }
+import ./helper { Facing, Helper }
 import ./palette
 import ./picture { Picture }
 import ./rock { Rock }
@@ -66,17 +66,19 @@ pub fn draw_cliff(edit picture: Picture, cliff: Cliff) {
   }
 
   draw_sprite(edit picture, gatherer, gatherer_feet - point(0.0, 0.25), :right)
-  draw_sprite(
-    edit picture,
-    waiting_helper,
-    cliff.helper.feet - point(0.0, 0.25),
-    cliff.helper.facing,
-  )
+  draw_helper(edit picture, cliff.helper)
 }
 
+pub fn draw_helper(edit picture: Picture, waiting: Helper) {
+  draw_sprite(edit picture, waiting_helper, waiting.feet - point(0.0, 0.25), waiting.facing)
+}
+
+// A very wide or tall terminal sees past the ends of the rocks, so they're drawn as if they went
+// on.
 fn depth_in(rocks: [Rock], place: Point) -> F64 {
+  nearest = place.max(point(-30.0, -7.0)).min(point(30.0, 28.0))
   var depth = -F64.infinity()
-  for stone in rocks { depth = max(depth, stone.depth_at(place)) }
+  for stone in rocks { depth = max(depth, stone.depth_at(nearest)) }
   depth
 }
 

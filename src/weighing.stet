@@ -25,6 +25,7 @@ pub fn trace_picture(delivery: Delivery, columns: Size, rows: Size) -> Picture {
     previous = waypoint.place
   }
 
+  scenery.draw_helper(edit picture, delivery.cliff.helper)
   scene.draw_basket(edit picture, delivery.rig.position, delivery.honey)
   for bump in delivery.bumps { picture.letter(bump.place, 'X', palette.bad) }
   picture
