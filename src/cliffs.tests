@@ -1,7 +1,8 @@
 import math { tau }
 import ./delivery { Delivery }
 import ./pilot
-import ./rig { Action }
+import ./rig { Action, Rig }
+import ./swing { Swing }
 
 test "every rock is convex, with its corners clockwise" {
   for stone in each(all).rocks {
@@ -45,4 +46,41 @@ test "any keys on any cliff end with all the honey weighed" (
 
   for _ in 0..110 * units.ticks_per_second { attempt.tick(:brake) }
   expect attempt.honey.delivered + attempt.honey.spilled() == 5000
+}
+
+// Random keys seldom build a swing, so a wild player also follows the cue to grow one.
+type WildMove = hold(Action) | pump
+
+test "wild play never takes the basket or the rope into a cliff" (
+  choice: u8,
+  moves: [(WildMove, u8); 12],
+) {
+  cliff = all[choice % all.size]
+  var basket = Rig(point(1.0, 4.0)), ticks = 0
+  for (move, length) in moves {
+    for _ in 0..length {
+      action = if move is :hold(held) { held } else { Swing.of(basket).cue(:grow) }
+      impact = basket.tick(action, cliff.wind.speed_at(units.to_seconds(ticks)), cliff.rocks)
+      expect 0.0 <= impact < 100.0
+      ticks += 1
+    }
+
+    expect pilot.is_clear_of(basket, cliff.rocks) and basket.slack() > -0.001
+    expect 1.99 < basket.length < 20.01
+  }
+}
+
+test "the basket moves by the rope and the wind that's shown, whatever bees and spills do" (
+  choice: u8,
+  moves: [(Action, u8); 8],
+) {
+  var attempt = Delivery(all[choice % all.size]), bare = copy attempt.rig
+  for (action, ticks) in moves {
+    for _ in 0..ticks {
+      if attempt.status is not :under_way { return }
+      _ = bare.tick(action, attempt.wind_speed(), attempt.cliff.rocks)
+      attempt.tick(action)
+      expect attempt.rig.position == bare.position
+    }
+  }
 }

@@ -36,3 +36,12 @@ test "it says so if there's no terminal" {
   Terminal.attached = false
   expect main() == 1 and Log.lines.any(line => line.contains("can't use the terminal"))
 }
+
+test "a basket is delivered and weighed, in real time" {
+  run_as_written()
+  Stdin.after(1s, "\r")
+  Stdin.after(2s, "\x1b[B")
+  Stdin.after(6s, " ")
+  Stdin.after(9s, "q")
+  expect main() == 0 and Stdout.out.contains("Not a drop lost!")
+}

@@ -1,4 +1,5 @@
 import math { tau }
+import ./pilot
 import ./units { ticks_per_second }
 
 // A key that's left in force for up to a second and a half.
@@ -174,24 +175,11 @@ test "below an overhang the basket hangs from the lip, and can be hauled back ov
   expect rig.route.pivot() == point(0.0, 0.0) and rig.length.is_near(2.0, 0.001)
 }
 
-// Samples the rope every few centimeters. It may touch rock, but not enter it.
-fn Rig.is_clear_of(self, rocks: [Rock]) -> Bool {
-  points = @route.points() + [@position]
-  for index in 1..points.size {
-    for sample in 0..=40 {
-      place = points[index - 1].mix(points[index], F64(sample) / 40.0)
-      if rocks.any(stone => stone.depth_at(place) > 1e-6) { return false }
-    }
-  }
-
-  true
-}
-
 test "no keys or wind take the basket or the rope into rock" (moves: [(Move, i8); 12]) {
   var rig = released(6.0, 40.0)
   for (move, gust) in moves {
     for _ in 0..move.ticks { _ = rig.tick(move.action, F64(gust) / 8.0, crags) }
-    expect rig.is_clear_of(crags) and rig.slack() > -0.001
+    expect pilot.is_clear_of(rig, crags) and rig.slack() > -0.001
   }
 }
 
