@@ -9,9 +9,24 @@
 ## Rules that must always hold
 1. Delivered and spilled honey add up to the starting load. None appears, and none goes missing.
 2. A helper takes the basket when it's within reach and slow enough, and never otherwise.
-3. Nothing makes the basket swing but gravity, the wind that I can see and the rope's length.
+3. Nothing makes the basket swing but gravity, the wind that I can see and the rope's length. Rock
+   only stops or turns it.
 4. Hauling at the bottom of a swing and paying out at its ends makes it grow, and the opposite
    timing quiets it.
 5. I lose honey only to a bump or to bees.
 6. Neither the basket nor the rope passes through rock.
 7. Every delivery can be made with the three rope keys, without a bump.
+
+## Other rules that a player would notice
+- The rope runs from 2 m to 20 m, and every basket starts at rest on 4 m.
+- A blow of up to 0.5 m/s spills nothing. A harder one spills 100 g times its speed squared. The
+  basket doesn't bounce, and it's the basket's middle that strikes rock.
+- A bee comes every 8 s while the rope moves, and every 2 s while it's still. Each spills 2 g a
+  second, and none leaves.
+- An empty basket ends the delivery, and is weighed at nothing.
+- A gust lasts 3 s and comes on a steady beat. It blows the same everywhere, even behind rock.
+- Paying out stops at 1 m of slack, and hauling stalls while rock holds the basket back.
+- A basket that's hauled up to a lip rides over it and loses its swing.
+- Any cliff can be played at any time. Its best weight is kept until the game is closed, and a basket
+  that's abandoned isn't weighed.
+- The game waits while the terminal is too small, and slows down if the terminal can't keep up.
