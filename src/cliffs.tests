@@ -1,4 +1,5 @@
 import math { tau }
+import ./audit
 import ./delivery { Delivery }
 import ./pilot
 import ./rig { Action, Rig }
@@ -40,8 +41,10 @@ test "any keys on any cliff end with all the honey weighed" (
 ) {
   var attempt = Delivery(all[choice % all.size])
   for (action, ticks) in moves {
-    for _ in 0..ticks / 4 { attempt.tick(action) }
-    expect attempt.cliff.rocks.all(stone => stone.depth_at(attempt.rig.position) < 0.0)
+    for _ in 0..ticks / 4 {
+      attempt.tick(action)
+      expect attempt.cliff.rocks.all(stone => stone.depth_at(attempt.rig.position) < 0.0)
+    }
   }
 
   for _ in 0..110 * units.ticks_per_second { attempt.tick(:brake) }
@@ -62,11 +65,10 @@ test "wild play never takes the basket or the rope into a cliff" (
       action = if move is :hold(held) { held } else { Swing.of(basket).cue(:grow) }
       impact = basket.tick(action, cliff.wind.speed_at(units.to_seconds(ticks)), cliff.rocks)
       expect 0.0 <= impact < 100.0
+      expect audit.is_clear_of(basket, cliff.rocks) and basket.slack() > -0.001
+      expect 1.99 < basket.length < 20.01
       ticks += 1
     }
-
-    expect pilot.is_clear_of(basket, cliff.rocks) and basket.slack() > -0.001
-    expect 1.99 < basket.length < 20.01
   }
 }
 

@@ -3,7 +3,6 @@
 import ./cliffs { Cliff }
 import ./delivery { Delivery }
 import ./rig { Action, Rig }
-import ./rock { Rock }
 import ./swing { Aim, Swing }
 
 pub type Step =
@@ -94,17 +93,4 @@ pub fn fly(cliff: Cliff, plan: [Step], reaction_ticks: Size) -> (Delivery, List<
 
   actions.truncate(delivery.ticks)
   (delivery, actions)
-}
-
-// Samples each straight part of the rope. It may touch rock, but not enter it.
-pub fn is_clear_of(basket: Rig, rocks: [Rock]) -> Bool {
-  points = basket.route.points() + [basket.position]
-  for index in 1..points.size {
-    for sample in 0..=40 {
-      place = points[index - 1].mix(points[index], F64(sample) / 40.0)
-      if rocks.any(stone => stone.depth_at(place) > 1e-6) { return false }
-    }
-  }
-
-  true
 }

@@ -64,15 +64,17 @@ pub fn Rig.is_rope_still(self) -> Bool { @reel_speed.abs() < 0.1 }
 // rock, which is 0 if there was none.
 pub fn Rig.tick(edit self, action: Action, wind: F64, rocks: [Rock]) -> F64 {
   var impact = 0.0
-  for _ in 0..steps_per_tick {
-    @reel(action)
-    if @reel_speed < 0.0 and @free_length() < lip_distance { @ride_over_lip() }
-    impact = max(impact, @advance(@velocity_on_rope(wind), rocks))
+  for _ in 0..steps_per_tick { impact = max(impact, @step(action, wind, rocks)) }
+  impact
+}
 
-    // Hauling stalls while rock holds the basket back.
-    if @slack() < -stretch { @length -= @slack() + stretch }
-  }
+fn Rig.step(edit self, action: Action, wind: F64, rocks: [Rock]) -> F64 {
+  @reel(action)
+  if @reel_speed < 0.0 and @free_length() < lip_distance { @ride_over_lip() }
+  impact = @advance(@velocity_on_rope(wind), rocks)
 
+  // Hauling stalls while rock holds the basket back.
+  if @slack() < -stretch { @length -= @slack() + stretch }
   impact
 }
 

@@ -1,5 +1,9 @@
 import math { tau }
+import random
+import ./audit
+import ./cliffs { Cliff }
 import ./pilot
+import ./swing { Swing }
 import ./units { ticks_per_second }
 
 // A key that's left in force for up to a second and a half.
@@ -175,12 +179,62 @@ test "below an overhang the basket hangs from the lip, and can be hauled back ov
   expect rig.route.pivot() == point(0.0, 0.0) and rig.length.is_near(2.0, 0.001)
 }
 
+// Ticks, and audits each of the tick's steps. Returns how many of them rode over a lip.
+fn Rig.audited_tick(edit self, action: Action, wind: F64, rocks: [Rock]) -> Int {
+  var stepped = copy self, hardest = 0.0, lips = 0
+  for _ in 0..steps_per_tick {
+    before = copy stepped
+    blow = stepped.step(action, wind, rocks)
+    step = audit.Step { before, after: stepped, seconds: step_time }
+    step.check(rocks)
+    hardest = max(hardest, blow)
+    if step.rides_over_lip() { lips += 1 }
+  }
+
+  expect @tick(action, wind, rocks) == hardest
+  expect self == stepped
+  lips
+}
+
 test "no keys or wind take the basket or the rope into rock" (moves: [(Move, i8); 12]) {
   var rig = released(6.0, 40.0)
   for (move, gust) in moves {
-    for _ in 0..move.ticks { _ = rig.tick(move.action, F64(gust) / 8.0, crags) }
-    expect pilot.is_clear_of(rig, crags) and rig.slack() > -0.001
+    for _ in 0..move.ticks { _ = rig.audited_tick(move.action, F64(gust) / 8.0, crags) }
   }
+}
+
+// Plays a real cliff from its start.
+fn audit_play(cliff: Cliff, ticks: Int, action_at: fn(Int, Rig) -> Action) {
+  var rig = released(4.0, 0.0)
+  for tick in 0..ticks {
+    wind = cliff.wind.speed_at(units.to_seconds(tick))
+    _ = rig.audited_tick(action_at(tick, rig), wind, cliff.rocks)
+  }
+}
+
+test "every step passes the audit, down each cliff and back up" {
+  index = each(0..cliffs.count)
+  (_, down) = pilot.fly(cliffs.all[index], pilot.plans[index], reaction_ticks: 8)
+  ticks = down.size + 10 * ticks_per_second
+  audit_play(cliffs.all[index], ticks, (tick, _) => down.get(tick) else :haul)
+}
+
+// Generated moves are mostly short and tame, so this player holds each key for up to 5 s, and
+// spends two moves in five growing the swing.
+fn audit_wild_play(cliff: Cliff, seed: u64) {
+  var rng = random.new(seed), held: Action? = none, until = 200
+  audit_play(cliff, 45 * ticks_per_second, (tick, rig) => {
+    if tick == until {
+      held = Action.all.get(rng.below(5))
+      until += 1 + rng.below(150)
+    }
+
+    held else Swing.of(rig).cue(:grow)
+  })
+}
+
+test "every step of wild play passes the audit" {
+  audit_wild_play(each(cliffs.all), u64(each(0..5)))
 }
 
 test "rock never gives energy to a braked basket" (moves: [Move; 6]) {
@@ -195,4 +249,23 @@ test "rock never gives energy to a braked basket" (moves: [Move; 6]) {
     _ = rig.tick(:brake, 0.0, crags)
     expect rig.energy() <= start + gravity * stretch
   }
+}
+
+// A basket that has been taken around this lip, and hangs still 1 m below it.
+fn hung_from(lip: Point, rocks: [Rock]) -> Rig {
+  var rig = Rig(lip + point(lip.x.sign(), 1.0))
+  rig.route.follow(rig.position, lip + point(0.0, 1.0), rocks)
+  rig.position = lip + point(0.0, 1.0)
+  rig.length = lip.length() + 1.0
+  expect rig.route.pivot() == lip
+  rig
+}
+
+test "a basket that's hauled straight up to a lip rides over it, clear of the rock" {
+  (index, lip) =
+    each((0, point(0.8, 14.0)), (3, point(2.0, 8.0)), (4, point(-2.0, 7.5)), (5, point(1.5, 6.5)))
+  rocks = cliffs.all[index].rocks
+  var rig = hung_from(lip, rocks), lips = 0
+  for _ in 0..ticks_per_second { lips += rig.audited_tick(:haul, 0.0, rocks) }
+  expect lips == 1 and rig.position.y < lip.y - 0.5
 }
