@@ -46,7 +46,8 @@ pub fn is_clear_of(basket: Rig, rocks: [Rock]) -> Bool {
   is_open(basket.route.points() + [basket.position], rocks)
 }
 
-pub data Step { before: Rig, after: Rig, seconds: F64 }
+// `reel_speed` is how fast the gatherer let out rope, and `blow` is what the step reported.
+pub data Step { before: Rig, after: Rig, seconds: F64, wind: F64, reel_speed: F64, blow: F64 }
 
 // That's the only time when the basket goes much farther than its speed takes it.
 pub fn Step.rides_over_lip(self) -> Bool {
@@ -56,12 +57,17 @@ pub fn Step.rides_over_lip(self) -> Bool {
 
 pub fn Step.check(self, rocks: [Rock]) {
   @check_rope(rocks)
-  if @rides_over_lip() {
-    expect is_open([@before.position, @before.route.pivot(), @after.position], rocks)
-  } else {
-    expect is_open([@before.position, @after.position], rocks)
-  }
+  if @rides_over_lip() { return @check_ride(rocks) }
+  expect is_open([@before.position, @after.position], rocks)
+  if not @is_free_flight() { @check_touch(rocks) }
+
+  // The rope runs as it's reeled, and slips only when it's stretched.
+  slip = @after.length - @reeled_length()
+  expect @reel_speed.abs() <= 2.0
+  expect slip == 0.0 or (slip > 0.0 and @after.slack() < -0.0004)
 }
+
+fn Step.reeled_length(self) -> F64 { @before.length + @reel_speed * @seconds }
 
 // The rope runs from the gatherer by corners of rock, and there's enough of it to reach.
 fn Step.check_rope(self, rocks: [Rock]) {
@@ -76,4 +82,57 @@ fn Step.check_rope(self, rocks: [Rock]) {
   expect needed < @after.length + 0.001
   expect (@after.length - needed).is_near(@after.slack(), 1e-9)
   expect 1.99 < @after.length < 20.01
+}
+
+// Only a basket that's hauled right up to a lip rides over it. It goes by the corner, and is left
+// with no more than a step's worth of gravity and wind.
+fn Step.check_ride(self, rocks: [Rock]) {
+  lip = @before.route.pivot()
+  expect @reel_speed < 0.0 and @blow == 0.0
+  expect (@before.position - lip).length() < 0.16 and (@after.position - lip).length() < 0.16
+  expect is_open([@before.position, lip, @after.position], rocks)
+  expect @after.velocity.length() < 12.5 * @seconds and @after.slack().abs() < 0.001
+}
+
+// What gravity and the air alone would make of the basket's velocity.
+fn Step.falling_velocity(self) -> Point {
+  air = point(@wind, 0.0) - @before.velocity
+  @before.velocity + (point(0.0, 9.8) + air * (0.01 * air.length())) * @seconds
+}
+
+// Whether the step is explained by gravity, the air and a pull along the rope, which has to be
+// taut.
+fn Step.is_free_flight(self) -> Bool {
+  moved = @after.position - @before.position
+  rope = @after.position - @before.route.pivot()
+  is_taut = (@before.route.length() + rope.length()).is_near(@reeled_length(), 1e-9)
+  rest = @after.velocity - @falling_velocity()
+  pull = if is_taut { rope.normalize_or_zero() * -rest.length() } else { point(0.0, 0.0) }
+  (rest - pull).length() < 1e-9
+    and (moved - @after.velocity * @seconds).length() < 1e-12
+    and @blow == 0.0
+}
+
+// Anything else has to be the work of rock that's right there, and rock adds no speed.
+fn Step.check_touch(self, rocks: [Rock]) {
+  taken_in = max(-@before.slack() / @seconds - @reel_speed, 0.0)
+  fastest = @falling_velocity().length() + taken_in + 1e-9
+  expect @after.velocity.length() <= fastest
+  expect (@after.position - @before.position).length() <= fastest * @seconds
+  expect not faces_near(@after.position, rocks, fastest * @seconds).is_empty()
+}
+
+// The inward normals of the faces that are within `margin` of a basket, which keeps 2 cm from rock.
+fn faces_near(place: Point, rocks: [Rock], margin: F64) -> List<Point> {
+  var normals = List<Point>()
+  for stone in rocks {
+    gaps = List.filled_by(stone.corners.size, index => -depth_behind(stone, index, place) - 0.02)
+    if gaps.any(gap => gap > margin) { continue }
+    for index, gap in gaps {
+      edge = stone.corners[(index + 1) % gaps.size] - stone.corners[index]
+      if gap >= -margin { normals.push(point(-edge.y, edge.x) / edge.length()) }
+    }
+  }
+
+  normals
 }

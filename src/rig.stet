@@ -79,6 +79,9 @@ fn Rig.step(edit self, action: Action, wind: F64, rocks: [Rock]) -> F64 {
 }
 
 fn Rig.reel(edit self, action: Action) {
+  // A key works the rope, and never touches the basket.
+  claim identical(self, Rig { ..old self, length: @length, reel_speed: @reel_speed })
+
   spare = max(min(longest_rope - @length, most_slack - @slack()), 0.0)
   wanted = action.speed.clamp(min(shortest_rope - @length, 0.0) * easing, spare * easing)
   most = reel_acceleration * step_time
@@ -89,6 +92,9 @@ fn Rig.reel(edit self, action: Action) {
 // The rope can't pull the basket through the corner that it's bent over, so the basket scrapes
 // around it, and loses its swing.
 fn Rig.ride_over_lip(edit self) {
+  // A lip never throws the basket.
+  claim identical(self, old self) or @velocity == point(0.0, 0.0)
+
   @position = @route.lift_over_corner() else return
   @velocity = point(0.0, 0.0)
   @length -= @slack()

@@ -185,7 +185,8 @@ fn Rig.audited_tick(edit self, action: Action, wind: F64, rocks: [Rock]) -> Int 
   for _ in 0..steps_per_tick {
     before = copy stepped
     blow = stepped.step(action, wind, rocks)
-    step = audit.Step { before, after: stepped, seconds: step_time }
+    reel_speed = stepped.reel_speed
+    step = audit.Step { before, after: stepped, seconds: step_time, wind, reel_speed, blow }
     step.check(rocks)
     hardest = max(hardest, blow)
     if step.rides_over_lip() { lips += 1 }
@@ -261,11 +262,14 @@ fn hung_from(lip: Point, rocks: [Rock]) -> Rig {
   rig
 }
 
-test "a basket that's hauled straight up to a lip rides over it, clear of the rock" {
+test "a basket that's hauled straight up to a lip rides over it, and loses its swing" {
   (index, lip) =
     each((0, point(0.8, 14.0)), (3, point(2.0, 8.0)), (4, point(-2.0, 7.5)), (5, point(1.5, 6.5)))
   rocks = cliffs.all[index].rocks
   var rig = hung_from(lip, rocks), lips = 0
   for _ in 0..ticks_per_second { lips += rig.audited_tick(:haul, 0.0, rocks) }
   expect lips == 1 and rig.position.y < lip.y - 0.5
+
+  // All the swing that it has now came from hanging off to one side.
+  expect rig.velocity.cross(rig.position) * lip.x < 0.0
 }
