@@ -61,6 +61,9 @@ pub fn Step.check(self, rocks: [Rock]) {
   expect is_open([@before.position, @after.position], rocks)
   if not @is_free_flight() { @check_touch(rocks) }
 
+  // A basket that ends up against a face can't have hit it harder than the step reported.
+  expect max(@blow, 0.0) >= @speed_into_faces(rocks, 1e-9) - 1e-9
+
   // The rope runs as it's reeled, and slips only when it's stretched.
   slip = @after.length - @reeled_length()
   expect @reel_speed.abs() <= 2.0
@@ -120,6 +123,17 @@ fn Step.check_touch(self, rocks: [Rock]) {
   expect @after.velocity.length() <= fastest
   expect (@after.position - @before.position).length() <= fastest * @seconds
   expect not faces_near(@after.position, rocks, fastest * @seconds).is_empty()
+  expect @blow <= @speed_into_faces(rocks, fastest * @seconds) + 1e-9
+}
+
+// The fastest that the basket was closing on any face that it ends up within `margin` of.
+fn Step.speed_into_faces(self, rocks: [Rock], margin: F64) -> F64 {
+  var speed = 0.0
+  for inward in faces_near(@after.position, rocks, margin) {
+    speed = max(speed, @before.velocity.dot(inward))
+  }
+
+  speed
 }
 
 // The inward normals of the faces that are within `margin` of a basket, which keeps 2 cm from rock.

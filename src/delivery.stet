@@ -59,7 +59,39 @@ pub fn Delivery.wind_speed(self) -> F64 { @cliff.wind.speed_at(@seconds()) }
 
 pub fn Delivery.verdict(self) -> Verdict { @cliff.helper.judge(@rig.position, @rig.velocity) }
 
+// What the physics makes of the next tick, given only the key, the wind that's shown and the rock.
+// It returns the rig and its hardest blow.
+fn Delivery.physics(self, action: Action) -> (Rig, F64) {
+  var moved = @rig
+  blow = moved.tick(action, @wind_speed(), @cliff.rocks)
+  (moved, blow)
+}
+
+// A blow spills 100 g times its speed squared, or all that's left.
+spec fn is_spill(grams: Int, speed: F64, carried: Int) -> Bool {
+  (100.0 * speed * speed).round().to_int(0, 1_000_000_000) is some(due)
+    and grams == min(due, carried)
+}
+
 pub fn Delivery.tick(edit self, action: Action) {
+  spec was = old self
+  spec is_running = was.status is :under_way
+  spec physics = was.physics(action)
+
+  // Nothing but the physics moves the basket.
+  claim if is_running { identical(@rig, physics.0) and @ticks == was.ticks + 1 }
+  claim identical(@cliff, was.cliff)
+
+  // Every blow of more than 0.5 m/s is a bump, and nothing else is.
+  claim if is_running and physics.1 > 0.5 {
+    @bumps.last() is some(bump)
+      and identical(@bumps, was.bumps + [bump])
+      and identical((bump.place, bump.tick, bump.speed), (@rig.position, @ticks, physics.1))
+      and is_spill(bump.grams, bump.speed, was.honey.carried)
+  } else {
+    identical(@bumps, was.bumps)
+  }
+
   // The helper never lets a basket go by that they could take, and an empty one ends the delivery.
   claim if @status is :under_way {
     @honey.carried > 0

@@ -42,6 +42,15 @@ test "a basket that's dropped at the helper's feet is delivered short" {
   expect delivery.honey.delivered == 4600 and delivery.honey.spilled() == 400
 }
 
+test "a blow of just under 0.5 m/s spills nothing, and one of just over does" {
+  // The rope gathers speed at 8 m/s², and the basket stops 2 cm short of the floor.
+  (speed, grams) = each((0.45, 0), (0.55, 30), (1.0, 100), (1.4, 196))
+  var delivery = Delivery(with_floor_at(4.02 + speed * speed / 16.0))
+  delivery.hold(:pay_out, 1)
+  expect delivery.bumps.size == min(grams, 1)
+  expect (delivery.honey.spilled() - grams).abs() <= grams / 10
+}
+
 test "enough bumps empty the basket" {
   var delivery = Delivery(with_floor_at(5.0))
   for _ in 0..13 {

@@ -153,6 +153,27 @@ test "a wall stops a swing, with a blow at the swing's speed" {
   expect rig.position.x > 0.0 and rig.velocity.length() < 0.1
 }
 
+test "a basket that skids into a wedge takes the blow from its second face" {
+  wall = Rock([(1.0, 5.0), (3.0, 5.0), (3.0, 9.0), (1.0, 9.0)])
+  rocks = each([floor, wall], [wall, floor])
+  var rig = Rig { position: point(0.97, 7.98), velocity: point(3.0, 0.0), length: 9.0 }
+  var audited = copy rig
+  _ = audited.audited_tick(:brake, 0.0, rocks)
+
+  [blow] = rig.blows(:brake, 1, rocks) else panic("there wasn't one blow")
+  expect blow.is_near(3.0, 0.05)
+  expect (rig.position - point(0.98, 7.98)).length() < 1e-6 and rig.velocity.length() == 0.0
+}
+
+test "a basket doesn't bounce, and skids to a stop" {
+  var rig = Rig { position: point(-2.0, 7.9), velocity: point(4.0, 2.0), length: 9.0 }
+  _ = rig.blows(:brake, 2, [floor])
+  expect rig.position.y.is_near(7.98, 1e-6) and rig.velocity.length() == 0.0
+
+  // It lands at 2.36 m/s after 0.15 m. Friction of 0.6 leaves it 2.58 m/s, which lasts for 0.57 m.
+  expect rig.position.x.is_near(-2.0 + 0.15 + 0.57, 0.03)
+}
+
 test "the brake holds a basket that hangs against a steep face" {
   slope = Rock([(-1.0, 2.0), (2.0, 9.0), (-1.0, 9.0)])
   var rig = released(6.0, 12.0)
