@@ -21,8 +21,8 @@
 - The rope runs from 2 m to 20 m, and every basket starts at rest on 4 m.
 - A blow of up to 0.5 m/s spills nothing. A harder one spills 100 g times its speed squared. The
   basket doesn't bounce, and it's the basket's middle that strikes rock.
-- A bee comes every 8 s while the rope moves, and every 2 s while it's still. Each spills 2 g a
-  second, and none leaves.
+- A bee comes every 8 s while the rope moves, and every 2 s while it's still, as it is when a haul
+  has stalled. Each spills 2 g a second, and none leaves.
 - An empty basket ends the delivery, and is weighed at nothing.
 - A gust lasts 3 s and comes on a steady beat. It blows the same everywhere, even behind rock.
 - Paying out stops at 1 m of slack, and hauling stalls while rock holds the basket back.

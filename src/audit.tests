@@ -57,6 +57,7 @@ pub fn Step.rides_over_lip(self) -> Bool {
 
 pub fn Step.check(self, rocks: [Rock]) {
   @check_rope(rocks)
+  expect @after.is_rope_still() == ((@after.length - @before.length).abs() / @seconds < 0.1)
   if @rides_over_lip() { return @check_ride(rocks) }
   expect is_open([@before.position, @after.position], rocks)
   if not @is_free_flight() { @check_touch(rocks) }

@@ -1,3 +1,4 @@
+import ./cliffs
 import ./helper { Helper }
 import ./rock { Rock }
 import ./units { ticks_per_second }
@@ -78,6 +79,23 @@ test "bees empty a basket that's left hanging, whichever key was pressed last" {
   var delivery = Delivery(open_air)
   delivery.hold(each(Action.all), 110)
   expect delivery.status is :emptied and delivery.honey.spilled_by_bees == 5000
+}
+
+test "a haul that has stalled counts as waiting" {
+  // These keys snag the basket under the needle's eye.
+  var delivery = Delivery(cliffs.all[2])
+  delivery.hold(:brake, 3)
+  delivery.hold(:pay_out, 5)
+  delivery.hold(:brake, 3)
+  delivery.hold(:haul, 5)
+
+  snagged = copy delivery
+  delivery.hold(:haul, 8)
+  expect delivery.status is :under_way and delivery.rig.length.is_near(snagged.rig.length, 1e-6)
+  expect delivery.swarm.count() == snagged.swarm.count() + 4
+
+  delivery.hold(:pay_out, 1)
+  expect delivery.rig.position.y > snagged.rig.position.y + 1.0
 }
 
 test grams_spilled_at {

@@ -47,7 +47,9 @@ pub type Rig {
   // All the rope that's out, including any slack.
   pub readonly length: F64,
   pub readonly route: Route = Route(),
+  // How fast the gatherer works the rope, and how fast it really runs. They differ in a stall.
   reel_speed: F64 = 0.0,
+  run_speed: F64 = 0.0,
 }
 
 // A basket that's at rest at `position`, on a taut rope.
@@ -58,7 +60,7 @@ pub fn Rig.free_length(self) -> F64 { @length - @route.length() }
 
 pub fn Rig.slack(self) -> F64 { @free_length() - (@position - @route.pivot()).length() }
 
-pub fn Rig.is_rope_still(self) -> Bool { @reel_speed.abs() < 0.1 }
+pub fn Rig.is_rope_still(self) -> Bool { @run_speed.abs() < 0.1 }
 
 // `wind` is the air's speed to the right. Returns the speed of the tick's hardest blow against
 // rock, which is 0 if there was none.
@@ -69,12 +71,14 @@ pub fn Rig.tick(edit self, action: Action, wind: F64, rocks: [Rock]) -> F64 {
 }
 
 fn Rig.step(edit self, action: Action, wind: F64, rocks: [Rock]) -> F64 {
+  length_before = @length
   @reel(action)
   if @reel_speed < 0.0 and @free_length() < lip_distance { @ride_over_lip() }
   impact = @advance(@velocity_on_rope(wind), rocks)
 
   // Hauling stalls while rock holds the basket back.
   if @slack() < -stretch { @length -= @slack() + stretch }
+  @run_speed = (@length - length_before) / step_time
   impact
 }
 
