@@ -7,7 +7,7 @@ const waiting_scent = 4
 
 const grams_per_bee_second = 2
 
-pub type Swarm { scent: Size = 0 }
+pub type Swarm { pub readonly scent: Size = 0 }
 
 pub fn Swarm.new() -> Swarm { Swarm {} }
 

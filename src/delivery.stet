@@ -47,6 +47,12 @@ pub type Delivery {
   // Nothing is blamed on bees until one has come.
   claim if @swarm.count() == 0 { @honey.spilled_by_bees == 0 }
 
+  // Bees come no faster than one in 2 s, and no slower than one in 8 s.
+  claim @ticks <= @swarm.scent <= 4 * @ticks and @swarm.count() == @swarm.scent / 240
+
+  // They never rush the player: it takes them over 99 s to empty a basket.
+  claim 2 * @honey.spilled_by_bees <= (@ticks / 30) * (@ticks / 30 + 1)
+
   // The path has the start and every tick since, and ends at the basket.
   claim @path.size == @ticks + 1 and @ticks >= 0 and identical(@path[@ticks].place, @rig.position)
 
@@ -90,6 +96,23 @@ pub fn Delivery.tick(edit self, action: Action) {
       and is_spill(bump.grams, bump.speed, was.honey.carried)
   } else {
     identical(@bumps, was.bumps)
+  }
+
+  // Bees come four times as fast while the rope is still, and each spills 2 g every second.
+  claim if is_running {
+    @swarm.scent == was.swarm.scent + if @rig.is_rope_still() { 4 } else { 1 }
+  }
+
+  claim @honey.spilled_by_bees
+    == if is_running and @ticks % 30 == 0 {
+      min(was.honey.spilled_by_bees + 2 * @swarm.count(), 5000 - @honey.spilled_by_bumps)
+    } else {
+      was.honey.spilled_by_bees
+    }
+
+  // The path keeps each place and key, and its past never changes.
+  claim if is_running {
+    identical(@path, was.path + [Waypoint { place: @rig.position, action }])
   }
 
   // The helper never lets a basket go by that they could take, and an empty one ends the delivery.

@@ -30,6 +30,11 @@ pub fn Helper.judge(self, position: Point, velocity: Point) -> Verdict {
   if not is_near { :too_far } else if velocity.length() <= safe_speed { :taken } else { :too_fast }
 }
 
+test "a helper holds out their hands on the side that they face" {
+  expect Helper { feet: point(2.0, 9.0), facing: :left }.hands() == point(1.25, 7.5)
+  expect Helper { feet: point(2.0, 9.0), facing: :right }.hands() == point(2.75, 7.5)
+}
+
 test "both limits count, and a basket that's right on them is taken" {
   helper = Helper { feet: point(0.75, 11.5), facing: :left }
   expect helper.hands() == point(0.0, 10.0)
