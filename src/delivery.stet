@@ -50,7 +50,7 @@ pub type Delivery {
   // Bees come no faster than one in 2 s, and no slower than one in 8 s.
   claim @ticks <= @swarm.scent <= 4 * @ticks and @swarm.count() == @swarm.scent / 240
 
-  // They never rush the player: it takes them over 99 s to empty a basket.
+  // They never rush the player: it takes them at least 100 s to spill a whole load.
   claim 2 * @honey.spilled_by_bees <= (@ticks / 30) * (@ticks / 30 + 1)
 
   // The path has the start and every tick since, and ends at the basket.

@@ -18,6 +18,14 @@ pub type Game {
   // The heaviest delivery on each cliff, or none if no basket has been weighed there.
   pub readonly best: [Grams?; cliffs.count] = [none; cliffs.count],
 }
+  // A weight is kept for the cliff that it was played on.
+  claim identical(@delivery.cliff, cliffs.all[@cliff])
+
+  // A delivery is weighed as soon as it's over, and not before.
+  claim (@stage is :weighing(_)) == (@delivery.status is not :under_way)
+
+  // Nothing but a weighing changes a best weight.
+  claim every method except [tick] { @best == old @best }
 
 pub fn Game.new() -> Game { Game {} }
 
@@ -25,6 +33,8 @@ pub fn Game.total(self) -> Int { @best.sum(grams => grams else 0) }
 
 // Leaves any basket that's on its way, which is never weighed, and hangs a full one on this cliff.
 fn Game.set_up(edit self, cliff: CliffNumber, stage: Stage) {
+  proved require stage is :choosing | :paused
+
   self = Game { stage, cliff, delivery: Delivery(cliffs.all[cliff]), best: @best }
 }
 
@@ -52,6 +62,24 @@ pub fn Game.pause(edit self) {
 pub fn Game.tick(edit self) {
   // A worse try never costs the player a better one.
   claim every index in 0..cliffs.count { (@best[index] else 0) >= ((old @best)[index] else 0) }
+
+  // A weighing keeps the heavier of this basket and the best so far, on this cliff alone.
+  spec was_lowering = old @stage is :lowering
+  claim @cliff == old @cliff
+  claim every index in 0..cliffs.count {
+    if was_lowering and @stage is :weighing(_) and index == @cliff {
+      @best[index] == some(max((old @best)[index] else 0, @delivery.honey.delivered))
+    } else {
+      @best[index] == (old @best)[index]
+    }
+  }
+
+  // The basket moves only while it's being lowered, and then by one tick of the last key.
+  claim if was_lowering {
+    @delivery.ticks == (old @delivery).ticks + 1 and @delivery.path.last()?.action == old @action
+  } else {
+    identical(@delivery, old @delivery) and not @stage is :lowering
+  }
 
   match @stage {
     :choosing | :paused => {}

@@ -77,6 +77,31 @@ test "a retry hangs a full basket, and a worse one leaves the best weight alone"
   expect player.screen().contains("Straight down     5.000")
 }
 
+test "an emptied basket is weighed at nothing" {
+  var player = Player()
+  player.press(enter + " ")
+  while player.game.stage is :lowering { player.game.tick() }
+  expect player.screen().contains("Delivered      0.000 kg")
+  expect player.screen().contains("Nothing left to weigh")
+  player.press(escape)
+  expect player.game.best[0] == 0 and player.screen().contains("Straight down     0.000")
+  expect player.screen().contains("The far ledge         -")
+}
+
+test "a day of empty baskets ends with no praise" {
+  var player = Player()
+  player.press(enter)
+  for _ in cliffs.all {
+    player.press(up)
+    while player.game.stage is :lowering { player.game.tick() }
+    player.press(enter)
+  }
+
+  expect player.game.stage is :choosing and player.screen().contains("The day's baskets")
+  expect player.screen().contains("Delivered      0.000 kg")
+  expect player.screen().contains("out of        30.000 kg")
+}
+
 test "a basket that's abandoned isn't weighed" {
   var player = Player()
   player.press(enter + down, 30)
