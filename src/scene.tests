@@ -1,5 +1,8 @@
 import extra/tui { Frame }
 import ./cliffs
+import ./ink
+import ./pilot
+import ./rig { Action }
 
 fn drawn(delivery: Delivery) -> Frame {
   var frame = Frame.new((56, 23))
@@ -62,4 +65,136 @@ test "the gorge's wall reaches the edge of a very wide or tall picture" {
   var frame = Frame.new((columns, rows))
   of(Delivery(cliffs.all[0]), columns, rows).draw(edit frame)
   expect frame.text().lines().all(line => line.starts_with("█") or line.starts_with("▀"))
+}
+
+fn seen(delivery: Delivery) -> List<ink.Spot> { ink.of(of(delivery, ink.columns, ink.rows)) }
+
+fn held(cliff: Size, action: Action, ticks: Int) -> Delivery {
+  var delivery = Delivery(cliffs.all[cliff])
+  for _ in 0..ticks { delivery.tick(action) }
+  delivery
+}
+
+// The pilot's delivery, at every so many ticks.
+fn moments(cliff: Size, every_ticks: Int) -> List<Delivery> {
+  (_, actions) = pilot.fly(cliffs.all[cliff], pilot.plans[cliff], reaction_ticks: 8)
+  var delivery = Delivery(cliffs.all[cliff]), all = List<Delivery>()
+  for action in actions {
+    delivery.tick(action)
+    if delivery.ticks % every_ticks == 0 { all.push(delivery) }
+  }
+
+  all
+}
+
+test "streaks drift with the wind, at its speed" {
+  var delivery = held(each(0..cliffs.count), :brake, each(35, 43, 51)), blown = 0.0
+  before = ink.places(seen(delivery), :dot, palette.wind)
+  for _ in 0..4 {
+    blown += delivery.wind_speed() / 30.0
+    delivery.tick(:brake)
+  }
+
+  // Find the sideways shift that lays the most dots of one picture on the other's.
+  after = ink.places(seen(delivery), :dot, palette.wind)
+  shifts = List.filled_by(49, dots => F64(dots - 24) / 8.0)
+  best = shifts.max_by(shift => {
+    before.count(place => ink.is_near_any(place + point(shift, 0.0), after, 0.01))
+  })
+
+  expect best is some(shift) and shift.is_near(blown, 0.2) and blown.abs() > 0.5
+}
+
+test "streaks are longer in a faster wind" {
+  rising = ink.places(seen(held(1, :brake, 15)), :dot, palette.wind)
+  expect ink.places(seen(held(1, :brake, 45)), :dot, palette.wind).size > 2 * rising.size
+}
+
+test "the helper's ring goes all the way around, 1.25 m from their hands" {
+  delivery = held(each(0..cliffs.count), :brake, 0)
+  hands = delivery.cliff.helper.hands()
+  ring = ink.places(seen(delivery), :dot, palette.good)
+  expect ring.all(place => (place - hands).length().is_near(1.25, ink.dot_radius))
+
+  // The helper's own body hides some of it.
+  expect ring.size >= 11 and (ink.middle(ring) - hands).length() < 0.5
+}
+
+test "the ring is red while the basket is inside it and too fast" {
+  (ticks, is_red) = each((100, false), (130, true))
+  spots = seen(held(0, :pay_out, ticks))
+  expect ink.places(spots, :dot, palette.bad).is_empty() == not is_red
+  expect ink.places(spots, :dot, palette.good).is_empty() == is_red
+}
+
+test "the dots are where the basket would go in the next 1.5 s if the rope were braked" {
+  var most_shown = 0
+  for delivery in moments(each(1, 4), 170) {
+    var braked = copy delivery, ahead = List<Point>()
+    for tick in 1..=45 {
+      braked.tick(:brake)
+      if tick % 5 == 0 { ahead.push(braked.rig.position) }
+    }
+
+    dots = ink.places(seen(delivery), :dot, palette.faint)
+    expect dots.all(dot => ink.is_near_any(dot, ahead, ink.dot_radius))
+    most_shown = max(most_shown, dots.size)
+  }
+
+  expect most_shown >= 7
+}
+
+test "the whole rope is drawn, over each lip, and nowhere else" {
+  var most_lips = 0
+  for delivery in moments(each(3, 4, 5), 150) {
+    basket = delivery.rig
+    way = basket.route.points() + [basket.position]
+    most_lips = max(most_lips, way.size - 2)
+    dots = ink.places(seen(delivery), :dot, palette.rope)
+    margin = ink.dot_radius + basket.slack().abs()
+
+    // Above the pole's tip is the rope in the gatherer's hands.
+    var stray = dots.filter(dot => dot.y > 0.125)
+    for index in 1..way.size {
+      stray.retain(dot => ink.distance_to_line(dot, way[index - 1], way[index]) > margin)
+      for sample in 0..=20 {
+        place = way[index - 1].mix(way[index], F64(sample) / 20.0)
+        is_behind_basket = (place - basket.position).length() < 1.5
+        expect is_behind_basket or ink.is_near_any(place, dots, margin + ink.dot_radius)
+      }
+    }
+
+    expect stray.is_empty()
+  }
+
+  expect most_lips > 0
+}
+
+test "the basket is drawn where it is" {
+  for delivery in moments(each(1, 4), 170) {
+    wicker = ink.places(seen(delivery), :pixel, palette.wicker)
+    expect (ink.middle(wicker) - delivery.rig.position).length() < 0.4
+  }
+}
+
+test "the rock that's drawn is the rock that's there, and the helper stands on it" {
+  delivery = held(each(0..cliffs.count), :brake, 0)
+  spots = seen(delivery)
+  stone = [palette.lit_rock, palette.grass] + palette.rock_layers[..]
+  air = List.filled_by(ink.rows, row => palette.sky(F64(row) / F64(ink.rows))) + [palette.mountain]
+  for spot in spots {
+    is_in_rock = delivery.cliff.rocks.any(rock => rock.depth_at(spot.place) >= 0.0)
+    expect not (if is_in_rock { air.has(spot.color) } else { stone.has(spot.color) })
+  }
+
+  shirt = ink.middle(ink.places(spots, :pixel, :rgb(225, 75, 85)))
+  expect (shirt - delivery.cliff.helper.feet - point(0.0, -1.1)).length() < 0.4
+}
+
+test "the heap of comb shrinks as honey is spilled" {
+  (spilled, lumps) = each((0, 3), (2000, 2), (4999, 1), (5000, 0))
+  var picture = Picture(8, 4, point(0.0, 0.0), point(4.0, 4.0)), load = Honey()
+  _ = load.spill_by_bump(spilled)
+  draw_basket(edit picture, point(2.0, 2.0), load)
+  expect ink.places(ink.of(picture), :pixel, palette.honey).size == lumps
 }
