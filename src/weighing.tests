@@ -1,5 +1,7 @@
 import extra/tui { Frame }
 import ./cliffs
+import ./delivery { Waypoint }
+import ./ink
 import ./pilot
 
 // The first delivery, paid out until it thumps down on the helper's ledge and then hauled back.
@@ -12,9 +14,20 @@ fn bumped() -> Delivery {
   delivery
 }
 
-fn panel_for(delivery: Delivery) -> Text {
+// The first delivery, after a wait that lets the bees at it.
+fn delayed(seconds: Int) -> Delivery {
+  var delivery = Delivery(cliffs.all[0])
+  for _ in 0..seconds * units.ticks_per_second { delivery.tick(:brake) }
+  while delivery.status is :under_way {
+    delivery.tick(if delivery.rig.length < 12.0 { :pay_out } else { :brake })
+  }
+
+  delivery
+}
+
+fn panel_for(delivery: Delivery, seconds: F64 = 5.0) -> Frame {
   var session = ui.Session.new((23, 20))
-  session.render((edit provider) => with ui.View = edit provider { show(delivery, 5.0) }).text()
+  session.render((edit provider) => with ui.View = edit provider { show(delivery, seconds) })
 }
 
 fn grams_beside(name: Str, shown: Str) -> Int {
@@ -23,17 +36,11 @@ fn grams_beside(name: Str, shown: Str) -> Int {
   line[14..].replace(".", "").replace("kg", "").trim().to_int() else panic("it isn't a weight")
 }
 
-fn drawn(picture: Picture) -> Frame {
-  var frame = Frame.new((picture.columns, picture.rows))
-  picture.draw(edit frame)
-  frame
-}
-
 test "the weights on the screen add up to the load" {
   (clean, _) = pilot.fly(cliffs.all[5], pilot.plans[5], reaction_ticks: 8)
   (emptied, _) = pilot.fly(cliffs.all[3], [:pay_out_to(20.0)], reaction_ticks: 8)
   delivery = each(clean, emptied, bumped())
-  shown = panel_for(delivery)
+  shown = panel_for(delivery).text()
   expect grams_beside("Delivered", shown) == delivery.honey.delivered
   expect grams_beside("Delivered", shown) + grams_beside("Spilled", shown) == 5000
   expect grams_beside("bump", shown) == delivery.bumps.sum(bump => bump.grams)
@@ -42,20 +49,116 @@ test "the weights on the screen add up to the load" {
 }
 
 test "the trace marks a bump" {
-  expect drawn(trace_picture(bumped(), 55, 23)).text().count("X") == 1
+  expect ink.frame_of(trace_picture(bumped(), 55, 23)).text().count("X") == 1
 }
 
 test "the trace crosses every row that the basket did, in the color of its last pass" {
   (straight, _) = pilot.fly(cliffs.all[0], pilot.plans[0], reaction_ticks: 8)
   (delivery, action) = each((straight, Action.pay_out), (bumped(), Action.haul))
-  rows = drawn(trace_picture(delivery, 55, 23)).runs()
+  rows = ink.frame_of(trace_picture(delivery, 55, 23)).runs()
   for row in 7..13 {
     expect rows[row].any(run => run.style.color == gauges.action_color(action))
   }
 }
 
 test "the needle starts at zero, and settles on the weight" {
-  expect drawn(dial(5000, 0.0, 23, 6)).text() == drawn(dial(0, 9.0, 23, 6)).text()
-  expect drawn(dial(5000, 9.0, 23, 6)).text() != drawn(dial(4000, 9.0, 23, 6)).text()
+  expect ink.frame_of(dial(5000, 0.0, 23, 6)).text() == ink.frame_of(dial(0, 9.0, 23, 6)).text()
+  expect ink.frame_of(dial(5000, 9.0, 23, 6)).text() != ink.frame_of(dial(4000, 9.0, 23, 6)).text()
   expect needle_direction(2500.0).x.is_near(0.0, 1e-9)
+}
+
+test "the trace follows the basket's whole path, in the color of each key, and goes nowhere else" {
+  index = each(0..cliffs.count)
+  (delivery, _) = pilot.fly(cliffs.all[index], pilot.plans[index], reaction_ticks: 8)
+  path = delivery.path
+  spots = ink.of(trace_picture(delivery, ink.columns, ink.rows))
+  var trace = List<Point>()
+  for action in Action.all {
+    dots = ink.places(spots, :dot, gauges.action_color(action)).filter(dot => dot.y > 0.125)
+    for dot in dots {
+      expect any_move(
+        path,
+        action,
+        (from, to) => ink.distance_to_line(dot, from, to) <= ink.dot_radius,
+      )
+    }
+
+    trace.append(dots)
+  }
+
+  // A later pass in another color takes over a whole cell, and the two sprites cover the end.
+  for waypoint in path {
+    is_covered = (waypoint.place - delivery.cliff.helper.hands()).length() < 2.5
+    expect is_covered or ink.is_near_any(waypoint.place, trace, 0.55)
+  }
+
+  expect (ink.middle(ink.places(spots, :pixel, palette.wicker)) - delivery.rig.position).length()
+    < 0.4
+}
+
+// Whether `is_match` holds for any tick's move that was made with this action.
+fn any_move(path: [Waypoint], action: Action, is_match: fn(Point, Point) -> Bool) -> Bool {
+  for index, waypoint in path {
+    if waypoint.action == action and is_match(path[max(index - 1, 0)].place, waypoint.place) {
+      return true
+    }
+  }
+
+  false
+}
+
+test "each key has a color of its own" {
+  expect Action.all.map(gauges.action_color).group_by(color => "{color}").size == 3
+}
+
+test "a bump is marked where it happened" {
+  delivery = bumped()
+  spots = ink.of(trace_picture(delivery, ink.columns, ink.rows))
+  [mark] = ink.places(spots, :letter('X'), palette.bad) else panic("there wasn't one mark")
+  expect (mark - delivery.bumps[0].place).length() < 0.3
+}
+
+// The weight that a place on the dial stands for. Its scale runs from 14.4° to 165.6°.
+fn grams_toward(place: Point) -> F64 {
+  ((-place.y).atan2(-place.x).to_degrees() - 14.4) / 151.2 * 5000.0
+}
+
+test "the panel's needle points at what was delivered, and its numbers are kilograms" {
+  (wait, least, most) = each((0, 5000, 5000), (40, 3500, 4300), (75, 1000, 2200), (110, 0, 0))
+  delivery = delayed(wait)
+  expect least <= delivery.honey.delivered <= most
+
+  // By this time the screen has stopped redrawing, so the needle has to be at rest.
+  spots = ink.in_frame(panel_for(delivery, settling_seconds), dial(0, 0.0, 23, 6))
+  needle = ink.places(spots, :dot, palette.honey)
+  tip = needle.max_by(dot => dot.length()) else panic("there's no needle")
+  expect grams_toward(tip).is_near(F64(delivery.honey.delivered), 100.0)
+
+  for kilogram, digit in "012345".char_list() {
+    [number] = ink.places(spots, :letter(digit), palette.rope) else panic("there's no {digit}")
+    expect grams_toward(number).is_near(F64(kilogram * 1000), 200.0)
+  }
+}
+
+test "the panel counts the bumps, the bees and the seconds" {
+  delivery = bumped()
+  shown = panel_for(delivery).text()
+  expect shown.contains("by 1 bump ") and shown.contains("by 48 bees")
+  expect shown.contains("Its path, in 106.0 s")
+  expect panel_for(delayed(40)).text().contains("by 0 bumps")
+}
+
+fn remark_on(grams: Int) -> Text {
+  var load = Honey()
+  _ = load.spill_by_bump(5000 - grams)
+  load.hand_over()
+  "{remark(load)}"
+}
+
+test remark_on {
+  5000 => "Not a drop lost!"
+  4999 => "A fine basket"
+  4749 => "Sticky, but welcome"
+  1    => "More wax than honey"
+  0    => "Nothing left to weigh"
 }
