@@ -1,10 +1,16 @@
 import ./cliffs
+import ./pilot
 import ./units
 
-fn gauges_after(cliff: Size, action: Action, ticks: Int) -> Text {
-  var delivery = Delivery(cliffs.all[cliff]), session = ui.Session.new((23, 12))
-  for _ in 0..ticks { delivery.tick(action) }
+fn gauges_for(delivery: Delivery, action: Action) -> Text {
+  var session = ui.Session.new((23, 12))
   session.render((edit provider) => with ui.View = edit provider { show(delivery, action) }).text()
+}
+
+fn gauges_after(cliff: Size, action: Action, ticks: Int) -> Text {
+  var delivery = Delivery(cliffs.all[cliff])
+  for _ in 0..ticks { delivery.tick(action) }
+  gauges_for(delivery, action)
 }
 
 test kilograms {
@@ -39,4 +45,84 @@ test "the two cues are always opposite, and no reading is cut short" {
 test "a basket that's lying on rock gets no swing cues" {
   shown = gauges_after(3, :pay_out, 120)
   expect shown.contains("The rope is slack") and not shown.contains("To grow")
+}
+
+// Returns how far out the basket swings after 8 s of doing what the panel's `row` says, 0.2 s late.
+fn width_after_obeying(row: Str) -> F64 {
+  var delivery = Delivery(cliffs.all[1]), keys = List.filled(6, Action.brake), width = 0.0
+  for _ in 0..3 * units.ticks_per_second { delivery.tick(:brake) }
+  for tick in 0..8 * units.ticks_per_second {
+    shown = gauges_for(delivery, :brake)
+    keys.push(
+      if shown.contains("{row} ↑") {
+        :haul
+      } else if shown.contains("{row} ↓") {
+        :pay_out
+      } else {
+        :brake
+      }
+    )
+    delivery.tick(keys[tick])
+  }
+
+  // The next gust comes at 16 s.
+  while delivery.seconds() < 16.0 {
+    delivery.tick(:brake)
+    width = max(width, delivery.rig.position.x.abs())
+  }
+
+  width
+}
+
+test "pressing what the panel says grows or calms the swing, as it promises" {
+  left_alone = width_after_obeying("a row that isn't there")
+  expect width_after_obeying("To grow") > 2.0 * left_alone
+  expect width_after_obeying("To calm") < 0.5 * left_alone
+}
+
+test "the honey reading is what's still in the basket" {
+  // This basket has met the sloping overhang at 1.94 m/s, and the others have waited for bees.
+  expect gauges_after(3, :pay_out, 120).contains("Honey  ██████ 4.624 kg")
+  expect gauges_after(0, :brake, 60 * 30).contains("Honey  ████.. 3.200 kg")
+  expect gauges_after(0, :brake, 99 * 30).contains("Honey  █..... 0.100 kg")
+}
+
+test "the bee reading counts them, and warns while the rope is still" {
+  expect gauges_after(0, :brake, 200).lines().has("Bees   3, coming fast")
+  expect gauges_after(0, :pay_out, 100).lines().has("Bees   0")
+}
+
+// The number on the row with this name, if there is one.
+fn number_beside(name: Str, shown: Str) -> F64? {
+  lines = shown.lines()
+  line = try lines.first_where(row => row.starts_with(name))
+  (try line[7..].words().first()).trim_suffix("°").to_float()
+}
+
+test "the wind, rope and speed readings are true all the way down" {
+  index = each(2, 4)
+  (_, actions) = pilot.fly(cliffs.all[index], pilot.plans[index], reaction_ticks: 8)
+  var delivery = Delivery(cliffs.all[index])
+  for tick, action in actions {
+    if tick % 7 == 0 {
+      shown = gauges_for(delivery, action)
+      expect (number_beside("Wind", shown) else 0.0).is_near(delivery.wind_speed().abs(), 0.5)
+      expect number_beside("Rope", shown)?.is_near(delivery.rig.length, 0.051) == true
+      expect number_beside("Speed", shown)?.is_near(delivery.rig.velocity.length(), 0.051) == true
+    }
+
+    delivery.tick(action)
+  }
+}
+
+test "at the end of a swing, the marker is at that end of its track, beside the angle" {
+  side = each(-1.0, 1.0)
+  var delivery = Delivery(cliffs.all[1])
+  while delivery.seconds() < 3.0 or delivery.rig.velocity.x * side < 0.1 { delivery.tick(:brake) }
+  while delivery.rig.velocity.x * side > 0.0 { delivery.tick(:brake) }
+
+  shown = gauges_for(delivery, :brake)
+  track = if side < 0.0 { "●━━───────────────━━━" } else { "━━━───────────────━━●" }
+  degrees = delivery.rig.position.x.abs().atan2(delivery.rig.position.y).to_degrees()
+  expect shown.contains(track) and number_beside("Swing", shown)?.is_near(degrees, 0.6) == true
 }
