@@ -1,5 +1,6 @@
 // A Session runs the view with no terminal.
 import ./cliffs
+import ./ink
 import ./pilot
 import ./rig { Action }
 
@@ -172,4 +173,44 @@ test "any keys can be pressed, on a screen of any size" (columns: u8, rows: u8, 
     for _ in 0..choice { player.game.tick() }
     expect player.game.delivery.cliff.name == cliffs.all[player.game.cliff].name
   }
+}
+
+// Whether the screen has this picture on its left.
+fn Player.sees(edit self, picture: Picture) -> Bool {
+  screen = @screen()
+  lines = screen.lines()
+  for row, line in ink.frame_of(picture).text().lines() {
+    if not lines[row].starts_with(line) { return false }
+  }
+
+  true
+}
+
+test "the screen shows the basket on its way, and then its trace beside a needle that comes to rest" {
+  var player = Player()
+  player.press(enter + down, 45)
+  expect player.sees(scene.of(player.game.delivery, 55, 23))
+
+  player.press("", 80)
+  player.press(" ", 10)
+  expect player.sees(weighing.trace_picture(player.game.delivery, 55, 23))
+
+  // Its clock stops after 2 s, and more time wouldn't have moved the needle.
+  swinging = player.screen()
+  player.press("", 70)
+  settled = player.screen()
+  expect player.game.stage == :weighing(60) and settled != swinging
+  for _ in 0..300 { player.game.tick() }
+  expect player.screen() == settled
+}
+
+test "the game's clock keeps real time" {
+  var player = Player()
+  player.press(enter + down)
+  for _ in 0..120 {
+    player.session.advance(1s / 60 + 1us)
+    _ = player.screen()
+  }
+
+  expect player.game.delivery.seconds().is_near(2.0, 0.04)
 }
