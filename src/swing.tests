@@ -17,6 +17,15 @@ test "a swing's size reads the same all the way across" {
 
 test "a basket that hangs still has no swing" { expect Swing.of(released(8.0, 0.0)).widest == 0.0 }
 
+test "a basket that would go over the top reads as 180°" {
+  var basket = released(6.0, 85.0)
+  while Swing.of(basket).widest.to_degrees() < 180.0 and basket.length > 2.01 {
+    _ = basket.tick(:haul, 0.0, [])
+  }
+
+  expect Swing.of(basket).widest.to_degrees() == 180.0
+}
+
 // The size of a swing of 15° after ten seconds of following the cues, `delay` ticks late.
 fn degrees_after_cues(length: F64, aim: Aim, delay: Size) -> F64 {
   var basket = released(length, 15.0), actions = List.filled(delay, Action.brake)
