@@ -65,6 +65,9 @@ pub fn Step.check(self, rocks: [Rock]) {
   // A basket that ends up against a face can't have hit it harder than the step reported.
   expect max(@blow, 0.0) >= @speed_into_faces(rocks, 1e-9) - 1e-9
 
+  // Rock has taken all of its speed into that face.
+  expect faces_near(@after.position, rocks, 1e-9).all(inward => @after.velocity.dot(inward) < 1e-6)
+
   // The rope runs as it's reeled, and slips only when it's stretched.
   slip = @after.length - @reeled_length()
   expect @reel_speed.abs() <= 2.0

@@ -88,6 +88,7 @@ test "the honey reading is what's still in the basket" {
 }
 
 test "the bee reading counts them, and warns while the rope is still" {
+  expect gauges_after(0, :brake, 0).lines().has("Bees   0, coming fast")
   expect gauges_after(0, :brake, 200).lines().has("Bees   3, coming fast")
   expect gauges_after(0, :pay_out, 100).lines().has("Bees   0")
 }

@@ -65,6 +65,18 @@ test "the list of cliffs wraps around, and Enter starts the one that's chosen" {
   expect player.game.stage is :choosing and player.game.cliff == 5
 }
 
+test "the list highlights the cliff that's chosen, and no other" {
+  var player = Player()
+  player.press(down + down)
+  frame = player.session.render((edit provider) => with ui.View = edit provider {
+    show(edit player.game)
+  })
+
+  rows = frame.runs()
+  lit = rows[..23].flat_map(runs => runs.filter(run => run.style.reverse))
+  expect lit.size == 1 and lit[0].text.starts_with("The needle's eye")
+}
+
 test "a retry hangs a full basket, and a worse one leaves the best weight alone" {
   var player = Player()
   player.press(enter)
