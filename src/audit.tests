@@ -62,8 +62,9 @@ pub fn Step.check(self, rocks: [Rock]) {
   expect is_open([@before.position, @after.position], rocks)
   if not @is_free_flight() { @check_touch(rocks) }
 
-  // A basket that ends up against a face can't have hit it harder than the step reported.
-  expect max(@blow, 0.0) >= @speed_into_faces(rocks, 1e-9) - 1e-9
+  // A basket that ends up against a face can't have hit it harder than the step reported. Sinking
+  // by a rounding error, which is up to a nanometer in a step, isn't a blow.
+  expect max(@blow, 0.0) >= @speed_into_faces(rocks, 1e-9) - 2e-9 / @seconds
 
   // Rock has taken all of its speed into that face.
   expect faces_near(@after.position, rocks, 1e-9).all(inward => @after.velocity.dot(inward) < 1e-6)
