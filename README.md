@@ -32,27 +32,56 @@ Tap a rope key and don't hold it: it lasts until you press another.
 Each basket is weighed beside a trace of its path, colored by what you were doing with the rope.
 
 ## What's proved
+**The honey**
 - When a delivery is over, delivered and spilled honey add up to the 5 kg that it began with, and
-  its weights can't change afterward.
-- Honey is delivered only when the basket is within reach and slow enough. After each tick, a basket
-  that's both, and isn't empty, has been taken.
-- Spilled honey is put down either to a recorded bump of more than 0.5 m/s, or to bees, and none is
-  put down to bees before the first has come.
-- A weighing never lowers the best weight on any cliff.
+  its weights can't change afterward. All that's spilled is put down to a recorded bump or to bees.
+- A tick has a bump exactly when its hardest blow is over 0.5 m/s, and that spills 100 g times the
+  speed squared, or all that's left. Measuring the blow is only tested.
+- A bee comes every 8 s while the rope moves and every 2 s while it's still, and each spills 2 g a
+  second. They need at least 100 s to spill a whole load. Telling that the rope is still is only
+  tested.
 
-These take the basket's position, its speed and its blows from the physics, which is only tested.
+**The helper**
+- Honey is delivered only when the basket is within reach and slow enough. After each tick, a basket
+  that's both, and isn't empty, has been taken. Where a helper's hands are is only tested.
+
+**The basket**
+- In a delivery, nothing moves it but the physics, which is given the player's key, the cliff's rock
+  and that moment's wind. So bees and spills can't push it.
+- In the physics, the part that works the rope leaves the basket alone, and the part that lifts it
+  over a lip leaves it at rest. The rest of the physics is only tested.
+- Its path records where it was after every tick, and the key. Drawing that is only tested.
+
+**The weights**
+- A delivery is weighed as soon as it's over. That cliff's best weight becomes the heavier of what
+  was delivered and its best so far, and nothing else changes a best weight.
+- Time passing moves the basket only while it's being lowered, and not during a pause.
+
+The proofs are about calls that return. They don't rule out a crash: indexes and arithmetic that the
+compiler couldn't show to be safe are checked as the game runs.
 
 ## What's only tested
-- The swing follows the textbook equation for a pendulum of changing length, with the wind that the
-  screen shows. No keys start a swing in still, open air, and in still air a braked basket gains no
-  energy.
-- The right timing grows a swing and the opposite calms it, even when the cues are followed late.
-- Neither the basket nor the rope enters rock, under generated keys and winds.
-- A scripted player with a person's reaction time makes all six deliveries without a bump.
-- How much bumps and bees spill, where a helper's hands are, the keys, and all that the screen
-  shows, including the weights and the trace.
+An audit (src/audit.tests) looks at every step of the physics, 480 to the second, under scripted,
+generated and wild play. It checks that:
+- Neither the basket nor any part of the rope is in rock, and the basket crossed none. One that rides
+  over a lip is moved up to 0.3 m in one step, and there the way by the corner has to be clear.
+- Gravity, the wind and a pull along a taut rope explain the basket's motion, or else rock is right
+  there and adds no speed.
+- A blow is the basket's speed into a face that it met, and a face that it ends up against isn't
+  left out.
 
-Indexes and arithmetic that the compiler couldn't show to be safe are checked as the game runs.
+Other tests check that:
+- The swing follows the textbook equation for a pendulum of changing length. No keys start a swing in
+  still, open air, and in still air a braked basket gains no energy.
+- The right timing grows a swing and the opposite calms it, even when the panel's cues are followed
+  late.
+- A scripted player with a person's reaction time makes all six deliveries without a bump.
+- The screen tells the truth. Pictures are read back into meters (src/ink.tests), to measure the
+  wind's streaks, the rock, rope and basket, the helper's ring, the forecast, the trace and the
+  needle. The panel's readings and the weights are compared with the game's.
+- Each key does what's listed above, and the game keeps real time.
+
+Nothing checks the decoration, such as how bees circle and drops fall.
 
 ## The code
 In src/, the physics is rig, route, rock and wind. The rules are honey, helper, bees and delivery,
