@@ -98,6 +98,23 @@ test "a haul that has stalled counts as waiting" {
   expect delivery.rig.position.y > snagged.rig.position.y + 1.0
 }
 
+test "a basket that's whipped into a lip by a haul spills honey" {
+  // These keys swing it under the needle's eye, and then haul it up to the eye's left corner.
+  var delivery = Delivery(cliffs.all[2]), fastest = 0.0
+  delivery.hold(:haul, 5)
+  delivery.hold(:pay_out, 15)
+  while delivery.rig.position.y > 12.5 {
+    fastest = max(fastest, delivery.rig.velocity.length())
+    delivery.tick(:haul)
+  }
+
+  // All the speed that it has left is the rope's.
+  expect fastest > 4.0 and delivery.rig.velocity.length().is_near(2.0, 0.01)
+  expect delivery.bumps.size == 1
+  expect (delivery.bumps[0].place - point(-1.0, 12.5)).length() < 0.25
+  expect delivery.honey.spilled_by_bumps > 1000
+}
+
 test grams_spilled_at {
   0.6 => 36
   2.0 => 400
