@@ -57,6 +57,7 @@ pub fn Step.rides_over_lip(self) -> Bool {
 
 pub fn Step.check(self, rocks: [Rock]) {
   @check_rope(rocks)
+  @check_no_free_stop()
   expect @after.is_rope_still() == ((@after.length - @before.length).abs() / @seconds < 0.1)
   if @rides_over_lip() { return @check_ride(rocks) }
   expect is_open([@before.position, @after.position], rocks)
@@ -92,6 +93,17 @@ fn Step.check_rope(self, rocks: [Rock]) {
   expect 1.99 < @after.length < 20.01
 }
 
+// However rock slows the basket, it does so by a blow that's reported. Friction, or a wedge's
+// second face, can double what a blow takes, and the same goes for a tug that drags the basket into
+// rock.
+fn Step.check_no_free_stop(self) {
+  tug = (@held_velocity() - @before.velocity).length()
+  lost = @before.velocity.length() - @after.velocity.length()
+
+  // A haul that rock holds up takes its own speed out of the basket.
+  expect lost <= 2.0 * (max(@blow, 0.0) + tug) + max(-@reel_speed, 0.0)
+}
+
 // Only a basket that's hauled right up to a lip rides over it. It goes by the corner, and is left
 // with no more than a step's worth of gravity and wind.
 fn Step.check_ride(self, rocks: [Rock]) {
@@ -106,6 +118,13 @@ fn Step.check_ride(self, rocks: [Rock]) {
 fn Step.falling_velocity(self) -> Point {
   air = point(@wind, 0.0) - @before.velocity
   @before.velocity + (point(0.0, 9.8) + air * (0.01 * air.length())) * @seconds
+}
+
+// What gravity, the air and the rope would make of the basket's velocity, with no rock in its way.
+fn Step.held_velocity(self) -> Point {
+  rope = @before.position + @falling_velocity() * @seconds - @before.route.pivot()
+  too_far = max(@before.route.length() + rope.length() - @reeled_length(), 0.0)
+  @falling_velocity() - rope.normalize_or_zero() * (too_far / @seconds)
 }
 
 // Whether the step is explained by gravity, the air and a pull along the rope, which has to be

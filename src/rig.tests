@@ -283,9 +283,16 @@ fn hung_from(lip: Point, rocks: [Rock]) -> Rig {
   rig
 }
 
+// Each is a cliff's number, and a lip on it that a basket can hang from.
+const hanging_lips = [
+  (0, point(0.8, 14.0)),
+  (3, point(2.0, 8.0)),
+  (4, point(-2.0, 7.5)),
+  (5, point(1.5, 6.5)),
+]
+
 test "a basket that's hauled straight up to a lip rides over it, and loses its swing" {
-  (index, lip) =
-    each((0, point(0.8, 14.0)), (3, point(2.0, 8.0)), (4, point(-2.0, 7.5)), (5, point(1.5, 6.5)))
+  (index, lip) = each(hanging_lips)
   rocks = cliffs.all[index].rocks
   var rig = hung_from(lip, rocks), lips = 0
   for _ in 0..ticks_per_second { lips += rig.audited_tick(:haul, 0.0, rocks) }
@@ -293,4 +300,23 @@ test "a basket that's hauled straight up to a lip rides over it, and loses its s
 
   // All the swing that it has now came from hanging off to one side.
   expect rig.velocity.cross(rig.position) * lip.x < 0.0
+}
+
+type Depth = Int where 0 <= it <= 20
+
+test "every step passes the audit as a basket whips around a lip" (
+  speed: i8,
+  depth: Depth,
+  action: Action,
+) {
+  (index, lip) = each(hanging_lips)
+  rocks = cliffs.all[index].rocks
+
+  // It's from 5 cm to 1 m below the lip, and goes either way at up to 16 m/s.
+  var rig = hung_from(lip, rocks)
+  rig.position.y -= 0.95 * F64(depth) / 20.0
+  rig.length -= 0.95 * F64(depth) / 20.0
+  rig.velocity = point(F64(speed) / 8.0, 0.0)
+  rig.reel_speed = action.speed
+  for _ in 0..ticks_per_second / 2 { _ = rig.audited_tick(action, 0.0, rocks) }
 }
