@@ -5,8 +5,6 @@
   they can't eat any. Here they knock drips off the comb, and those count as spilled.
 - It doesn't say whether rock stops the rope as well as the basket. Here it does: the rope bends over
   the lip of an overhang, and the basket swings from that lip.
-- It doesn't say whether being hauled over a lip is a bump. Here it isn't, however fast the basket
-  was going, so hauling as it whips around a lip can stop it for free. Should that spill honey?
 
 ## Rules that must always hold
 1. Delivered and spilled honey add up to the starting load. None appears, and none goes missing.
@@ -29,7 +27,8 @@
 - A gust lasts 3 s and comes on a steady beat. It blows the same everywhere, even behind rock.
 - Paying out stops at 1 m of slack, and hauling stalls while rock holds the basket back. It can snag
   under a corner until the player pays out.
-- A basket that's hauled up to a lip rides over it and loses its swing, but no honey.
+- A basket that's hauled up to a lip rides over it and loses its swing, which is a blow at the
+  swing's speed. One that hangs still goes over without a spill.
 - Any cliff can be played at any time. Its best weight is kept until the game is closed, and a basket
   that's abandoned isn't weighed.
 - The game waits while the terminal is too small, and slows down if the terminal can't keep up.

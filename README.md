@@ -67,8 +67,8 @@ generated and wild play. It checks that:
   over a lip is moved up to 0.3 m in one step, and there the way by the corner has to be clear.
 - Gravity, the wind and a pull along a taut rope explain the basket's motion, or else rock is right
   there and adds no speed.
-- A blow is the basket's speed into a face that it met, and a face that it ends up against isn't
-  left out.
+- A blow is the basket's speed into a face that it met, or the swing that it lost to a lip. A face
+  that it ends up against isn't left out, and rock never stops a swing without a blow.
 
 Other tests check that:
 - The swing follows the textbook equation for a pendulum of changing length. No keys start a swing in

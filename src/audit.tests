@@ -108,10 +108,16 @@ fn Step.check_no_free_stop(self) {
 // with no more than a step's worth of gravity and wind.
 fn Step.check_ride(self, rocks: [Rock]) {
   lip = @before.route.pivot()
-  expect @reel_speed < 0.0 and @blow == 0.0
+  expect @reel_speed < 0.0
   expect (@before.position - lip).length() < 0.16 and (@after.position - lip).length() < 0.16
   expect is_open([@before.position, lip, @after.position], rocks)
   expect @after.velocity.length() < 12.5 * @seconds and @after.slack().abs() < 0.001
+
+  // The blow has all of its speed across the rope, and whatever the haul doesn't explain along it.
+  up_rope = (lip - @before.position).normalize_or_zero()
+  climbing = @before.velocity.dot(up_rope)
+  unexplained = max(max(-climbing, climbing + @reel_speed), 0.0)
+  expect @blow.is_near(@before.velocity.cross(up_rope).hypot(unexplained), 1e-9)
 }
 
 // What gravity and the air alone would make of the basket's velocity.

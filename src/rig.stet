@@ -73,13 +73,14 @@ pub fn Rig.tick(edit self, action: Action, wind: F64, rocks: [Rock]) -> F64 {
 fn Rig.step(edit self, action: Action, wind: F64, rocks: [Rock]) -> F64 {
   length_before = @length
   @reel(action)
-  if @reel_speed < 0.0 and @free_length() < lip_distance { @ride_over_lip() }
-  impact = @advance(@velocity_on_rope(wind), rocks)
+  is_at_lip = @reel_speed < 0.0 and @free_length() < lip_distance
+  against_lip = if is_at_lip { @ride_over_lip() } else { 0.0 }
+  against_face = @advance(@velocity_on_rope(wind), rocks)
 
   // Hauling stalls while rock holds the basket back.
   if @slack() < -stretch { @length -= @slack() + stretch }
   @run_speed = (@length - length_before) / step_time
-  impact
+  max(against_lip, against_face)
 }
 
 fn Rig.reel(edit self, action: Action) {
@@ -94,14 +95,19 @@ fn Rig.reel(edit self, action: Action) {
 }
 
 // The rope can't pull the basket through the corner that it's bent over, so the basket scrapes
-// around it, and loses its swing.
-fn Rig.ride_over_lip(edit self) {
+// around it, and loses its swing. Returns the speed of that blow, which leaves out the haul's own.
+fn Rig.ride_over_lip(edit self) -> F64 {
   // A lip never throws the basket.
   claim identical(self, old self) or @velocity == point(0.0, 0.0)
 
-  @position = @route.lift_over_corner() else return
+  up_rope = (@route.pivot() - @position).normalize_or_zero()
+  hauled = up_rope * @velocity.dot(up_rope).clamp(0.0, -@reel_speed)
+  swing = @velocity - hauled
+
+  @position = @route.lift_over_corner() else return 0.0
   @velocity = point(0.0, 0.0)
   @length -= @slack()
+  swing.length()
 }
 
 // The basket's velocity for the next step if no rock is in the way. It flies freely, and then the

@@ -302,6 +302,13 @@ test "a basket that's hauled straight up to a lip rides over it, and loses its s
   expect rig.velocity.cross(rig.position) * lip.x < 0.0
 }
 
+test "a basket that hangs still is hauled over a lip without a blow" {
+  (index, lip) = each(hanging_lips)
+  rocks = cliffs.all[index].rocks
+  var rig = hung_from(lip, rocks)
+  expect rig.blows(:haul, 1, rocks).is_empty() and rig.position.y < lip.y
+}
+
 type Depth = Int where 0 <= it <= 20
 
 test "every step passes the audit as a basket whips around a lip" (
