@@ -47,6 +47,18 @@ test "a basket that's lying on rock gets no swing cues" {
   expect shown.contains("The rope is slack") and not shown.contains("To grow")
 }
 
+test "a basket that's lying on rock gets no swing cues, even if its rope is taut" {
+  var delivery = Delivery(cliffs.all[3])
+  for tick in 0..5 * units.ticks_per_second {
+    delivery.tick(if tick < 60 { :pay_out } else { :brake })
+  }
+
+  expect delivery.rig.velocity.length() == 0.0 and delivery.rig.slack() < 0.1
+
+  shown = gauges_for(delivery, :brake)
+  expect shown.lines().has("Swing  none") and not shown.contains("To grow")
+}
+
 // Returns how far out the basket swings after 8 s of doing what the panel's `row` says, 0.2 s late.
 fn width_after_obeying(row: Str) -> F64 {
   var delivery = Delivery(cliffs.all[1]), keys = List.filled(6, Action.brake), width = 0.0
