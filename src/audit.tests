@@ -152,7 +152,7 @@ fn Step.check_touch(self, rocks: [Rock]) {
   fastest = @falling_velocity().length() + taken_in + 1e-9
   expect @after.velocity.length() <= fastest
   expect (@after.position - @before.position).length() <= fastest * @seconds
-  expect not faces_near(@after.position, rocks, fastest * @seconds).is_empty()
+  expect is_near_rock(@after.position, rocks, fastest * @seconds)
   expect @blow <= @speed_into_faces(rocks, fastest * @seconds) + 1e-9
 }
 
@@ -164,6 +164,10 @@ fn Step.speed_into_faces(self, rocks: [Rock], margin: F64) -> F64 {
   }
 
   speed
+}
+
+pub fn is_near_rock(place: Point, rocks: [Rock], margin: F64) -> Bool {
+  not faces_near(place, rocks, margin).is_empty()
 }
 
 // The inward normals of the faces that are within `margin` of a basket, which keeps 2 cm from rock.

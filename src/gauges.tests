@@ -1,3 +1,5 @@
+import random
+import ./audit
 import ./cliffs
 import ./pilot
 import ./units
@@ -57,6 +59,36 @@ test "a basket that's lying on rock gets no swing cues, even if its rope is taut
 
   shown = gauges_for(delivery, :brake)
   expect shown.lines().has("Swing  none") and not shown.contains("To grow")
+}
+
+// Whether the basket has been in one place for the last half second.
+fn has_lain_still(delivery: Delivery) -> Bool {
+  delivery.ticks >= 15
+    and delivery.path.last_items(16)
+      .all(past => (past.place - delivery.rig.position).length() < 1e-6)
+}
+
+fn check_swing_reading(delivery: Delivery) {
+  shown = gauges_for(delivery, :brake)
+  basket = delivery.rig
+  if has_lain_still(delivery) { expect (number_beside("Swing", shown) else 0.0) == 0.0 }
+  if audit.is_near_rock(basket.position, delivery.cliff.rocks, 1e-6) or basket.slack() > 0.2 {
+    expect shown.lines().has("Swing  none") and not shown.contains("To grow")
+  } else if not audit.is_near_rock(basket.position, delivery.cliff.rocks, 0.01) {
+    expect basket.slack() > 0.01 or shown.contains("To grow")
+  }
+}
+
+test "the panel gives cues for a basket that hangs free, and no swing for one that doesn't" {
+  var delivery = Delivery(each(cliffs.all)), rng = random.new(u64(each(0..5)))
+  while delivery.status is :under_way and delivery.seconds() < 45.0 {
+    // Paying out comes twice as often, so that the basket gets down to the rock.
+    action = Action.all.get(rng.below(4)) else :pay_out
+    for _ in 0..=rng.below(90) {
+      delivery.tick(action)
+      if delivery.ticks % 10 == 0 { check_swing_reading(delivery) }
+    }
+  }
 }
 
 // Returns how far out the basket swings after 8 s of doing what the panel's `row` says, 0.2 s late.
