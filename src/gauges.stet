@@ -64,7 +64,9 @@ pub fn show(delivery: Delivery, action: Action) {
 
   ui.column(() => {
     if delivery.rig.slack() > visible_slack {
-      slack_notice()
+      no_swing_notice("The rope is slack. Haul to lift the basket.")
+    } else if delivery.cliff.rocks.any(stone => stone.is_touched_at(delivery.rig.position)) {
+      no_swing_notice("The basket is against rock.")
     } else {
       swing_gauge(Swing.of(delivery.rig))
     }
@@ -91,10 +93,10 @@ fn speed_reading(delivery: Delivery) {
 }
 
 // It's as tall as the gauge that it replaces, so that nothing below it jumps.
-fn slack_notice() {
+fn no_swing_notice(reason: Str) {
   ui.column(height: :fixed(5), () => {
     reading("Swing", "none")
-    ui.text("The rope is slack. Haul to lift the basket.", style: Style { color: palette.bad })
+    ui.text(reason, style: Style { color: palette.bad })
   })
 }
 

@@ -59,6 +59,7 @@ test "a basket that's lying on rock gets no swing cues, even if its rope is taut
 
   shown = gauges_for(delivery, :brake)
   expect shown.lines().has("Swing  none") and not shown.contains("To grow")
+  expect shown.contains("The basket is against") and not shown.contains("slack")
 }
 
 // Whether the basket has been in one place for the last half second.

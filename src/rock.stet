@@ -37,6 +37,9 @@ pub fn Rock.depth_at(self, place: Point) -> F64 {
   depth
 }
 
+// Whether a basket at `place` is up against the rock, to within a millimeter.
+pub fn Rock.is_touched_at(self, place: Point) -> Bool { @depth_at(place) > -clearance - 0.001 }
+
 // `fraction` is how much of a move was made before it met a face with this `normal`.
 pub data Contact { fraction: F64, normal: Point }
 
