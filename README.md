@@ -47,15 +47,17 @@ Each basket is weighed beside a trace of its path, colored by what you were doin
 
 **The basket**
 - In a delivery, nothing moves it but the physics, which is given the player's key, the cliff's rock
-  and that moment's wind. So bees and spills can't push it.
+  and that moment's wind. So bees and spills can't push it. Reading the keyboard and working out the
+  wind are only tested.
 - In the physics, the part that works the rope leaves the basket alone, and the part that lifts it
   over a lip leaves it at rest. The rest of the physics is only tested.
 - Its path records where it was after every tick, and the key. Drawing that is only tested.
 
 **The weights**
 - A delivery is weighed as soon as it's over. That cliff's best weight becomes the heavier of what
-  was delivered and its best so far, and nothing else changes a best weight.
-- Time passing moves the basket only while it's being lowered, and not during a pause.
+  was delivered and its best so far. Retrying, pausing and changing cliffs leave best weights alone.
+- Time passing moves the basket only while it's being lowered, and not during a pause. Pausing and
+  resuming leave the delivery as it was.
 
 The proofs are about calls that return. They don't rule out a crash: indexes and arithmetic that the
 compiler couldn't show to be safe are checked as the game runs.
@@ -78,7 +80,8 @@ Other tests check that:
 - A scripted player with a person's reaction time makes all six deliveries without a bump.
 - The screen tells the truth. Pictures are read back into meters (src/ink.tests), to measure the
   wind's streaks, the rock, rope and basket, the helper's ring, the forecast, the trace and the
-  needle. The panel's readings and the weights are compared with the game's.
+  needle. The panel's readings and the weights are compared with the game's, and it shows no swing
+  for a basket that's against rock.
 - Each key does what's listed above, and the game keeps real time.
 
 Nothing checks the decoration, such as how bees circle and drops fall.

@@ -51,11 +51,17 @@ pub fn Game.move_on(edit self) {
 }
 
 pub fn Game.act(edit self, action: Action) {
+  // A rope key is kept for the ticks to come, and moves nothing by itself.
+  claim @action == action and identical(@delivery, old @delivery) and not @stage is :paused
+
   @action = action
   if @stage is :paused { @stage = :lowering }
 }
 
 pub fn Game.pause(edit self) {
+  // A pause stops the basket where it is.
+  claim identical(@delivery, old @delivery) and not @stage is :lowering
+
   if @stage is :lowering { @stage = :paused }
 }
 
