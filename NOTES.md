@@ -5,6 +5,11 @@
   they can't eat any. Here they knock drips off the comb, and those count as spilled.
 - It doesn't say whether rock stops the rope as well as the basket. Here it does: the rope bends over
   the lip of an overhang, and the basket swings from that lip.
+- It doesn't say whether a jerk of the rope is a bump. Here only rock spills honey, so a slack rope
+  that snaps taut is free, even when it takes 12 m/s off the basket. Should that spill honey?
+- It doesn't say whether the basket has to stay in view. Growing the swing on a short rope for 15 to
+  25 s can take it over the pole and out of the top of the picture for a second, and the trace is cut
+  off there too. Should the picture be smaller to fit that, or an arrow mark the basket?
 
 ## Rules that must always hold
 1. Delivered and spilled honey add up to the starting load. None appears, and none goes missing.
@@ -23,6 +28,7 @@
   basket doesn't bounce, and it's the basket's middle that strikes rock.
 - A bee comes every 8 s while the rope moves, and every 2 s while it's still, as it is when a haul
   has stalled. Each spills 2 g a second, and none leaves.
+- A helper looks 30 times a second, and can miss a basket that's near and slow for less than that.
 - An empty basket ends the delivery, and is weighed at nothing.
 - A gust lasts 3 s and comes on a steady beat. It blows the same everywhere, even behind rock.
 - Paying out stops at 1 m of slack, and hauling stalls while rock holds the basket back. It can snag
