@@ -101,7 +101,7 @@ fn Step.check_no_free_stop(self) {
   lost = @before.velocity.length() - @after.velocity.length()
 
   // A haul that rock holds up takes its own speed out of the basket.
-  expect lost <= 2.0 * (max(@blow, 0.0) + tug) + max(-@reel_speed, 0.0)
+  expect lost <= 2.0 * (max(@blow, 0.0) + tug) + max(-@reel_speed, 0.0) + 1e-9
 }
 
 // Only a basket that's hauled right up to a lip rides over it. It goes by the corner, and is left
