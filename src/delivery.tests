@@ -1,5 +1,6 @@
 import ./cliffs
 import ./helper { Helper }
+import ./pilot
 import ./rock { Rock }
 import ./units { ticks_per_second }
 import ./wind { Wind }
@@ -113,6 +114,32 @@ test "a basket that's whipped into a lip by a haul spills honey" {
   expect delivery.bumps.size == 1
   expect (delivery.bumps[0].place - point(-1.0, 12.5)).length() < 0.25
   expect delivery.honey.spilled_by_bumps > 1000
+}
+
+test "each hard jerk of the wild swing is one bump, and the third empties the basket" {
+  delivery = pilot.wild_swing(30.0)
+  expect delivery.bumps.size == 3
+  for index, (seconds, jerk) in [(11.7, 4.85), (16.1, 7.67), (24.3, 9.03)] {
+    bump = delivery.bumps[index]
+    expect units.to_seconds(bump.tick).is_near(seconds, 0.05)
+    expect bump.speed.is_near(jerk - 2.0, 0.05)
+  }
+
+  expect (delivery.bumps[0].grams - 810).abs() <= 60
+  expect (delivery.bumps[1].grams - 3210).abs() <= 60
+  expect delivery.status is :emptied and delivery.ticks == delivery.bumps[2].tick
+  expect delivery.honey.delivered == 0 and delivery.honey.spilled() == 5000
+}
+
+test "hauling a slack rope taut lifts a basket off rock without a bump" {
+  var delivery = Delivery(cliffs.all[3])
+  delivery.hold(:pay_out, 4)
+  delivery.hold(:brake, 1)
+  expect delivery.bumps.map(bump => bump.grams) == [376]
+  expect delivery.rig.slack().is_near(1.0, 0.01)
+
+  delivery.hold(:haul, 4)
+  expect delivery.bumps.size == 1 and delivery.rig.position.y < 4.0
 }
 
 test grams_spilled_at {

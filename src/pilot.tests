@@ -4,6 +4,7 @@ import ./cliffs { Cliff }
 import ./delivery { Delivery }
 import ./rig { Action, Rig }
 import ./swing { Aim, Swing }
+import ./units
 
 pub type Step =
   // Follow the cues, with about this much rope, until the swing reaches this far from the pivot.
@@ -93,4 +94,20 @@ pub fn fly(cliff: Cliff, plan: [Step], reaction_ticks: Size) -> (Delivery, List<
 
   actions.truncate(delivery.ticks)
   (delivery, actions)
+}
+
+// A newcomer's keys, which brake for 1 s and then haul and pay out by turns, for 1 s each.
+pub fn wild_key(tick: Int) -> Action {
+  second = tick / units.ticks_per_second
+  if second == 0 { :brake } else if second % 2 == 1 { :haul } else { :pay_out }
+}
+
+// Those keys on the needle's eye, where they take the basket over the top of the pole.
+pub fn wild_swing(seconds: F64) -> Delivery {
+  var delivery = Delivery(cliffs.all[2])
+  while delivery.status is :under_way and delivery.seconds() < seconds {
+    delivery.tick(wild_key(delivery.ticks))
+  }
+
+  delivery
 }
