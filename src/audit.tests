@@ -47,7 +47,16 @@ pub fn is_clear_of(basket: Rig, rocks: [Rock]) -> Bool {
 }
 
 // `reel_speed` is how fast the gatherer let out rope, and `blow` is what the step reported.
-pub data Step { before: Rig, after: Rig, seconds: F64, wind: F64, reel_speed: F64, blow: F64 }
+// `was_held` is whether the rope held the basket back in the step before.
+pub data Step {
+  before: Rig,
+  after: Rig,
+  seconds: F64,
+  wind: F64,
+  reel_speed: F64,
+  blow: F64,
+  was_held: Bool,
+}
 
 // That's the only time when the basket goes much farther than its speed takes it.
 pub fn Step.rides_over_lip(self) -> Bool {
@@ -62,6 +71,10 @@ pub fn Step.check(self, rocks: [Rock]) {
   if @rides_over_lip() { return @check_ride(rocks) }
   expect is_open([@before.position, @after.position], rocks)
   if not @is_free_flight() { @check_touch(rocks) }
+
+  // No jerk is left out, and in the open air nothing else is a blow.
+  expect max(@blow, 0.0) >= @rope_blow() - 1e-9
+  if not is_near_rock(@after.position, rocks, 0.1) { expect @blow.is_near(@rope_blow(), 1e-9) }
 
   // A basket that ends up against a face can't have hit it harder than the step reported. Sinking
   // by a rounding error, which is up to a nanometer in a step, isn't a blow.
@@ -133,6 +146,21 @@ fn Step.held_velocity(self) -> Point {
   @falling_velocity() - rope.normalize_or_zero() * (too_far / @seconds)
 }
 
+pub fn Step.is_held(self) -> Bool { @held_velocity() != @falling_velocity() }
+
+// If the rope comes taut in this step, it's how fast the basket was leaving the pole or the lip,
+// less the speed of a rope that's paying out.
+pub fn Step.jerk(self) -> F64? {
+  if @was_held or not @is_held() { return none }
+  rope = @before.position - @before.route.pivot()
+  @before.velocity.dot(rope) / rope.length() - max(@reel_speed, 0.0)
+}
+
+// The rope's give takes the first 2 m/s of a jerk.
+fn Step.rope_blow(self) -> F64 {
+  if @jerk() is some(jerk) and jerk > 2.0 { jerk - 2.0 } else { 0.0 }
+}
+
 // Whether the step is explained by gravity, the air and a pull along the rope, which has to be
 // taut.
 fn Step.is_free_flight(self) -> Bool {
@@ -143,7 +171,7 @@ fn Step.is_free_flight(self) -> Bool {
   pull = if is_taut { rope.normalize_or_zero() * -rest.length() } else { point(0.0, 0.0) }
   (rest - pull).length() < 1e-9
     and (moved - @after.velocity * @seconds).length() < 1e-12
-    and @blow == 0.0
+    and @blow <= @rope_blow() + 1e-9
 }
 
 // Anything else has to be the work of rock that's right there, and rock adds no speed.
@@ -153,7 +181,7 @@ fn Step.check_touch(self, rocks: [Rock]) {
   expect @after.velocity.length() <= fastest
   expect (@after.position - @before.position).length() <= fastest * @seconds
   expect is_near_rock(@after.position, rocks, fastest * @seconds)
-  expect @blow <= @speed_into_faces(rocks, fastest * @seconds) + 1e-9
+  expect @blow <= max(@speed_into_faces(rocks, fastest * @seconds), @rope_blow()) + 1e-9
 }
 
 // The fastest that the basket was closing on any face that it ends up within `margin` of.

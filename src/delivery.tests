@@ -1,7 +1,9 @@
+import random
 import ./cliffs
 import ./helper { Helper }
 import ./pilot
 import ./rock { Rock }
+import ./swing { Swing }
 import ./units { ticks_per_second }
 import ./wind { Wind }
 
@@ -140,6 +142,41 @@ test "hauling a slack rope taut lifts a basket off rock without a bump" {
 
   delivery.hold(:haul, 4)
   expect delivery.bumps.size == 1 and delivery.rig.position.y < 4.0
+}
+
+// This looks only at how the basket moves, and not at what stopped it.
+fn check_stops_in_wild_play(cliff: Size, seed: u64) {
+  var delivery = Delivery(cliffs.all[cliff]), rng = random.new(seed), held: Action? = none
+  var rigs: List<Rig> = [delivery.rig]
+  while delivery.status is :under_way and delivery.seconds() < 45.0 {
+    if rng.below(30) == 0 { held = Action.all.get(rng.below(8)) }
+    delivery.tick(held else Swing.of(delivery.rig).cue(:grow))
+    rigs.push(delivery.rig)
+  }
+
+  // A blow at the very end of a tick does most of its stopping in the next.
+  for tick in 1..=delivery.ticks {
+    lost = rigs[tick - 1].velocity.length() - rigs[tick].velocity.length()
+    expect lost < 3.0 or delivery.bumps.any(bump => tick - 1 <= bump.tick <= tick)
+  }
+
+  for bump in delivery.bumps.filter(bump => bump.tick < delivery.ticks) {
+    [before, during, after] = rigs[bump.tick - 1..bump.tick + 2] else panic("a tick is missing")
+    jolt =
+      (during.velocity - before.velocity).length() + (after.velocity - during.velocity).length()
+
+    // Within the tick, gravity and a haul can give back some of the speed that the blow took.
+    regained = 0.4 + max(before.length - during.length, 0.0) * F64(ticks_per_second)
+    expect jolt + regained > bump.speed
+  }
+}
+
+test "in wild play every hard stop is a bump, and no bump comes without a jolt" (seed: u64) {
+  check_stops_in_wild_play(each(0..cliffs.count), seed)
+}
+
+test "that holds when rock stops the basket and a haul takes it on in the same tick" {
+  check_stops_in_wild_play(5, 3287790883446483645)
 }
 
 test grams_spilled_at {

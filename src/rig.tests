@@ -157,8 +157,8 @@ test "a basket that skids into a wedge takes the blow from its second face" {
   wall = Rock([(1.0, 5.0), (3.0, 5.0), (3.0, 9.0), (1.0, 9.0)])
   rocks = each([floor, wall], [wall, floor])
   var rig = Rig { position: point(0.97, 7.98), velocity: point(3.0, 0.0), length: 9.0 }
-  var audited = copy rig
-  _ = audited.audited_tick(:brake, 0.0, rocks)
+  var audited = Audited { rig }
+  _ = audited.tick(:brake, 0.0, rocks)
 
   [blow] = rig.blows(:brake, 1, rocks) else panic("there wasn't one blow")
   expect blow.is_near(3.0, 0.05)
@@ -200,52 +200,74 @@ test "below an overhang the basket hangs from the lip, and can be hauled back ov
   expect rig.route.pivot() == point(0.0, 0.0) and rig.length.is_near(2.0, 0.001)
 }
 
-// Ticks, and audits each of the tick's steps. Returns how many of them rode over a lip.
-fn Rig.audited_tick(edit self, action: Action, wind: F64, rocks: [Rock]) -> Int {
-  var stepped = copy self, hardest = 0.0, lips = 0
+// A rig that's audited at every step, with the rides over a lip and the jerks that the audit saw.
+type Audited { rig: Rig, is_held: Bool = false, lips: Int = 0, jerks: List<F64> = [] }
+
+// Returns the tick's hardest blow.
+fn Audited.tick(edit self, action: Action, wind: F64, rocks: [Rock]) -> F64 {
+  var stepped = copy @rig, hardest = 0.0
   for _ in 0..steps_per_tick {
     before = copy stepped
     blow = stepped.step(action, wind, rocks)
-    reel_speed = stepped.reel_speed
-    step = audit.Step { before, after: stepped, seconds: step_time, wind, reel_speed, blow }
+    step = audit.Step {
+      before,
+      after: stepped,
+      seconds: step_time,
+      wind,
+      reel_speed: stepped.reel_speed,
+      blow,
+      was_held: @is_held,
+    }
+
     step.check(rocks)
     hardest = max(hardest, blow)
-    if step.rides_over_lip() { lips += 1 }
+    @is_held = step.is_held()
+    if step.rides_over_lip() { @lips += 1 }
+    if step.jerk() is some(jerk) { @jerks.push(jerk) }
   }
 
-  expect @tick(action, wind, rocks) == hardest
-  expect self == stepped
-  lips
+  expect @rig.tick(action, wind, rocks) == hardest
+  expect @rig == stepped
+  hardest
 }
 
 test "no keys or wind take the basket or the rope into rock" (moves: [(Move, i8); 12]) {
-  var rig = released(6.0, 40.0)
+  var audited = Audited { rig: released(6.0, 40.0) }
   for (move, gust) in moves {
-    for _ in 0..move.ticks { _ = rig.audited_tick(move.action, F64(gust) / 8.0, crags) }
+    for _ in 0..move.ticks { _ = audited.tick(move.action, F64(gust) / 8.0, crags) }
   }
 }
 
 // Plays a real cliff from its start.
-fn audit_play(cliff: Cliff, ticks: Int, action_at: fn(Int, Rig) -> Action) {
-  var rig = released(4.0, 0.0)
+fn audit_play(cliff: Cliff, ticks: Int, action_at: fn(Int, Rig) -> Action) -> Audited {
+  var audited = Audited { rig: released(4.0, 0.0) }
   for tick in 0..ticks {
     wind = cliff.wind.speed_at(units.to_seconds(tick))
-    _ = rig.audited_tick(action_at(tick, rig), wind, cliff.rocks)
+    _ = audited.tick(action_at(tick, audited.rig), wind, cliff.rocks)
   }
+
+  audited
+}
+
+test "every step of the wild swing passes the audit, which finds its five jerks" {
+  audited = audit_play(cliffs.all[2], 25 * ticks_per_second, (tick, _) => pilot.wild_key(tick))
+  jerks = audited.jerks.filter(jerk => jerk > 1.0)
+  expect jerks.size == 5
+  for index, speed in [1.15, 4.85, 1.32, 7.67, 9.03] { expect jerks[index].is_near(speed, 0.05) }
 }
 
 test "every step passes the audit, down each cliff and back up" {
   index = each(0..cliffs.count)
   (_, down) = pilot.fly(cliffs.all[index], pilot.plans[index], reaction_ticks: 8)
   ticks = down.size + 10 * ticks_per_second
-  audit_play(cliffs.all[index], ticks, (tick, _) => down.get(tick) else :haul)
+  _ = audit_play(cliffs.all[index], ticks, (tick, _) => down.get(tick) else :haul)
 }
 
 // Generated moves are mostly short and tame, so this player holds each key for up to 5 s, and
 // spends two moves in five growing the swing.
 fn audit_wild_play(cliff: Cliff, seed: u64) {
   var rng = random.new(seed), held: Action? = none, until = 200
-  audit_play(cliff, 45 * ticks_per_second, (tick, rig) => {
+  _ = audit_play(cliff, 45 * ticks_per_second, (tick, rig) => {
     if tick == until {
       held = Action.all.get(rng.below(5))
       until += 1 + rng.below(150)
@@ -294,9 +316,10 @@ const hanging_lips = [
 test "a basket that's hauled straight up to a lip rides over it, and loses its swing" {
   (index, lip) = each(hanging_lips)
   rocks = cliffs.all[index].rocks
-  var rig = hung_from(lip, rocks), lips = 0
-  for _ in 0..ticks_per_second { lips += rig.audited_tick(:haul, 0.0, rocks) }
-  expect lips == 1 and rig.position.y < lip.y - 0.5
+  var audited = Audited { rig: hung_from(lip, rocks) }
+  for _ in 0..ticks_per_second { _ = audited.tick(:haul, 0.0, rocks) }
+  rig = audited.rig
+  expect audited.lips == 1 and rig.position.y < lip.y - 0.5
 
   // All the swing that it has now came from hanging off to one side.
   expect rig.velocity.cross(rig.position) * lip.x < 0.0
@@ -325,5 +348,24 @@ test "every step passes the audit as a basket whips around a lip" (
   rig.length -= 0.95 * F64(depth) / 20.0
   rig.velocity = point(F64(speed) / 8.0, 0.0)
   rig.reel_speed = action.speed
-  for _ in 0..ticks_per_second / 2 { _ = rig.audited_tick(action, 0.0, rocks) }
+  var audited = Audited { rig }
+  for _ in 0..ticks_per_second / 2 { _ = audited.tick(action, 0.0, rocks) }
+}
+
+// The slack is in quarters of a step's fall, so the snap comes at each part of each step of a tick.
+test "a snap is one blow, of the basket's speed less the rope's give and any paying out" {
+  (action, expected) = each((Action.haul, 5.0), (Action.brake, 5.0), (Action.pay_out, 3.0))
+  lip = point(2.0, 8.0)
+  rocks = cliffs.all[3].rocks
+  for quarters in 1..=80 {
+    // It falls at 7 m/s, from the pole or from a lip, and gains up to 0.4 m/s before it's caught.
+    for start in [released(5.0, 0.0), hung_from(lip, rocks)] {
+      var rig = copy start
+      rig.velocity = point(0.0, 7.0)
+      rig.reel_speed = action.speed
+      rig.length += (7.0 - action.speed) * step_time * F64(quarters) / 4.0
+      blows = List.filled_by(4, _ => rig.tick(action, 0.0, rocks)).filter(blow => blow > 0.0)
+      expect blows.size == 1 and expected <= blows[0] < expected + 0.4
+    }
+  }
 }
