@@ -1,13 +1,7 @@
 # Notes
 
 ## Open questions about the spec
-- The spec doesn't say what bees do. It says that delivered and spilled honey add up to the load, so
-  they can't eat any. Here they knock drips off the comb, and those count as spilled.
-- It doesn't say whether rock stops the rope as well as the basket. Here it does: the rope bends over
-  the lip of an overhang, and the basket swings from that lip.
-- It doesn't say whether a jerk of the rope is a bump. Here only rock spills honey, so a slack rope
-  that snaps taut is free, even when it takes 12 m/s off the basket. Should that spill honey?
-- It doesn't say whether the basket has to stay in view. Growing the swing on a short rope for 15 to
+- The spec doesn't say whether the basket has to stay in view. Growing the swing on a short rope for 15 to
   25 s can take it over the pole and out of the top of the picture for a second, and the trace is cut
   off there too. Should the picture be smaller to fit that, or an arrow mark the basket?
 
@@ -18,7 +12,7 @@
    only stops or turns it.
 4. Hauling at the bottom of a swing and paying out at its ends makes it grow, and the opposite
    timing quiets it.
-5. I lose honey only to a bump or to bees.
+5. A hard stop spills honey, whether rock or the rope made it. Nothing else does but bees.
 6. Neither the basket nor the rope passes through rock.
 7. Every delivery can be made with the three rope keys, without a bump.
 
@@ -26,8 +20,14 @@
 - The rope runs from 2 m to 20 m, and every basket starts at rest on 4 m.
 - A blow of up to 0.5 m/s spills nothing. A harder one spills 100 g times its speed squared. The
   basket doesn't bounce, and it's the basket's middle that strikes rock.
+- A slack rope that comes taut is a jerk. Its speed is the basket's, straight away from the pole or
+  lip that it hangs from, less the rope's own if that's paying out. Hauling adds nothing. The rope's
+  give takes the first 2 m/s, and the rest is a blow. One snap is one blow, even across two ticks.
+- A bump leaves a stain only if there's rock within 0.5 m, so a jerk in mid-air leaves none.
+- Rock stops the rope as well as the basket. The rope bends over the lip of an overhang, and the
+  basket swings from that lip.
 - A bee comes every 8 s while the rope moves, and every 2 s while it's still, as it is when a haul
-  has stalled. Each spills 2 g a second, and none leaves.
+  has stalled. Each knocks off 2 g a second, which counts as spilled, and none leaves.
 - A helper looks 30 times a second, and can miss a basket that's near and slow for less than that.
 - An empty basket ends the delivery, and is weighed at nothing.
 - A gust lasts 3 s and comes on a steady beat. It blows the same everywhere, even behind rock.

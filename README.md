@@ -27,7 +27,8 @@ Tap a rope key and don't hold it: it lasts until you press another.
   basket would go if you braked now.
 - **To land,** bring the basket inside the helper's ring, 1.25 m from their hands, at 1 m/s or less.
   The rope runs at 2 m/s, so you'll have to brake.
-- **Bumps spill honey, and so do bees,** which come four times as fast while the rope is still.
+- **Bumps spill honey, and so do bees,** which come four times as fast while the rope is still. A
+  slack rope that snaps taut is a bump too, if it catches the basket at over 2.5 m/s.
 
 Each basket is weighed beside a trace of its path, colored by what you were doing with the rope.
 
@@ -69,10 +70,13 @@ generated and wild play. It checks that:
   over a lip is moved up to 0.3 m in one step, and there the way by the corner has to be clear.
 - Gravity, the wind and a pull along a taut rope explain the basket's motion, or else rock is right
   there and adds no speed.
-- A blow is the basket's speed into a face that it met, or the swing that it lost to a lip. A face
-  that it ends up against isn't left out, and rock never stops a swing without a blow.
+- A blow is the basket's speed into a face that it met, the swing that it lost to a lip, or a jerk
+  less the rope's give. No jerk is left out, nor a face that it ends up against, and rock never stops
+  a swing without a blow.
 
 Other tests check that:
+- One snap of the rope is one blow, wherever it falls in a tick. In wild play, a basket that loses
+  3 m/s in a tick has had a bump, and no bump comes without a jolt.
 - The swing follows the textbook equation for a pendulum of changing length. No keys start a swing in
   still, open air, and in still air a braked basket gains no energy.
 - The right timing grows a swing and the opposite calms it, even when the panel's cues are followed

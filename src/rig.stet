@@ -26,6 +26,9 @@ const most_slack = 1.0
 // The rope gives this much before it slips in the gatherer's hands.
 const stretch = 0.0005
 
+// The rope's give takes this much of a jerk, in meters a second.
+const give = 2.0
+
 // A basket that's hauled this close to a corner rides up over it.
 const lip_distance = 0.15
 
@@ -50,6 +53,8 @@ pub type Rig {
   // How fast the gatherer works the rope, and how fast it really runs. They differ in a stall.
   reel_speed: F64 = 0.0,
   run_speed: F64 = 0.0,
+  // Whether the rope held the basket back in the last step.
+  is_taut: Bool = false,
 }
 
 // A basket that's at rest at `position`, on a taut rope.
@@ -62,8 +67,8 @@ pub fn Rig.slack(self) -> F64 { @free_length() - (@position - @route.pivot()).le
 
 pub fn Rig.is_rope_still(self) -> Bool { @run_speed.abs() < 0.1 }
 
-// `wind` is the air's speed to the right. Returns the speed of the tick's hardest blow against
-// rock, which is 0 if there was none.
+// `wind` is the air's speed to the right. Returns the speed of the tick's hardest blow, from
+// rock or the rope, which is 0 if there was none.
 pub fn Rig.tick(edit self, action: Action, wind: F64, rocks: [Rock]) -> F64 {
   var impact = 0.0
   for _ in 0..steps_per_tick { impact = max(impact, @step(action, wind, rocks)) }
@@ -75,12 +80,17 @@ fn Rig.step(edit self, action: Action, wind: F64, rocks: [Rock]) -> F64 {
   @reel(action)
   is_at_lip = @reel_speed < 0.0 and @free_length() < lip_distance
   against_lip = if is_at_lip { @ride_over_lip() } else { 0.0 }
-  against_face = @advance(@velocity_on_rope(wind), rocks)
+
+  // The basket flies freely, and then the rope pulls it back if it has gone too far.
+  unheld = @place_after_flight(wind)
+  held = @within_rope(unheld)
+  against_rope = @set_taut(held != unheld)
+  against_face = @advance((held - @position) / step_time, rocks)
 
   // Hauling stalls while rock holds the basket back.
   if @slack() < -stretch { @length -= @slack() + stretch }
   @run_speed = (@length - length_before) / step_time
-  max(against_lip, against_face)
+  max(against_lip, max(against_rope, against_face))
 }
 
 fn Rig.reel(edit self, action: Action) {
@@ -110,13 +120,22 @@ fn Rig.ride_over_lip(edit self) -> F64 {
   swing.length()
 }
 
-// The basket's velocity for the next step if no rock is in the way. It flies freely, and then the
-// rope pulls it back if it has gone too far.
-fn Rig.velocity_on_rope(self, wind: F64) -> Point {
+// Where the basket would be after a step, with no rope and no rock in its way.
+fn Rig.place_after_flight(self, wind: F64) -> Point {
   airflow = point(wind, 0.0) - @velocity
   acceleration = point(0.0, gravity) + airflow * (drag * airflow.length())
-  unheld = @position + (@velocity + acceleration * step_time) * step_time
-  (@within_rope(unheld) - @position) / step_time
+  @position + (@velocity + acceleration * step_time) * step_time
+}
+
+// Returns the speed of the blow if the rope has just snapped taut. It can take two steps to stop
+// the basket, so the whole jerk is counted in the first.
+fn Rig.set_taut(edit self, is_taut: Bool) -> F64 {
+  was_taut = replace(edit @is_taut, is_taut)
+  if was_taut or not is_taut { return 0.0 }
+
+  down_rope = (@position - @route.pivot()).normalize_or_zero()
+  jerk = @velocity.dot(down_rope) - max(@reel_speed, 0.0)
+  max(jerk - give, 0.0)
 }
 
 // Moves for one step, and slides along any rock that it meets. Returns the speed of the blow.

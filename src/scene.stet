@@ -13,6 +13,9 @@ import ./units { Point, point }
 const forecast_ticks = 45
 const splash_seconds = 1.2
 
+// A bump leaves a stain if there's rock within this many meters, so none hangs in mid-air.
+const stain_reach = 0.5
+
 pub fn of(delivery: Delivery, columns: Size, rows: Size) -> Picture {
   var picture = scenery.sky(columns, rows)
   draw_wind(edit picture, delivery)
@@ -52,8 +55,10 @@ fn draw_forecast(edit picture: Picture, delivery: Delivery) {
 
 fn draw_spills(edit picture: Picture, delivery: Delivery) {
   for bump in delivery.bumps {
-    (x, y) = picture.pixel_at(bump.place)
-    picture.paint(x, y, palette.wax)
+    if delivery.cliff.rocks.any(stone => stone.depth_at(bump.place) > -stain_reach) {
+      (x, y) = picture.pixel_at(bump.place)
+      picture.paint(x, y, palette.wax)
+    }
 
     age = units.to_seconds(delivery.ticks - bump.tick)
     if age > splash_seconds { continue }

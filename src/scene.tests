@@ -52,6 +52,16 @@ test "a bump throws drops of honey, which fall away" {
   expect not drawn(delivery).text().contains("•")
 }
 
+test "a jerk throws drops too, but only a bump by rock leaves a stain" {
+  expect drawn(pilot.wild_swing(12.0)).text().contains("•")
+
+  var struck = held(3, :pay_out, 120)
+  for _ in 0..120 { struck.tick(:haul) }
+  (delivery, is_stained) = each((struck, true), (pilot.wild_swing(14.0), false))
+  wax = ink.places(seen(delivery), :pixel, palette.wax)
+  expect ink.is_near_any(delivery.bumps[0].place, wax, 0.25) == is_stained
+}
+
 test "the forecast shows where a swing is going" {
   var delivery = Delivery(cliffs.all[2])
 
