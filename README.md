@@ -29,6 +29,8 @@ Tap a rope key and don't hold it: it lasts until you press another.
   The rope runs at 2 m/s, so you'll have to brake.
 - **Bumps spill honey, and so do bees,** which come four times as fast while the rope is still. A
   slack rope that snaps taut is a bump too, if it catches the basket at over 2.5 m/s.
+- **The panel says "wide!" of a swing of 55° or more,** because the rope can go slack at the ends of
+  one so wide, above all as you pay out. The basket then falls until the rope catches it with a jerk.
 
 Each basket is weighed beside a trace of its path, colored by what you were doing with the rope.
 

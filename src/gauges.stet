@@ -11,6 +11,9 @@ import ./swing { Swing }
 // A swing that's smaller than this, in degrees, can't be seen, so it gets no cues.
 const smallest_swing = 0.5
 
+// A swing of this many degrees can slacken the rope, which may then snap taut.
+const wide_swing = 55.0
+
 // With more loose rope than this, in meters, the basket is resting or falling, and isn't swinging.
 const visible_slack = 0.1
 
@@ -92,6 +95,17 @@ fn speed_reading(delivery: Delivery) {
   }
 }
 
+// The warning goes by the number that's shown.
+fn swing_reading(degrees: F64) {
+  rounded = degrees.round()
+  shown = "{rounded.to_fixed(0).pad_start(4)}°"
+  if rounded >= wide_swing {
+    reading("Swing", "{shown} wide!", palette.bad)
+  } else {
+    reading("Swing", shown)
+  }
+}
+
 // It's as tall as the gauge that it replaces, so that nothing below it jumps.
 fn no_swing_notice(reason: Str) {
   ui.column(height: :fixed(5), () => {
@@ -111,7 +125,7 @@ fn swing_gauge(current: Swing) {
     track.add(if F64(cell) == marker { "●" } else if is_bottom { "─" } else { "━" })
   }
 
-  reading("Swing", "{degrees.to_fixed(0).pad_start(4)}°")
+  swing_reading(degrees)
   ui.label(track, style: Style { color: palette.honey })
   ui.label("end     bottom    end", style: Style { color: palette.faint })
   for aim in swing.Aim.all {

@@ -37,6 +37,27 @@ test "a basket that's passing the helper is called fast" {
   expect not gauges_after(0, :pay_out, 60).contains("fast!")
 }
 
+test "the wild swing is called wide once it has grown" {
+  expect gauges_for(pilot.wild_swing(7.5), :haul).lines().has("Swing    43°")
+  expect gauges_for(pilot.wild_swing(9.5), :haul).lines().has("Swing    70° wide!")
+}
+
+test "a reading of 55° or more is called wide, in the color of a basket that's called fast" {
+  (degrees, line) = each(
+    (54.4, "Swing    54°"),
+    (54.6, "Swing    55° wide!"),
+    (55.0, "Swing    55° wide!"),
+    (180.0, "Swing   180° wide!"),
+  )
+
+  var session = ui.Session.new((23, 1))
+  frame = session.render((edit provider) => with ui.View = edit provider { swing_reading(degrees) })
+  expect frame.text().lines()[0] == line
+
+  rows = frame.runs()
+  expect rows[0].all(run => run.text.contains("wide!") == (run.style.color == palette.bad))
+}
+
 test "the two cues are always opposite, and no reading is cut short" {
   shown = gauges_after(2, :pay_out, each(50, 70, 90, 110))
   expect shown.contains("To grow ↑ haul") == shown.contains("To calm ↓ pay out")
