@@ -83,6 +83,23 @@ test "a basket that's lying on rock gets no swing cues, even if its rope is taut
   expect shown.contains("The basket is against") and not shown.contains("slack")
 }
 
+// The panel's words, however they're wrapped.
+fn words_for(delivery: Delivery) -> Text {
+  shown = gauges_for(delivery, :brake)
+  shown.words().list().join(" ")
+}
+
+test "a slack rope gets the advice to haul on rock, and not in mid-air" {
+  var lying = Delivery(cliffs.all[3])
+  for tick in 0..5 * units.ticks_per_second {
+    lying.tick(if tick < 120 { :pay_out } else { :brake })
+  }
+
+  expect words_for(lying).ends_with("The rope is slack. Haul to lift the basket.")
+  expect words_for(pilot.wild_swing(11.5))
+    .ends_with("The rope is slack. The basket is flying free.")
+}
+
 // Whether the basket has been in one place for the last half second.
 fn has_lain_still(delivery: Delivery) -> Bool {
   delivery.ticks >= 15
