@@ -130,6 +130,32 @@ test "the panel gives cues for a basket that hangs free, and no swing for one th
   }
 }
 
+// The audit's own geometry says where the rock is.
+fn check_notice(delivery: Delivery) {
+  said = words_for(delivery)
+  is_slack = delivery.rig.slack() > 0.1
+  place = delivery.rig.position
+  if audit.is_near_rock(place, delivery.cliff.rocks, 1e-6) {
+    expect said.contains("Haul to lift") == is_slack and not said.contains("flying")
+    expect said.contains("against rock") == not is_slack
+  } else if not audit.is_near_rock(place, delivery.cliff.rocks, 0.01) {
+    expect not said.contains("Haul to lift") and not said.contains("against rock")
+    expect said.contains("flying free") == is_slack
+  }
+
+  expect said.contains("The rope is slack.") == is_slack
+}
+
+test "what the panel says of rock and a slack rope is true in wild play" {
+  var delivery = Delivery(cliffs.all[each(0..cliffs.count)]), rng = random.new(u64(each(0..5)))
+  var held: Action? = none
+  while delivery.status is :under_way and delivery.seconds() < 45.0 {
+    if rng.below(60) == 0 { held = Action.all.get(rng.below(5)) }
+    delivery.tick(held else Swing.of(delivery.rig).cue(:grow))
+    if delivery.ticks % 5 == 0 { check_notice(delivery) }
+  }
+}
+
 // Returns how far out the basket swings after 8 s of doing what the panel's `row` says, 0.2 s late.
 fn width_after_obeying(row: Str) -> F64 {
   var delivery = Delivery(cliffs.all[1]), keys = List.filled(6, Action.brake), width = 0.0
