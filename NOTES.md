@@ -35,7 +35,8 @@
   under a corner until the player pays out.
 - A basket that's hauled up to a lip rides over it and loses its swing, which is a blow at the
   swing's speed. One that hangs still goes over without a spill.
-- The panel shows no swing and no cues while the rope is slack or the basket is against rock.
+- The panel shows no swing and no cues while the rope is slack or the basket is against rock. With a
+  slack rope, it says to haul if the basket is against rock, and otherwise that it's flying free.
 - Any cliff can be played at any time. Its best weight is kept until the game is closed, and a basket
   that's abandoned isn't weighed.
 - The game waits while the terminal is too small, and slows down if the terminal can't keep up.

@@ -87,7 +87,7 @@ Other tests check that:
 - The screen tells the truth. Pictures are read back into meters (src/ink.tests), to measure the
   wind's streaks, the rock, rope and basket, the helper's ring, the forecast, the trace and the
   needle. The panel's readings and the weights are compared with the game's, and it shows no swing
-  for a basket that's against rock.
+  for a basket that's against rock. It advises a haul only for a slack rope and a basket on rock.
 - Each key does what's listed above, and the game keeps real time.
 
 Nothing checks the decoration, such as how bees circle and drops fall.

@@ -66,12 +66,13 @@ pub fn show(delivery: Delivery, action: Action) {
   })
 
   ui.column(() => {
-    if delivery.rig.slack() > visible_slack {
-      no_swing_notice("The rope is slack. Haul to lift the basket.")
-    } else if delivery.cliff.rocks.any(stone => stone.is_touched_at(delivery.rig.position)) {
-      no_swing_notice("The basket is against rock.")
-    } else {
-      swing_gauge(Swing.of(delivery.rig))
+    is_slack = delivery.rig.slack() > visible_slack
+    is_on_rock = delivery.cliff.rocks.any(stone => stone.is_touched_at(delivery.rig.position))
+    match (is_slack, is_on_rock) {
+      (true, true) => no_swing_notice("The rope is slack. Haul to lift the basket.")
+      (true, false) => no_swing_notice("The rope is slack. The basket is flying free.")
+      (false, true) => no_swing_notice("The basket is against rock.")
+      (false, false) => swing_gauge(Swing.of(delivery.rig))
     }
   })
 }
