@@ -216,6 +216,48 @@ test "the screen shows the basket on its way, and then its trace beside a needle
   expect player.screen() == settled
 }
 
+// Plays the wild swing by its keys, until this time or the weighing.
+fn Player.swing_wildly(edit self, seconds: F64) {
+  @press(down + down + enter)
+  while @game.stage is not :weighing(_) and @game.delivery.seconds() < seconds {
+    tick = @game.delivery.ticks
+    if tick % units.ticks_per_second == 0 { @press(key_for(pilot.wild_key(tick))) }
+    @game.tick()
+  }
+}
+
+// The rows of the screen, without the panel and the line of keys.
+fn Player.picture(edit self, columns: Size) -> List<List<Char>> {
+  screen = @screen()
+  lines = screen.lines()
+  lines[..lines.size - 1].map(line => copy line.char_list().first_items(columns - panel_columns))
+}
+
+test "an arrow on the top row points up at a basket that has flown out of the picture" {
+  (seconds, is_out) = each((14.0, false), (15.0, true), (16.0, false))
+  var player = Player()
+  player.swing_wildly(seconds)
+  rows = player.picture(80)
+  expect rows.sum(row => row.count(shown => shown is '←'..='↙')) == if is_out { 1 } else { 0 }
+
+  // The pole's tip is in the middle of column 27, and a column is 0.51 m wide.
+  if is_out {
+    expect (player.game.delivery.rig.position - units.point(-0.5, -3.5)).length() < 0.1
+    expect rows[0][26] == '↑'
+  }
+}
+
+test "the wild swing is weighed at nothing, after three bumps" {
+  (columns, rows) = each((76, 22), (80, 24))
+  var player = Player()
+  player.session.resize((columns, rows))
+  player.swing_wildly(30.0)
+  expect player.screen().contains("by 3 bumps")
+  expect player.screen().contains("Delivered      0.000 kg")
+  expect player.screen().contains("Spilled        5.000 kg")
+  expect player.sees(weighing.trace_picture(player.game.delivery, columns - 25, rows - 1))
+}
+
 test "the game's clock keeps real time" {
   var player = Player()
   player.press(enter + down)

@@ -96,6 +96,18 @@ test "the trace follows the basket's whole path, in the color of each key, and g
     < 0.4
 }
 
+fn trace_dots(spots: [ink.Spot]) -> List<Point> {
+  Action.all.flat_map(action => ink.places(spots, :dot, gauges.action_color(action)))
+}
+
+// These are the pictures on screens of 76 by 22 and 80 by 24.
+test "the wild swing's weighing shows the top of its loop, and the helper" {
+  (columns, rows) = each((51, 21), (55, 23))
+  spots = ink.of(trace_picture(pilot.wild_swing(30.0), columns, rows))
+  expect ink.is_near_any(point(-0.3, -3.5), trace_dots(spots), 0.3)
+  expect ink.is_near_any(point(-1.0, 17.75), ink.places(spots, :pixel, :rgb(200, 195, 205)), 0.9)
+}
+
 // Whether `is_match` holds for any tick's move that was made with this action.
 fn any_move(path: [Waypoint], action: Action, is_match: fn(Point, Point) -> Bool) -> Bool {
   for index, waypoint in path {
