@@ -67,6 +67,14 @@ fn in_cell(shown: Char, color: Color, behind: Color, top: Point, scale: F64) -> 
   dots
 }
 
+// Whether a place is in the picture, and at least `margin` from its edges.
+pub fn covers(picture: Picture, place: Point, margin: F64 = 0.0) -> Bool {
+  room = 0.5 / picture.scale - margin
+  low = picture.place_of(0, 0)
+  high = picture.place_of(picture.columns - 1, picture.rows * 2 - 1)
+  low.x - room <= place.x < high.x + room and low.y - room <= place.y < high.y + room
+}
+
 pub fn places(spots: [Spot], kind: Kind, color: Color) -> List<Point> {
   spots.filter(spot => spot.kind == kind and spot.color == color).map(spot => spot.place)
 }

@@ -1,10 +1,12 @@
 // A stand-in for a player. It follows the screen's cues and a short plan, and is as slow to react
 // as a person.
+import random
 import ./cliffs { Cliff }
 import ./delivery { Delivery }
 import ./rig { Action, Rig }
 import ./swing { Aim, Swing }
 import ./units
+import ./wind { Wind }
 
 pub type Step =
   // Follow the cues, with about this much rope, until the swing reaches this far from the pivot.
@@ -110,4 +112,24 @@ pub fn wild_swing(seconds: F64) -> Delivery {
   }
 
   delivery
+}
+
+// Up to 45 s of keys that are held for a second or so. Random keys seldom build a swing, so most of
+// the time it follows the cue to grow one. It calls `after_tick` as it goes.
+pub fn play_wildly(cliff: Cliff, seed: u64, after_tick: fn(Delivery)) -> Delivery {
+  var delivery = Delivery(cliff), rng = random.new(seed), held: Action? = none
+  while delivery.status is :under_way and delivery.seconds() < 45.0 {
+    if rng.below(30) == 0 { held = Action.all.get(rng.below(8)) }
+    delivery.tick(held else Swing.of(delivery.rig).cue(:grow))
+    after_tick(delivery)
+  }
+
+  delivery
+}
+
+// The real cliffs, and two with no rock and a gale, where a basket can get far out to either side.
+pub const wild_cliffs: List<Cliff> = cliffs.all[..] + [gale(-40.0), gale(40.0)]
+
+fn gale(peak: F64) -> Cliff {
+  Cliff { ..cliffs.all[0], rocks: [], wind: Wind { peak, period: 7.0 } }
 }

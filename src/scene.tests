@@ -187,6 +187,49 @@ test "the basket is drawn where it is" {
   }
 }
 
+// The basket is drawn where it is, or else one arrow on the edge points straight at it.
+fn check_basket_is_found(delivery: Delivery, columns: Size, rows: Size) {
+  picture = of(delivery, columns, rows)
+  expect picture.place_of(0, 0) == of(Delivery(delivery.cliff), columns, rows).place_of(0, 0)
+
+  spots = ink.of(picture)
+  place = delivery.rig.position
+  pixel = 1.0 / picture.scale
+  low = picture.place_of(0, 0) - point(pixel, pixel) / 2.0
+  high = low + point(F64(columns), F64(rows * 2)) * pixel
+  nearest = place.max(low).min(high)
+  arrows = spots.filter(spot => spot.kind is :letter('←'..='↙'))
+  if nearest == place {
+    expect arrows.is_empty()
+    expect ink.is_near_any(place, ink.places(spots, :pixel, palette.wicker), pixel)
+    return
+  }
+
+  [arrow] = arrows else panic("there wasn't one arrow")
+  off = (arrow.place - nearest).abs()
+  expect off.x <= 0.501 * pixel and off.y <= 1.001 * pixel
+  away = (place - nearest).map(part => if part == 0.0 { 0.0 } else { part.sign() })
+  expect arrow.kind
+    == :letter("↖↑↗← →↙↓↘".char_list()[(4.0 + away.x + 3.0 * away.y).to_int_clamped(0, 8)])
+}
+
+test "in wild play the picture keeps its size, and always shows where the basket is" {
+  (columns, rows) = each((51, 21), (55, 23), (90, 21), (51, 40))
+  var outermost = point(0.0, 0.0)
+  for seed, cliff in pilot.wild_cliffs {
+    _ = pilot.play_wildly(cliff, u64(seed), delivery => {
+      place = delivery.rig.position
+      is_far_out = place.y < -2.0 or place.x.abs() > 13.0
+      if delivery.ticks % (if is_far_out { 4 } else { 150 }) == 0 {
+        check_basket_is_found(delivery, columns, rows)
+        outermost = point(max(outermost.x, place.x.abs()), min(outermost.y, place.y))
+      }
+    })
+  }
+
+  expect outermost.x > 15.0 and outermost.y < -3.0
+}
+
 test "the rock that's drawn is the rock that's there, and the helper stands on it" {
   delivery = held(each(0..cliffs.count), :brake, 0)
   spots = seen(delivery)

@@ -108,6 +108,50 @@ test "the wild swing's weighing shows the top of its loop, and the helper" {
   expect ink.is_near_any(point(-1.0, 17.75), ink.places(spots, :pixel, :rgb(200, 195, 205)), 0.9)
 }
 
+// Every place on the path has the trace, an X or one of the two sprites in its cell, and the helper
+// is in view. Returns whether all that would have fit in the picture that was seen during play.
+fn check_all_is_shown(delivery: Delivery, columns: Size, rows: Size) -> Bool {
+  picture = trace_picture(delivery, columns, rows)
+  spots = ink.of(picture)
+  pixel = 1.0 / picture.scale
+  marks = ink.places(spots, :letter('X'), palette.bad)
+  inked = trace_dots(spots) + marks
+  for waypoint in delivery.path {
+    expect ink.covers(picture, waypoint.place)
+    is_covered = (waypoint.place - delivery.cliff.helper.hands()).length() < 3.5
+      or (waypoint.place - delivery.rig.position).length() < 2.0
+    expect is_covered or ink.is_near_any(waypoint.place, inked, 2.0 * pixel)
+  }
+
+  expect delivery.bumps.all(bump => ink.is_near_any(bump.place, marks, 1.2 * pixel))
+  expect ink.covers(picture, delivery.cliff.helper.feet)
+
+  in_play = scene.of(delivery, columns, rows)
+  did_fit = delivery.path.all(waypoint => ink.covers(in_play, waypoint.place))
+  if did_fit {
+    expect picture.scale == in_play.scale and picture.place_of(0, 0) == in_play.place_of(0, 0)
+  } else {
+    // It has shrunk no more than it had to, if at all, so some of the path is right at an edge.
+    expect picture.scale <= in_play.scale
+    expect picture.scale == in_play.scale
+      or delivery.path.any(waypoint => not ink.covers(picture, waypoint.place, pixel))
+  }
+
+  did_fit
+}
+
+test "the weighing shows all of a wild path, and its picture changes only if it has to" {
+  (columns, rows) = each((51, 21), (55, 23), (90, 21), (51, 26))
+  var fitted = 0
+  for seed, cliff in pilot.wild_cliffs {
+    delivery = pilot.play_wildly(cliff, u64(seed), _ => {})
+    if check_all_is_shown(delivery, columns, rows) { fitted += 1 }
+  }
+
+  _ = check_all_is_shown(pilot.wild_swing(30.0), columns, rows)
+  expect 0 < fitted < pilot.wild_cliffs.size
+}
+
 // Whether `is_match` holds for any tick's move that was made with this action.
 fn any_move(path: [Waypoint], action: Action, is_match: fn(Point, Point) -> Bool) -> Bool {
   for index, waypoint in path {
