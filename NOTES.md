@@ -1,9 +1,7 @@
 # Notes
 
 ## Open questions about the spec
-- The spec doesn't say whether the basket has to stay in view. Growing the swing on a short rope for 15 to
-  25 s can take it over the pole and out of the top of the picture for a second, and the trace is cut
-  off there too. Should the picture be smaller to fit that, or an arrow mark the basket?
+None.
 
 ## Rules that must always hold
 1. Delivered and spilled honey add up to the starting load. None appears, and none goes missing.
@@ -15,6 +13,7 @@
 5. A hard stop spills honey, whether rock or the rope made it. Nothing else does but bees.
 6. Neither the basket nor the rope passes through rock.
 7. Every delivery can be made with the three rope keys, without a bump.
+8. I can always tell where my basket is, and the weighing shows all of its path.
 
 ## Other rules that a player would notice
 - The rope runs from 2 m to 20 m, and every basket starts at rest on 4 m.
@@ -37,6 +36,10 @@
   swing's speed. One that hangs still goes over without a spill.
 - The panel shows no swing and no cues while the rope is slack or the basket is against rock. With a
   slack rope, it says to haul if the basket is against rock, and otherwise that it's flying free.
+- During play the picture keeps its size. While the basket's middle is outside it, an arrow on the
+  edge points to it, in its column or row, or from the corner if it's beyond two edges.
+- If the path doesn't fit that picture, the weighing's shrinks just enough to hold the path and the
+  whole gorge. The people and the basket stay at least as large as they are on the smallest screen.
 - Any cliff can be played at any time. Its best weight is kept until the game is closed, and a basket
   that's abandoned isn't weighed.
 - The game waits while the terminal is too small, and slows down if the terminal can't keep up.

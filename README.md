@@ -32,6 +32,8 @@ Tap a rope key and don't hold it: it lasts until you press another.
 - **The panel says "wide!" of a swing of 55° or more,** because the rope can go slack at the ends of
   one so wide, above all as you pay out. The basket then falls until the rope catches it with a jerk.
 
+If the basket flies out of the picture, an arrow on the edge points to it.
+
 Each basket is weighed beside a trace of its path, colored by what you were doing with the rope.
 
 ## What's proved
@@ -88,6 +90,8 @@ Other tests check that:
   wind's streaks, the rock, rope and basket, the helper's ring, the forecast, the trace and the
   needle. The panel's readings and the weights are compared with the game's, and it shows no swing
   for a basket that's against rock. It advises a haul only for a slack rope and a basket on rock.
+- In wild play the basket is always drawn or pointed to, and the weighing shows its whole path and
+  every bump.
 - Each key does what's listed above, and the game keeps real time.
 
 Nothing checks the decoration, such as how bees circle and drops fall.

@@ -47,6 +47,17 @@ fn Picture.square_at(self, place: Point, fineness: F64) -> (Int, Int) {
 
 pub fn Picture.pixel_at(self, place: Point) -> (Int, Int) { @square_at(place, 1.0) }
 
+// The column and row of the cell that a place is in, which may be outside the picture.
+fn Picture.cell_at(self, place: Point) -> (Int, Int) {
+  (x, y) = @pixel_at(place)
+  (x, y.floor_div(2))
+}
+
+pub fn Picture.has(self, place: Point) -> Bool {
+  (column, row) = @cell_at(place)
+  @cell(column, row) is not none
+}
+
 fn Picture.cell(self, column: Int, row: Int) -> edit Cell? {
   if not (0 <= column < @columns and 0 <= row < @rows) { return none }
   @cells[row * @columns + column]
@@ -64,9 +75,30 @@ pub fn Picture.paint(edit self, x: Int, y: Int, color: Color) {
 }
 
 pub fn Picture.letter(edit self, place: Point, letter: Char, color: Color) {
-  (x, y) = @pixel_at(place)
-  edit cell = @cell(x, y.floor_div(2)) else return
+  (column, row) = @cell_at(place)
+  edit cell = @cell(column, row) else return
   cell.mark = :letter(letter, color)
+}
+
+// If a place is outside the picture, the nearest cell gets an arrow that points to it.
+pub fn Picture.point_out(edit self, place: Point, color: Color) {
+  (column, row) = @cell_at(place)
+  (near_column, near_row) = (min(max(column, 0), @columns - 1), min(max(row, 0), @rows - 1))
+  letter = arrow((column - near_column).sign(), (row - near_row).sign()) else return
+  edit cell = @cell(near_column, near_row) else return
+  cell.mark = :letter(letter, color)
+}
+
+table arrow(right: Int, down: Int) -> Char? {
+  0  | -1 => '↑'
+  0  | 1  => '↓'
+  -1 | 0  => '←'
+  1  | 0  => '→'
+  -1 | -1 => '↖'
+  1  | -1 => '↗'
+  -1 | 1  => '↙'
+  1  | 1  => '↘'
+  _  | _  => none
 }
 
 pub fn Picture.dot(edit self, place: Point, color: Color) {

@@ -38,6 +38,23 @@ test "what's outside the picture is left out" {
   expect picture.lines().all(line => line.is_empty())
 }
 
+test "a place that's outside gets an arrow in its column or row, or else in the nearest corner" {
+  var picture = blank()
+  for x in [-0.1, 4.0] {
+    for y in [-9.0, 1e30] { picture.point_out(point(x, y), :red) }
+  }
+
+  for place in [point(1.5, -0.1), point(2.5, 4.0), point(2.5, 0.0), point(1.5, 3.9)] {
+    picture.point_out(place, :red)
+  }
+
+  expect picture.lines() == ["↖↑ ↗", "↙ ↓↘"]
+
+  picture = blank()
+  for place in [point(-0.1, 1.9), point(4.0, 2.0)] { picture.point_out(place, :red) }
+  expect picture.lines() == ["←", "   →"]
+}
+
 test "a wide picture centers its area" {
   expect Picture(12, 2, point(0.0, 0.0), point(4.0, 4.0)).pixel_at(point(0.0, 0.0)) == (4, 0)
 }

@@ -26,6 +26,7 @@ pub fn of(delivery: Delivery, columns: Size, rows: Size) -> Picture {
   draw_bees(edit picture, delivery)
   draw_rope(edit picture, delivery.rig)
   draw_basket(edit picture, delivery.rig.position, delivery.honey)
+  picture.point_out(delivery.rig.position, palette.honey)
   picture
 }
 

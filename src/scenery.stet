@@ -32,9 +32,24 @@ table sprite_color(letter: u8) -> Color? {
   else => none
 }
 
-// A picture of the whole gorge, with only its sky.
-pub fn sky(columns: Size, rows: Size) -> Picture {
-  var picture = Picture(columns, rows, point(-14.0, -2.5), point(14.0, 20.5))
+// A blank picture of the whole gorge. If any of `places` would be outside it, it takes in more.
+fn framing(columns: Size, rows: Size, places: [Point]) -> Picture {
+  var low = point(-14.0, -2.5), high = point(14.0, 20.5)
+  usual = Picture(columns, rows, low, high)
+  if places.all(place => usual.has(place)) { return usual }
+
+  // A place that was right on the edge could be rounded out of the picture.
+  margin = point(0.01, 0.01)
+  for place in places {
+    (low, high) = (low.min(place - margin), high.max(place + margin))
+  }
+
+  Picture(columns, rows, low, high)
+}
+
+// A picture of the whole gorge and all of `in_view`, with only its sky.
+pub fn sky(columns: Size, rows: Size, in_view: [Point] = []) -> Picture {
+  var picture = framing(columns, rows, in_view)
   for row in 0..rows {
     air = palette.sky(F64(row) / F64(rows))
     for column in 0..columns {
@@ -111,6 +126,7 @@ pub fn draw_sprite(edit picture: Picture, art: [Str], base: Point, facing: Facin
   }
 }
 
+// Each letter gets a pixel even in a picture that has shrunk, or a face could be left out.
 fn pixels_for(letters: Size, scale: F64) -> Int {
-  (F64(letters) * sprite_pixel * scale).round().to_int_clamped(1, 10_000)
+  max((F64(letters) * sprite_pixel * scale).round().to_int_clamped(1, 10_000), letters)
 }

@@ -17,7 +17,7 @@ pub const settling_seconds = 2.0
 
 // The path takes its color from what the rope was doing, so a player can check their timing.
 pub fn trace_picture(delivery: Delivery, columns: Size, rows: Size) -> Picture {
-  var picture = scenery.sky(columns, rows)
+  var picture = scenery.sky(columns, rows, delivery.path.map(waypoint => waypoint.place))
   scenery.draw_cliff(edit picture, delivery.cliff)
   var previous = delivery.path[0].place
   for waypoint in delivery.path {
