@@ -14,6 +14,10 @@ pub const rows = 46
 // No place in such a dot is farther than this from its middle.
 pub const dot_radius = 0.09
 
+pub const hat: Color = :rgb(230, 210, 140)
+pub const skin: Color = :rgb(215, 160, 120)
+pub const shirt: Color = :rgb(225, 75, 85)
+
 // The column and row of each of a braille character's dots, from its lowest bit up.
 const braille = [(0, 0), (0, 1), (0, 2), (1, 0), (1, 1), (1, 2), (0, 3), (1, 3)]
 

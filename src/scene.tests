@@ -240,7 +240,7 @@ test "the rock that's drawn is the rock that's there, and the helper stands on i
     expect not (if is_in_rock { air.has(spot.color) } else { stone.has(spot.color) })
   }
 
-  shirt = ink.middle(ink.places(spots, :pixel, :rgb(225, 75, 85)))
+  shirt = ink.middle(ink.places(spots, :pixel, ink.shirt))
   expect (shirt - delivery.cliff.helper.feet - point(0.0, -1.1)).length() < 0.4
 }
 

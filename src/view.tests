@@ -216,6 +216,29 @@ test "the screen shows the basket on its way, and then its trace beside a needle
   expect player.screen() == settled
 }
 
+// What the picture on a screen of 80 by 24 shows, if it has the framing that it has during play.
+fn Player.spots(edit self) -> List<ink.Spot> {
+  frame = @session.render((edit provider) => with ui.View = edit provider { show(edit @game) })
+  ink.in_frame(frame, scene.of(@game.delivery, 55, 23)).filter(spot => spot.place.x < 14.0)
+}
+
+test "a clean delivery is weighed with the rock where it was, and the face and the basket in view" {
+  var player = Player()
+  player.press(enter)
+  in_play = player.spots()
+  player.deliver_first_basket()
+  expect player.screen().contains("Delivered      5.000 kg")
+
+  weighed = player.spots()
+  for color in [palette.lit_rock, palette.grass] + palette.rock_layers[..] {
+    expect ink.places(weighed, :pixel, color) == ink.places(in_play, :pixel, color)
+  }
+
+  for color in [ink.hat, ink.skin, palette.wicker, palette.honey] {
+    expect ink.places(weighed, :pixel, color).size == ink.places(in_play, :pixel, color).size
+  }
+}
+
 // Plays the wild swing by its keys, until this time or the weighing.
 fn Player.swing_wildly(edit self, seconds: F64) {
   @press(down + down + enter)

@@ -4,10 +4,6 @@ import ./delivery { Waypoint }
 import ./ink
 import ./pilot
 
-const hat: Color = :rgb(230, 210, 140)
-const skin: Color = :rgb(215, 160, 120)
-const shirt: Color = :rgb(225, 75, 85)
-
 // The first delivery, paid out until it thumps down on the helper's ledge and then hauled back.
 fn bumped() -> Delivery {
   var delivery = Delivery(cliffs.all[0])
@@ -112,7 +108,7 @@ test "the wild swing's weighing shows the top of its loop, and the helper" {
   expect ink.is_near_any(point(-1.0, 17.75), ink.places(spots, :pixel, :rgb(200, 195, 205)), 0.9)
 
   // Shrinking has left out none of the helper's hat, skin or shirt.
-  for (color, count) in [(hat, 3), (skin, 2), (shirt, 3)] {
+  for (color, count) in [(ink.hat, 3), (ink.skin, 2), (ink.shirt, 3)] {
     expect ink.places(spots, :pixel, color).count(place => place.y > 10.0) == count
   }
 }
