@@ -1,6 +1,7 @@
 import extra/tui { Frame }
 import ./cliffs
 import ./delivery { Waypoint }
+import ./helper { Facing, Helper }
 import ./ink
 import ./pilot
 
@@ -155,6 +156,56 @@ test "the weighing shows all of a wild path, and its picture changes only if it 
 
   _ = check_all_is_shown(pilot.wild_swing(30.0), columns, rows)
   expect 0 < fitted < pilot.wild_cliffs.size
+}
+
+// The weighing has as many pixels of these colors as the helper and the basket have when they're
+// drawn far apart. The gatherer and the combs are left of x = -3.4 or above y = 5.
+fn check_sprites_are_whole(delivery: Delivery, columns: Size, rows: Size, colors: [Color]) {
+  picture = trace_picture(delivery, columns, rows)
+  spots = ink.of(picture).filter(spot => spot.place.x > -3.4 or spot.place.y > 5.0)
+
+  var apart = Picture(60, 30, point(0.0, 0.0), point(60.0, 60.0) / picture.scale)
+  scenery.draw_helper(edit apart, Helper { feet: point(2.0, 4.0), facing: :right })
+  scene.draw_basket(edit apart, point(6.0, 4.0), delivery.honey)
+  whole = ink.of(apart)
+  for color in colors {
+    expect ink.places(spots, :pixel, color).size == ink.places(whole, :pixel, color).size
+  }
+}
+
+type Extra = Int where 0 <= it <= 60
+
+test "wherever a helper takes the basket, their hat and face show, and so does all of it" (
+  across: i8,
+  down: i8,
+  facing: Facing,
+  extra_columns: Extra,
+  extra_rows: Extra,
+) {
+  // The basket comes to rest 10 m down, anywhere within their reach.
+  offset = point(F64(across), F64(down)) / 100.0
+  within = offset.normalize_or_zero() * min(offset.length(), 1.2)
+  feet = point(-0.75 * facing.sign, 11.5) + within
+  var delivery = Delivery(cliffs.Cliff { ..cliffs.all[0], helper: Helper { feet, facing } })
+  while delivery.status is :under_way {
+    delivery.tick(if delivery.ticks < 90 { :pay_out } else { :brake })
+  }
+
+  expect delivery.status is :accepted
+  colors = [ink.hat, ink.skin, palette.wicker, palette.honey]
+  check_sprites_are_whole(delivery, 51 + extra_columns, 21 + extra_rows, colors)
+}
+
+test "the X of a jerk beside the helper's head doesn't hide it" {
+  // This replays a wild delivery, with the helper's face at its one jerk or half a meter from it.
+  wild = pilot.play_wildly(cliffs.all[1], 19, _ => {})
+  face = wild.bumps[0].place + point(F64(each(-1..=1)), F64(each(-1..=1))) / 2.0
+  moved = Helper { feet: face + point(0.0, 1.75), facing: :right }
+  var delivery = Delivery(cliffs.Cliff { ..wild.cliff, helper: moved })
+  for waypoint in wild.path[1..] { delivery.tick(waypoint.action) }
+
+  expect delivery.bumps == wild.bumps
+  check_sprites_are_whole(delivery, 55, 23, [ink.hat, ink.skin])
 }
 
 // Whether `is_match` holds for any tick's move that was made with this action.
