@@ -40,6 +40,8 @@ None.
   edge points to it, in its column or row, or from the corner if it's beyond two edges.
 - If the path doesn't fit that picture, the weighing's shrinks just enough to hold the path and the
   whole gorge. The people and the basket stay at least as large as they are on the smallest screen.
+- The weighing draws the basket and each X where they really are. If one would hide the helper's hat
+  or face, the helper is drawn just far enough back to be clear of it.
 - Any cliff can be played at any time. Its best weight is kept until the game is closed, and a basket
   that's abandoned isn't weighed.
 - The game waits while the terminal is too small, and slows down if the terminal can't keep up.

@@ -91,7 +91,7 @@ Other tests check that:
   needle. The panel's readings and the weights are compared with the game's, and it shows no swing
   for a basket that's against rock. It advises a haul only for a slack rope and a basket on rock.
 - In wild play the basket is always drawn or pointed to, and the weighing shows its whole path and
-  every bump.
+  every bump. Neither the basket nor an X hides the helper's face there.
 - Each key does what's listed above, and the game keeps real time.
 
 Nothing checks the decoration, such as how bees circle and drops fall.

@@ -17,6 +17,13 @@ data Cell {
 const dot_bits: [[u32; 2]; 4] = [[0x01, 0x08], [0x02, 0x10], [0x04, 0x20], [0x40, 0x80]]
 const first_braille: u32 = 0x2800
 
+// A rectangle of pixels, with its edges included.
+pub data Patch { left: Int, top: Int, right: Int, bottom: Int }
+
+pub fn Patch.overlaps(self, other: Patch) -> Bool {
+  @left <= other.right and other.left <= @right and @top <= other.bottom and other.top <= @bottom
+}
+
 pub type Picture {
   pub readonly columns: Size,
   pub readonly rows: Size,
@@ -78,6 +85,12 @@ pub fn Picture.letter(edit self, place: Point, letter: Char, color: Color) {
   (column, row) = @cell_at(place)
   edit cell = @cell(column, row) else return
   cell.mark = :letter(letter, color)
+}
+
+// The pixels that a letter at this place hides.
+pub fn Picture.letter_patch(self, place: Point) -> Patch {
+  (column, row) = @cell_at(place)
+  Patch { left: column, top: row * 2, right: column, bottom: row * 2 + 1 }
 }
 
 // If a place is outside the picture, the nearest cell gets an arrow that points to it.

@@ -22,6 +22,7 @@ pub fn of(delivery: Delivery, columns: Size, rows: Size) -> Picture {
   draw_forecast(edit picture, delivery)
   draw_reach(edit picture, delivery)
   scenery.draw_cliff(edit picture, delivery.cliff)
+  scenery.draw_helper(edit picture, delivery.cliff.helper)
   draw_spills(edit picture, delivery)
   draw_bees(edit picture, delivery)
   draw_rope(edit picture, delivery.rig)
@@ -119,8 +120,11 @@ fn draw_rope(edit picture: Picture, basket: Rig) {
 }
 
 // The heap of comb shrinks as honey is spilled.
-pub fn draw_basket(edit picture: Picture, place: Point, load: Honey) {
+pub fn basket_art(load: Honey) -> [Str; 2] {
   thirds = ((load.carried + load.delivered) * 3).ceil_div(honey.full_load)
-  heap = ["...", ".h.", "hh.", "hhh"][thirds]
-  scenery.draw_sprite(edit picture, [heap, "www"], place, :right)
+  [["...", ".h.", "hh.", "hhh"][thirds], "www"]
+}
+
+pub fn draw_basket(edit picture: Picture, place: Point, load: Honey) {
+  scenery.draw_sprite(edit picture, basket_art(load), place, :right)
 }

@@ -3,7 +3,7 @@ import extra/tui { Color }
 import ./cliffs { Cliff }
 import ./helper { Facing, Helper }
 import ./palette
-import ./picture { Picture }
+import ./picture { Patch, Picture }
 import ./rock { Rock }
 import ./route
 import ./units { Point, point }
@@ -81,11 +81,22 @@ pub fn draw_cliff(edit picture: Picture, cliff: Cliff) {
   }
 
   draw_sprite(edit picture, gatherer, gatherer_feet - point(0.0, 0.25), :right)
-  draw_helper(edit picture, cliff.helper)
 }
 
-pub fn draw_helper(edit picture: Picture, waiting: Helper) {
-  draw_sprite(edit picture, waiting_helper, waiting.feet - point(0.0, 0.25), waiting.facing)
+// If any of `in_front` would hide some of their head, they step back until it doesn't.
+pub fn draw_helper(edit picture: Picture, waiting: Helper, in_front: [Patch] = []) {
+  var base = waiting.feet - point(0.0, 0.25)
+  while in_front.any(patch => patch.overlaps(head_patch(picture, base, waiting.facing))) {
+    base.x -= waiting.facing.sign / picture.scale
+  }
+
+  draw_sprite(edit picture, waiting_helper, base, waiting.facing)
+}
+
+// A helper's hat and face are the top two of their five rows.
+fn head_patch(picture: Picture, base: Point, facing: Facing) -> Patch {
+  body = sprite_patch(picture, waiting_helper, base, facing)
+  Patch { ..body, bottom: body.top + (body.bottom - body.top) * 2 / 5 }
 }
 
 // A very wide or tall terminal sees past the ends of the rocks, so they're drawn as if they went
@@ -111,17 +122,29 @@ fn rock_color(rocks: [Rock], place: Point, scale: F64) -> Color? {
   palette.rock_layers[layer.to_int_clamped(0, 2)]
 }
 
-// The middle of the sprite's bottom row goes at `base`. Sprites are written facing right.
-pub fn draw_sprite(edit picture: Picture, art: [Str], base: Point, facing: Facing) {
-  (base_x, base_y) = picture.pixel_at(base)
+// The middle of the sprite's bottom row goes at `base`.
+pub fn sprite_patch(picture: Picture, art: [Str], base: Point, facing: Facing) -> Patch {
+  (x, y) = picture.pixel_at(base)
   width = pixels_for(art[0].size, picture.scale)
-  height = pixels_for(art.size, picture.scale)
+  left = x - (if facing is :right { width / 2 } else { (width - 1) / 2 })
+  Patch {
+    left,
+    top: y - pixels_for(art.size, picture.scale) + 1,
+    right: left + width - 1,
+    bottom: y,
+  }
+}
+
+// Sprites are written facing right.
+pub fn draw_sprite(edit picture: Picture, art: [Str], base: Point, facing: Facing) {
+  patch = sprite_patch(picture, art, base, facing)
+  (width, height) = (patch.right - patch.left + 1, patch.bottom - patch.top + 1)
   for y in 0..height {
     row = art[(2 * y + 1) * art.size / (2 * height)]
     for x in 0..width {
       color = sprite_color(row[(2 * x + 1) * row.size / (2 * width)]) else continue
-      offset = if facing is :right { x - width / 2 } else { width / 2 - x }
-      picture.paint(base_x + offset, base_y - height + 1 + y, color)
+      column = if facing is :right { patch.left + x } else { patch.right - x }
+      picture.paint(column, patch.top + y, color)
     }
   }
 }

@@ -25,7 +25,10 @@ pub fn trace_picture(delivery: Delivery, columns: Size, rows: Size) -> Picture {
     previous = waypoint.place
   }
 
-  scenery.draw_helper(edit picture, delivery.cliff.helper)
+  basket =
+    scenery.sprite_patch(picture, scene.basket_art(delivery.honey), delivery.rig.position, :right)
+  marks = delivery.bumps.map(bump => picture.letter_patch(bump.place))
+  scenery.draw_helper(edit picture, delivery.cliff.helper, in_front: marks + [basket])
   scene.draw_basket(edit picture, delivery.rig.position, delivery.honey)
   for bump in delivery.bumps { picture.letter(bump.place, 'X', palette.bad) }
   picture
