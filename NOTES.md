@@ -14,6 +14,7 @@ None.
 6. Neither the basket nor the rope passes through rock.
 7. Every delivery can be made with the three rope keys, without a bump.
 8. I can always tell where my basket is, and the weighing shows all of its path.
+9. While the game is open, no key lowers or erases a best weight.
 
 ## Other rules that a player would notice
 - The rope runs from 2 m to 20 m, and every basket starts at rest on 4 m.

@@ -61,6 +61,8 @@ Each basket is weighed beside a trace of its path, colored by what you were doin
 **The weights**
 - A delivery is weighed as soon as it's over. That cliff's best weight becomes the heavier of what
   was delivered and its best so far. Retrying, pausing and changing cliffs leave best weights alone.
+- No key, on any screen, lowers or erases a best weight. That's proved of the whole view, so it
+  covers any key that's added to it. That a key can't raise one either is only tested.
 - Time passing moves the basket only while it's being lowered, and not during a pause. Pausing and
   resuming leave the delivery as it was.
 
@@ -92,7 +94,8 @@ Other tests check that:
   for a basket that's against rock. It advises a haul only for a slack rope and a basket on rock.
 - In wild play the basket is always drawn or pointed to, and the weighing shows its whole path and
   every bump. Neither the basket nor an X hides the helper's face there.
-- Each key does what's listed above, and the game keeps real time.
+- Each key does what's listed above, and leaves the best weights as they were, on every screen of
+  every cliff. The game keeps real time.
 
 Nothing checks the decoration, such as how bees circle and drops fall.
 

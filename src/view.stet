@@ -1,6 +1,7 @@
 // What the screen shows, and what each key does.
 import extra/term_ui as ui
 import extra/tui { Style }
+import ./cliffs
 import ./game { Game, Stage }
 import ./gauges
 import ./palette
@@ -16,8 +17,17 @@ const least_rows = 22
 const panel_columns = 25
 const panel_style = Style { color: palette.rope, background: palette.panel }
 
+spec fn keeps_weights(before: Game, after: Game) -> Bool {
+  every index in 0..cliffs.count {
+    if before.best[index] is some(was) { after.best[index] is some(now) and now >= was }
+  }
+}
+
 // This runs again after every key or timer, so it changes the game only inside a handler.
 pub fn show(edit game: Game) {
+  // No key, on any screen, lowers or erases a best weight.
+  claim keeps_weights(old game, game)
+
   ui.with_size((columns, rows) => {
     if columns >= least_columns and rows >= least_rows {
       show_stage(edit game)

@@ -90,6 +90,61 @@ test "a retry hangs a full basket, and a worse one leaves the best weight alone"
   expect player.screen().contains("Straight down     5.000")
 }
 
+test "a best weight is still listed after going on, retrying and changing cliffs" {
+  var player = Player()
+  player.press(enter)
+  player.deliver_first_basket()
+  for key in [enter, "r", escape, up, down, enter, escape] { player.press(key) }
+  expect player.game.stage is :choosing and player.screen().contains("Straight down     5.000")
+  for cliff in cliffs.all[1..] { expect player.screen().contains("{cliff.name.pad_end(22)}-") }
+}
+
+// A game with an empty basket weighed on the last cliff, and a clean one on three others.
+fn game_with_weights() -> Game {
+  var game = Game()
+  for index in [0, 1, 3, 5] {
+    game.choose(index - game.cliff)
+    (_, actions) = pilot.fly(cliffs.all[index], pilot.plans[index], reaction_ticks: 8)
+    game.start()
+    while game.stage is not :weighing(_) {
+      game.act(if index == 5 { :brake } else { actions[game.delivery.ticks] })
+      game.tick()
+    }
+  }
+
+  game
+}
+
+// The keys come from the view, so one that's added later is tried too.
+test "no key changes a best weight, on any screen of any cliff" {
+  var game = game_with_weights()
+  expect game.best.count(grams => (grams else 0) > 0) == 3 and game.best[5] == 0
+
+  game.choose(each(0..cliffs.count))
+  var screens: List<Game> = [game]
+  game.start()
+  screens.push(game)
+  game.act(:pay_out)
+  game.tick()
+  screens.push(game)
+  while game.stage is :lowering { game.tick() }
+  screens.push(game)
+
+  for before in screens {
+    var looking = Player { ..Player(), game: before }
+    _ = looking.screen()
+    events = looking.session.active_events()
+    expect events.size >= 4
+    for event in events {
+      var player = Player { ..Player(), game: before }
+      _ = player.screen()
+      player.session.send_event(event)
+      _ = player.screen()
+      expect player.game.best == before.best
+    }
+  }
+}
+
 test "an emptied basket is weighed at nothing" {
   var player = Player()
   player.press(enter + " ")
