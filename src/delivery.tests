@@ -1,9 +1,7 @@
-import random
 import ./cliffs
 import ./helper { Helper }
 import ./pilot
 import ./rock { Rock }
-import ./swing { Swing }
 import ./units { ticks_per_second }
 import ./wind { Wind }
 
@@ -146,13 +144,8 @@ test "hauling a slack rope taut lifts a basket off rock without a bump" {
 
 // This looks only at how the basket moves, and not at what stopped it.
 fn check_stops_in_wild_play(cliff: Size, seed: u64) {
-  var delivery = Delivery(cliffs.all[cliff]), rng = random.new(seed), held: Action? = none
-  var rigs: List<Rig> = [delivery.rig]
-  while delivery.status is :under_way and delivery.seconds() < 45.0 {
-    if rng.below(30) == 0 { held = Action.all.get(rng.below(8)) }
-    delivery.tick(held else Swing.of(delivery.rig).cue(:grow))
-    rigs.push(delivery.rig)
-  }
+  var rigs: List<Rig> = [Delivery(cliffs.all[cliff]).rig]
+  delivery = pilot.play_wildly(cliffs.all[cliff], seed, so_far => rigs.push(so_far.rig))
 
   // A blow at the very end of a tick does most of its stopping in the next.
   for tick in 1..=delivery.ticks {
