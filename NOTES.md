@@ -14,7 +14,10 @@ None.
 6. Neither the basket nor the rope passes through rock.
 7. Every delivery can be made with the three rope keys, without a bump.
 8. I can always tell where my basket is, and the weighing shows all of its path.
-9. While the game is open, no key lowers or erases a best weight.
+9. Every best was earned by its own keys, from the top. No key, restart or second game makes a saved
+   one worse, and no key makes one worse while the game is open.
+10. A replay shows exactly what was played, however I reach a moment in it.
+11. The ghost changes nothing that happens to my basket.
 
 ## Other rules that a player would notice
 - The rope runs from 2 m to 20 m, and every basket starts at rest on 4 m.
@@ -43,6 +46,17 @@ None.
   whole gorge. The people and the basket stay at least as large as they are on the smallest screen.
 - The weighing draws the basket and each X where they really are. If one would hide the helper's hat
   or face, the helper is drawn just far enough back to be clear of it.
-- Any cliff can be played at any time. Its best weight is kept until the game is closed, and a basket
-  that's abandoned isn't weighed.
+- Any cliff can be played at any time, and a basket that's abandoned isn't weighed.
+- A new best is added to the end of the book. No line is ever changed or removed, and a good line
+  that has been beaten isn't counted as bad.
+- In the book, any spaces or tabs can part the words, a line can end in CR LF, and a key can last 0
+  ticks. Numbers are plain digits.
+- "New best!" goes by the bests that this game has read or played, so another open game may already
+  have saved a better one. The better one counts at the next start.
+- "Not saved" shows at every weighing, even in practice, while any cliff's best is still unsaved.
+  Quitting doesn't try again. A save gives up if another game holds the book for 2 s.
+- With no `--book` and no home folder, the game says so and exits with 1.
+- A replay's last tick shows the honey that was handed over, and Space does nothing there.
+- A replay of a practice starts from the top too. Taking over in it begins a new practice.
+- The key g works during a try or practice, paused or not, and lasts until the game is closed.
 - The game waits while the terminal is too small, and slows down if the terminal can't keep up.
