@@ -15,6 +15,8 @@ const gorge = [
 
 pub const count = 6
 
+pub type CliffNumber = Int where 0 <= it < count
+
 pub const all: [Cliff; count] = [
   Cliff {
     name: "Straight down",

@@ -1,10 +1,8 @@
-// What the player is doing, and their best weights. This module knows nothing about the screen.
-import ./cliffs
+// What the player is doing, and their bests. This module knows nothing about the screen.
+import ./book { Book }
+import ./cliffs { CliffNumber }
 import ./delivery { Delivery }
-import ./honey { Grams }
 import ./rig { Action }
-
-pub type CliffNumber = Int where 0 <= it < cliffs.count
 
 // A delivery begins paused, so that there's time to look at the cliff.
 pub type Stage = choosing | paused | lowering | weighing(ticks: Int)
@@ -15,8 +13,9 @@ pub type Game {
   pub readonly delivery: Delivery = Delivery(cliffs.all[0]),
   // A terminal doesn't say when a key is released, so an action lasts until the next one.
   pub readonly action: Action = :brake,
-  // The heaviest delivery on each cliff, or none if no basket has been weighed there.
-  pub readonly best: [Grams?; cliffs.count] = [none; cliffs.count],
+  pub readonly book: Book = Book(),
+  // Whether the basket on the scale has just become its cliff's best.
+  is_new_best: Bool = false,
 }
   // A weight is kept for the cliff that it was played on.
   claim identical(@delivery.cliff, cliffs.all[@cliff])
@@ -24,18 +23,21 @@ pub type Game {
   // A delivery is weighed as soon as it's over, and not before.
   claim (@stage is :weighing(_)) == (@delivery.status is not :under_way)
 
-  // Nothing but a weighing changes a best weight.
-  claim every method except [tick] { @best == old @best }
+  // Nothing but a weighing changes a best.
+  claim every method except [tick] { identical(@book.best, old @book.best) }
 
 pub fn Game.new() -> Game { Game {} }
 
-pub fn Game.total(self) -> Int { @best.sum(grams => grams else 0) }
+// The best that the basket on the scale didn't beat, or none if it's the new best.
+pub fn Game.unbeaten(self) -> Frozen<Delivery>? {
+  if @is_new_best { none } else { @book.best[@cliff] }
+}
 
 // Leaves any basket that's on its way, which is never weighed, and hangs a full one on this cliff.
 fn Game.set_up(edit self, cliff: CliffNumber, stage: Stage) {
   proved require stage is :choosing | :paused
 
-  self = Game { stage, cliff, delivery: Delivery(cliffs.all[cliff]), best: @best }
+  self = Game { stage, cliff, delivery: Delivery(cliffs.all[cliff]), book: @book }
 }
 
 // Moves through the list of cliffs, and wraps around at its ends.
@@ -67,16 +69,20 @@ pub fn Game.pause(edit self) {
 
 pub fn Game.tick(edit self) {
   // A worse try never costs the player a better one.
-  claim every index in 0..cliffs.count { (@best[index] else 0) >= ((old @best)[index] else 0) }
+  claim book.is_no_worse(old @book, @book)
 
-  // A weighing keeps the heavier of this basket and the best so far, on this cliff alone.
+  // A weighing keeps the better of this basket and the best so far, on this cliff alone.
   spec was_lowering = old @stage is :lowering
+  spec bests = old @book.best
   claim @cliff == old @cliff
   claim every index in 0..cliffs.count {
-    if was_lowering and @stage is :weighing(_) and index == @cliff {
-      @best[index] == some(max((old @best)[index] else 0, @delivery.honey.delivered))
+    if was_lowering
+        and @stage is :weighing(_)
+        and index == @cliff
+        and book.beats(@delivery, bests[index]) {
+      @book.best[index] is some(best) and identical(best.value, @delivery)
     } else {
-      @best[index] == (old @best)[index]
+      identical(@book.best[index], bests[index])
     }
   }
 
@@ -92,7 +98,7 @@ pub fn Game.tick(edit self) {
     :lowering => {
       @delivery.tick(@action)
       if @delivery.status is not :under_way {
-        @best[@cliff] = max(@best[@cliff] else 0, @delivery.honey.delivered)
+        @is_new_best = @book.enter(@cliff, @delivery)
         @stage = :weighing(0)
       }
     }

@@ -34,6 +34,8 @@ pub table action_color(action: Action) -> Color {
 
 pub fn kilograms(grams: Int) -> Text { "{grams / 1000}.{(grams % 1000).zero_pad(3)} kg" }
 
+pub fn time(delivery: Delivery) -> Text { "{delivery.seconds().to_fixed(1)} s" }
+
 // One row, with a name and then a value.
 fn reading(name: Str, value: Str, color: Color = palette.rope) {
   runs: List<Run> = [

@@ -133,3 +133,18 @@ pub const wild_cliffs: List<Cliff> = cliffs.all[..] + [gale(-40.0), gale(40.0)]
 fn gale(peak: F64) -> Cliff {
   Cliff { ..cliffs.all[0], rocks: [], wind: Wind { peak, period: 7.0 } }
 }
+
+// The action at each tick, for keys that are written as in the book, such as "p125 b4".
+pub fn actions_of(keys: Str) -> List<Action> {
+  keys.words().list().flat_map(key => {
+    action = Action.all.first_where(named => named.name[0] == key[0]) else panic("no such key")
+    List.filled(key[1..].to_int() else panic("it has no ticks"), action)
+  })
+}
+
+// Plays such keys on a cliff, until they run out or the delivery is over.
+pub fn play(cliff: Size, keys: Str) -> Delivery {
+  var delivery = Delivery(cliffs.all[cliff])
+  for action in actions_of(keys) { delivery.tick(action) }
+  delivery
+}

@@ -11,10 +11,12 @@ import ./weighing
 const story = "Send honeycomb down to your helpers. You can only haul, pay out and brake. Bumps spill honey, and waiting draws bees."
 
 pub fn show(game: Game) {
-  ui.text(if game.best.has(none) { story } else { farewell(game.total()) })
+  ui.text(
+    if game.book.best.any(best => best is none) { story } else { farewell(game.book.total()) }
+  )
   ui.column(() => {
     for index, cliff in cliffs.all {
-      weight = if game.best[index] is some(grams) {
+      weight = if game.book.grams(index) is some(grams) {
         gauges.kilograms(grams).trim_suffix(" kg")
       } else {
         "-"
@@ -23,10 +25,16 @@ pub fn show(game: Game) {
       style = Style { reverse: index == game.cliff }
       ui.label("{cliff.name.pad_end(18)}{weight.pad_start(5)}", style: style)
     }
+
+    // The row is kept for a cliff that has no best, so that nothing below it jumps.
+    time = game.book.best[game.cliff].map(best => gauges.time(best.value))
+    ui.label(if time is some(shown) { "Best time{shown.pad_start(14)}" } else { "" }, style: Style {
+      color: palette.faint,
+    })
   })
 
   ui.column(() => {
-    weighing.weight("Delivered", game.total(), palette.honey)
+    weighing.weight("Delivered", game.book.total(), palette.honey)
     weighing.weight("out of", cliffs.count * honey.full_load, palette.faint)
   })
 }

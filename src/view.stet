@@ -1,7 +1,7 @@
 // What the screen shows, and what each key does.
 import extra/term_ui as ui
 import extra/tui { Style }
-import ./cliffs
+import ./book
 import ./game { Game, Stage }
 import ./gauges
 import ./palette
@@ -17,16 +17,10 @@ const least_rows = 22
 const panel_columns = 25
 const panel_style = Style { color: palette.rope, background: palette.panel }
 
-spec fn keeps_weights(before: Game, after: Game) -> Bool {
-  every index in 0..cliffs.count {
-    if before.best[index] is some(was) { after.best[index] is some(now) and now >= was }
-  }
-}
-
 // This runs again after every key or timer, so it changes the game only inside a handler.
 pub fn show(edit game: Game) {
-  // No key, on any screen, lowers or erases a best weight.
-  claim keeps_weights(old game, game)
+  // No key, on any screen, erases a best or makes it worse.
+  claim book.is_no_worse(old game.book, game.book)
 
   ui.with_size((columns, rows) => {
     if columns >= least_columns and rows >= least_rows {
@@ -116,7 +110,7 @@ fn show_weighing(edit game: Game, ticks: Int) {
   layout(
     game.delivery.cliff.name,
     (columns, rows) => weighing.trace_picture(game.delivery, columns, rows),
-    () => weighing.show(game.delivery, units.to_seconds(ticks)),
+    () => weighing.show(game.delivery, units.to_seconds(ticks), game.unbeaten()),
   )
 
   if ui.is_pressed(:enter, help: "go on") { game.move_on() }

@@ -38,6 +38,23 @@ table key_for(action: Action) -> Str {
   :pay_out => down
 }
 
+// Plays keys that are written as in the book. Drawing every tick would make this slow, so the game
+// is ticked directly between keys.
+fn Player.play(edit self, keys: Str) {
+  for key in keys.words() {
+    actions = pilot.actions_of(key)
+    @press(key_for(actions[0]))
+    for _ in actions {
+      if @game.stage is :lowering { @game.tick() }
+    }
+  }
+}
+
+fn Player.shows(edit self, texts: [Str]) -> Bool {
+  screen = @screen()
+  texts.all(text => screen.contains(text))
+}
+
 test "each rope key lasts until the next" {
   var player = Player()
   player.press(enter)
@@ -118,7 +135,7 @@ fn game_with_weights() -> Game {
 // The keys come from the view, so one that's added later is tried too.
 test "no key changes a best weight, on any screen of any cliff" {
   var game = game_with_weights()
-  expect game.best.count(grams => (grams else 0) > 0) == 3 and game.best[5] == 0
+  expect game.book.best.count(best => best?.status == :accepted) == 3 and game.book.grams(5) == 0
 
   game.choose(each(0..cliffs.count))
   var screens: List<Game> = [game]
@@ -140,7 +157,7 @@ test "no key changes a best weight, on any screen of any cliff" {
       _ = player.screen()
       player.session.send_event(event)
       _ = player.screen()
-      expect player.game.best == before.best
+      expect player.game.book.best == before.book.best
     }
   }
 }
@@ -152,7 +169,7 @@ test "an emptied basket is weighed at nothing" {
   expect player.screen().contains("Delivered      0.000 kg")
   expect player.screen().contains("Nothing left to weigh")
   player.press(escape)
-  expect player.game.best[0] == 0 and player.screen().contains("Straight down     0.000")
+  expect player.game.book.grams(0) == 0 and player.screen().contains("Straight down     0.000")
   expect player.screen().contains("The far ledge         -")
 }
 
@@ -174,7 +191,7 @@ test "a basket that's abandoned isn't weighed" {
   var player = Player()
   player.press(enter + down, 30)
   player.press(escape)
-  expect player.game.best[0] is none
+  expect player.game.book.best[0] is none
 }
 
 test "a whole day can be played by its keys, and ends with the total" {
@@ -345,4 +362,39 @@ test "the game's clock keeps real time" {
   }
 
   expect player.game.delivery.seconds().is_near(2.0, 0.04)
+}
+
+test "a weighing says that it's a new best, or else gives the best's weight and time" {
+  var player = Player()
+  player.press(enter)
+  for (keys, grams, time, standing) in [
+    ("p125 b4", "5.000 kg", "4.3 s", "New best!"),
+    ("b30 p125 b4", "4.998 kg", "5.3 s", "Best: 5.000 kg, 4.3 s"),
+    ("p140 b4", "5.000 kg", "4.8 s", "Best: 5.000 kg, 4.3 s"),
+    ("p112 b4", "5.000 kg", "3.9 s", "New best!"),
+    ("p110 b6", "5.000 kg", "3.9 s", "Best: 5.000 kg, 3.9 s"),
+  ] {
+    player.play(keys)
+    expect player.shows(["Delivered      {grams}", "Its path, in {time}", standing])
+    expect player.shows(["New best!"]) != player.shows(["Best:"])
+    player.press("r")
+  }
+}
+
+test "the list gives the best time of the cliff that's chosen" {
+  var player = Player()
+  player.press(enter)
+  player.play("p125 b4")
+  player.press(escape)
+  expect player.shows(["Best time         4.3 s"])
+  player.press(down)
+  expect not player.shows(["Best time"])
+}
+
+test "the weighing's legend has every key, and the bump" {
+  var player = Player()
+  player.session.resize((least_columns, least_rows))
+  player.press(enter)
+  player.play("p125 b4")
+  expect player.shows(["⠒⠒ ↑ haul", "⠒⠒ ■ brake", "⠒⠒ ↓ pay out", "X bump"])
 }

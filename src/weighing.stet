@@ -1,7 +1,7 @@
 // The end of a delivery: a trace of the basket's path, and beside it the scale.
 import math { pi }
 import extra/term_ui as ui
-import extra/tui { Color, Style }
+import extra/tui { Color, Run, Style }
 import ./delivery { Delivery }
 import ./gauges { kilograms }
 import ./honey { Honey }
@@ -34,8 +34,8 @@ pub fn trace_picture(delivery: Delivery, columns: Size, rows: Size) -> Picture {
   picture
 }
 
-// `seconds` is how long the basket has been on the scale.
-pub fn show(delivery: Delivery, seconds: F64) {
+// `seconds` is how long the basket has been on the scale. `unbeaten` is none if it's a new best.
+pub fn show(delivery: Delivery, seconds: F64, unbeaten: Frozen<Delivery>?) {
   load = delivery.honey
   ui.column(() => {
     ui.canvas(height: :fixed(6), (edit frame) => {
@@ -43,6 +43,11 @@ pub fn show(delivery: Delivery, seconds: F64) {
     })
 
     ui.label(remark(load), style: Style { color: palette.honey, bold: true }, align: :center)
+    if unbeaten is some(best) {
+      ui.label("Best: {kilograms(best.honey.delivered)}, {gauges.time(best.value)}", align: :center)
+    } else {
+      ui.label("New best!", style: Style { color: palette.good, bold: true }, align: :center)
+    }
   })
 
   ui.column(() => {
@@ -62,15 +67,20 @@ pub fn show(delivery: Delivery, seconds: F64) {
   })
 
   ui.column(() => {
-    ui.label("Its path, in {delivery.seconds().to_fixed(1)} s:")
-    for action in Action.all {
-      ui.label("⠒⠒⠒ {gauges.action_label(action)}", style: Style {
-        color: gauges.action_color(action),
-      })
-    }
-
-    ui.label(" X  bump", style: Style { color: palette.bad })
+    ui.label("Its path, in {gauges.time(delivery)}:")
+    ui.styled_text([legend(:haul), legend(:brake)], wraps: false)
+    ui.styled_text(
+      [legend(:pay_out), Run { text: "X bump", style: Style { color: palette.bad } }],
+      wraps: false,
+    )
   })
+}
+
+fn legend(action: Action) -> Run {
+  Run {
+    text: "⠒⠒ {gauges.action_label(action)}".pad_end(13),
+    style: Style { color: gauges.action_color(action) },
+  }
 }
 
 pub fn weight(name: Str, grams: Int, color: Color) {
