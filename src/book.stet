@@ -1,4 +1,5 @@
 // The best delivery on each cliff.
+import ./book_line
 import ./cliffs { CliffNumber }
 import ./delivery { Delivery }
 
@@ -6,9 +7,25 @@ pub type Book {
   // A cliff has none until a basket has been weighed there. The screen copies the game at every
   // event, so these are shared.
   pub readonly best: [Frozen<Delivery>?; cliffs.count] = [none; cliffs.count],
+  // How many lines were skipped as the book was read.
+  pub readonly bad_lines: Size = 0,
 }
 
 pub fn Book.new() -> Book { Book {} }
+
+// A line is read as bytes, so one that isn't even text spoils no other.
+pub fn Book.read(contents: [u8]) -> Book {
+  var book = Book()
+  for line in contents.split('\n') {
+    if book_line.read(line) is some((cliff, weighed)) {
+      _ = book.enter(cliff, weighed)
+    } else if not line.trim().is_empty() {
+      book.bad_lines += 1
+    }
+  }
+
+  book
+}
 
 pub fn Book.grams(self, cliff: CliffNumber) -> Int? { @best[cliff]?.honey.delivered }
 

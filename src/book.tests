@@ -29,3 +29,47 @@ test "a first try is a best even at nothing, but a quicker nothing doesn't repla
   expect book.enter(2, slow) and not book.enter(2, quick)
   expect book.grams(2) == 0 and book.best[2]?.ticks == slow.ticks
 }
+
+test "each cliff's best good line counts, and the bad ones are counted" {
+  book = Book.read("""
+    1 4998 b30 p125 b4
+    1 5000 p125 b3
+    1 5000 p125 b5
+
+    3 5000 b18 p195 b26
+    3 4998 b18 p195 b26
+    7 5000 p125 b4
+    2 0 b99999999999999999999
+    """)
+  expect book.grams(0) == 4998 and book.grams(2) == 4998
+  expect book.total() == 9996 and book.bad_lines == 5
+}
+
+test "blank lines aren't bad, and bytes that aren't text spoil only their own line" {
+  expect Book.read("") == Book()
+  book = Book.read(concat([" \t\r\n", [0xff, 0x00], "\n1 5000 p125 b4\r\n\n"]))
+  expect book.grams(0) == 5000 and book.bad_lines == 1
+}
+
+// Lines for the first cliff, with their places in a contest. A bad line has none.
+table Sample | line: Str            | place: Int? {
+  quick      | "1 5000 p112 b4"     | 1
+  as_quick   | "1 5000 p110 b6"     | 1
+  slower     | "1 5000 p125 b4"     | 2
+  lighter    | "1 4998 b30 p125 b4" | 3
+  bumped     | "1 4601 p170 h30 b4" | 4
+  boast      | "1 5000 p170 h30 b4" | none
+  cut_short  | "1 5000 p112 b"      | none
+}
+
+test "in books that are joined in any order, the first of the best lines counts" (
+  samples: [Sample; 5],
+) {
+  book = Book.read(samples.map(sample => sample.line).join("\n"))
+  good = samples.filter(sample => sample.place is not none)
+  top = good.filter_map(sample => sample.place).min()
+  winner = good.first_where(sample => sample.place == top)
+  expect book.best[0].map(best => book_line.write(0, best.value))
+    == winner.map(sample => "{sample.line}")
+  expect book.bad_lines == samples.size - good.size
+}

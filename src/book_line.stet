@@ -1,0 +1,44 @@
+// One line of the book, such as `1 5000 p125 b4`: the cliff, counted from 1, the grams delivered,
+// and each key with its ticks.
+import ./cliffs { CliffNumber }
+import ./delivery { Delivery }
+import ./rig { Action }
+
+table letter(action: Action) -> Str {
+  :haul    => "h"
+  :brake   => "b"
+  :pay_out => "p"
+}
+
+pub fn write(cliff: CliffNumber, weighed: Delivery) -> Text {
+  var line = "{cliff + 1} {weighed.honey.delivered}"
+  for held in weighed.path[1..].chunks_by(waypoint => waypoint.action) {
+    line.add(" {letter(held[0].action)}{held.size}")
+  }
+
+  line
+}
+
+// Plays a line's keys, and returns none unless they end the delivery on their last tick, at the
+// line's weight.
+pub fn read(line: [u8]) -> (CliffNumber, Delivery)? {
+  var words = line.words()
+  number = try (try words.next()).parse_digits(10)
+  cliff = try CliffNumber.of(number - 1)
+  grams = try (try words.next()).parse_digits(10)
+
+  var played = Delivery(cliffs.all[cliff])
+  while words.next() is some(key) {
+    action = try Action.all.first_where(named => key.starts_with(letter(named)))
+    ticks = try key[1..].parse_digits(10)
+
+    // However many ticks a line asks for, the bees end a delivery within a few minutes' worth.
+    for _ in 0..ticks {
+      if played.status is not :under_way { return none }
+      played.tick(action)
+    }
+  }
+
+  if played.status is :under_way or played.honey.delivered != grams { return none }
+  (cliff, played)
+}
