@@ -13,7 +13,7 @@ pub type Game {
   pub readonly delivery: Delivery = Delivery(cliffs.all[0]),
   // A terminal doesn't say when a key is released, so an action lasts until the next one.
   pub readonly action: Action = :brake,
-  pub readonly book: Book = Book(),
+  pub readonly book: Book,
   // Whether the basket on the scale has just become its cliff's best.
   is_new_best: Bool = false,
 }
@@ -26,7 +26,7 @@ pub type Game {
   // Nothing but a weighing changes a best.
   claim every method except [tick] { identical(@book.best, old @book.best) }
 
-pub fn Game.new() -> Game { Game {} }
+pub fn Game.new(take book: Book = Book()) -> Game { Game { book } }
 
 // The best that the basket on the scale didn't beat, or none if it's the new best.
 pub fn Game.unbeaten(self) -> Frozen<Delivery>? {

@@ -6,11 +6,14 @@ import io
 import screen_io { ScreenIo }
 import terminal
 import extra/term_ui as ui
+import ./book_file
 import ./game { Game }
 import ./view
 
 // Honey on a Long Rope: swing baskets of honeycomb down a cliff to your helpers.
-data Options is cli.Cli {}
+data Options is cli.Cli {
+  book: cli.File?,  // keep the best deliveries in this file, and not in ~/.honey-book
+}
 
 // How long the program has to finish after a signal such as SIGTERM.
 const time_to_stop = 5s
@@ -28,9 +31,15 @@ fn run_on_screen(edit game: Game) -> ui.Ending {
   ending
 }
 
+fn book_path(options: Options) -> Path {
+  if options.book is some(file) { file.path() } else { book_file.usual_path() }
+}
+
 fn main() -> u8 {
-  _ = cli.read<Options>("honey") catch e { return cli.report(e) }
-  var game = Game()
+  options = cli.read<Options>("honey") catch e { return cli.report(e) }
+  path = book_path(options) catch e { return io.report(1, "honey: can't find the book: {e}") }
+  book = book_file.read(path) catch e { return io.report(1, "honey: can't read the book: {e}") }
+  var game = Game(book)
   ending = run_on_screen(edit game) catch e {
     return io.report(1, "honey: can't use the terminal: {e}")
   }

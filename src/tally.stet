@@ -36,6 +36,11 @@ pub fn show(game: Game) {
   ui.column(() => {
     weighing.weight("Delivered", game.book.total(), palette.honey)
     weighing.weight("out of", cliffs.count * honey.full_load, palette.faint)
+    if game.book.bad_lines > 0 {
+      ui.text("{game.book.bad_lines.with_noun("bad line", "bad lines")} skipped", style: Style {
+        color: palette.bad,
+      })
+    }
   })
 }
 

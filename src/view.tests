@@ -1,4 +1,5 @@
 // A Session runs the view with no terminal.
+import ./book { Book }
 import ./cliffs
 import ./ink
 import ./pilot
@@ -11,7 +12,9 @@ const down = "\x1b[B"
 
 type Player { game: Game, session: ui.Session }
 
-fn Player.new() -> Player { Player { game: Game(), session: ui.Session.new((80, 24)) } }
+fn Player.new(book: Str = "") -> Player {
+  Player { game: Game(Book.read(book)), session: ui.Session.new((80, 24)) }
+}
 
 fn Player.screen(edit self) -> Text {
   @session.render((edit provider) => with ui.View = edit provider { show(edit @game) }).text()
@@ -397,4 +400,12 @@ test "the weighing's legend has every key, and the bump" {
   player.press(enter)
   player.play("p125 b4")
   expect player.shows(["⠒⠒ ↑ haul", "⠒⠒ ■ brake", "⠒⠒ ↓ pay out", "X bump"])
+}
+
+test "the list counts the book's bad lines, and has room to at the smallest size" {
+  (count, notice) = each((0, ""), (1, "1 bad line skipped"), (5, "5 bad lines skipped"))
+  var player = Player("1 4998 b30 p125 b4\n" + "1 5000 p125 b3\n".repeat(count))
+  player.session.resize((least_columns, least_rows))
+  expect player.shows(["Straight down     4.998", "Best time         5.3 s", notice])
+  expect player.shows(["skipped"]) == (count > 0) and not player.shows(["…"])
 }

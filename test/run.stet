@@ -22,6 +22,8 @@ fn main() {
     output: :terminal,
     rows: 24,
     columns: 80,
+    // The script starts in an empty folder. The book goes there, and the player's is left alone.
+    settings: [exec.EnvVar { name: "HOME", value: "." }],
     input_permit: exec.any_input(),
   }
 
