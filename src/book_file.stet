@@ -3,6 +3,10 @@ import io
 import settings
 import ./book { Book }
 
+// The screen stands still during a save, so one doesn't wait long for a game that's stuck in its
+// own.
+const longest_wait = 2s
+
 pub fn usual_path() -> Path {
   settings.path("HOME/.honey-book") else fail settings.invalid("HOME", "it isn't set")
 }
@@ -10,4 +14,21 @@ pub fn usual_path() -> Path {
 pub fn read(path: Path) -> Book {
   contents = io.read(path) catch io.Error { reason: :missing, .. } { return Book() }
   Book.read(contents)
+}
+
+// Adds lines to whatever the file holds by now, which another game may have added to. It replaces
+// the whole file, since a game that was killed as it appended would leave half a line for good.
+pub fn add(path: Path, lines: Str) {
+  io.update(path, wait: longest_wait, contents => extended(contents else [], lines))
+}
+
+fn extended(contents: [u8], lines: Str) -> List<u8> {
+  is_line_open = contents.last() is some(byte) and byte != '\n'
+  concat([contents, if is_line_open { "\n" } else { "" }, lines])
+}
+
+test "a last line with no end is ended first" {
+  expect extended("", "b\n") == "b\n".bytes
+  expect extended("a\n", "b\n") == "a\nb\n".bytes
+  expect extended("a", "b\n") == "a\nb\n".bytes
 }

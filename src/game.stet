@@ -1,5 +1,6 @@
 // What the player is doing, and their bests. This module knows nothing about the screen.
 import ./book { Book }
+import ./book_line
 import ./cliffs { CliffNumber }
 import ./delivery { Delivery }
 import ./rig { Action }
@@ -16,6 +17,9 @@ pub type Game {
   pub readonly book: Book,
   // Whether the basket on the scale has just become its cliff's best.
   is_new_best: Bool = false,
+  // The line of each new best that isn't in the book's file yet. Each weighing asks for one save.
+  pub readonly unsaved: Text = "",
+  pub readonly is_save_due: Bool = false,
 }
   // A weight is kept for the cliff that it was played on.
   claim identical(@delivery.cliff, cliffs.all[@cliff])
@@ -37,7 +41,7 @@ pub fn Game.unbeaten(self) -> Frozen<Delivery>? {
 fn Game.set_up(edit self, cliff: CliffNumber, stage: Stage) {
   proved require stage is :choosing | :paused
 
-  self = Game { stage, cliff, delivery: Delivery(cliffs.all[cliff]), book: @book }
+  (@stage, @cliff, @delivery, @action) = (stage, cliff, Delivery(cliffs.all[cliff]), :brake)
 }
 
 // Moves through the list of cliffs, and wraps around at its ends.
@@ -99,9 +103,16 @@ pub fn Game.tick(edit self) {
       @delivery.tick(@action)
       if @delivery.status is not :under_way {
         @is_new_best = @book.enter(@cliff, @delivery)
+        if @is_new_best { @unsaved.add("{book_line.write(@cliff, @delivery)}\n") }
+        @is_save_due = not @unsaved.is_empty()
         @stage = :weighing(0)
       }
     }
     :weighing(ticks) => @stage = :weighing(ticks + 1)
   }
+}
+
+pub fn Game.note_save(edit self, did_work: Bool) {
+  @is_save_due = false
+  if did_work { @unsaved.clear() }
 }

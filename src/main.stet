@@ -18,11 +18,18 @@ data Options is cli.Cli {
 // How long the program has to finish after a signal such as SIGTERM.
 const time_to_stop = 5s
 
+// Play goes on if it fails, and the weighing says so.
+fn save(edit game: Game, book: Path) {
+  book_file.add(book, game.unsaved) catch _ { return game.note_save(did_work: false) }
+  game.note_save(did_work: true)
+}
+
 // Takes over the terminal, runs the view until it ends, and then puts the terminal back.
-fn run_on_screen(edit game: Game) -> ui.Ending {
+fn run_on_screen(edit game: Game, book: Path) -> ui.Ending {
   (ending, received) = terminal.full_screen(time_to_stop, screen => with ScreenIo = screen.io() {
     ui.run(edit game, (edit draft, edit provider) => with ui.View = edit provider {
       view.show(edit draft)
+      if draft.is_save_due { save(edit draft, book) }
     })
   })
 
@@ -35,12 +42,12 @@ fn book_path(options: Options) -> Path {
   if options.book is some(file) { file.path() } else { book_file.usual_path() }
 }
 
-fn main() -> u8 {
+pub fn main() -> u8 {
   options = cli.read<Options>("honey") catch e { return cli.report(e) }
   path = book_path(options) catch e { return io.report(1, "honey: can't find the book: {e}") }
   book = book_file.read(path) catch e { return io.report(1, "honey: can't read the book: {e}") }
   var game = Game(book)
-  ending = run_on_screen(edit game) catch e {
+  ending = run_on_screen(edit game, path) catch e {
     return io.report(1, "honey: can't use the terminal: {e}")
   }
 

@@ -148,3 +148,10 @@ pub fn play(cliff: Size, keys: Str) -> Delivery {
   for action in actions_of(keys) { delivery.tick(action) }
   delivery
 }
+
+// What a terminal sends for each rope key.
+pub table key_for(action: Action) -> Str {
+  :haul    => "\x1b[A"
+  :brake   => " "
+  :pay_out => "\x1b[B"
+}

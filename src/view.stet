@@ -110,7 +110,12 @@ fn show_weighing(edit game: Game, ticks: Int) {
   layout(
     game.delivery.cliff.name,
     (columns, rows) => weighing.trace_picture(game.delivery, columns, rows),
-    () => weighing.show(game.delivery, units.to_seconds(ticks), game.unbeaten()),
+    () => weighing.show(
+      game.delivery,
+      units.to_seconds(ticks),
+      game.unbeaten(),
+      is_saved: game.unsaved.is_empty(),
+    ),
   )
 
   if ui.is_pressed(:enter, help: "go on") { game.move_on() }

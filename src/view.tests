@@ -2,8 +2,7 @@
 import ./book { Book }
 import ./cliffs
 import ./ink
-import ./pilot
-import ./rig { Action }
+import ./pilot { key_for }
 
 const escape = "\x1b"
 const enter = "\r"
@@ -33,12 +32,6 @@ fn Player.press(edit self, keys: Str, ticks: Int = 0) {
 fn Player.deliver_first_basket(edit self) {
   @press(down, 125)
   @press(" ", 10)
-}
-
-table key_for(action: Action) -> Str {
-  :haul    => up
-  :brake   => " "
-  :pay_out => down
 }
 
 // Plays keys that are written as in the book. Drawing every tick would make this slow, so the game
@@ -408,4 +401,16 @@ test "the list counts the book's bad lines, and has room to at the smallest size
   player.session.resize((least_columns, least_rows))
   expect player.shows(["Straight down     4.998", "Best time         5.3 s", notice])
   expect player.shows(["skipped"]) == (count > 0) and not player.shows(["…"])
+}
+
+test "the weighing has room to say that a best wasn't saved, until it has been" {
+  var player = Player()
+  player.session.resize((least_columns, least_rows))
+  player.press(enter)
+  player.play("p125 b4")
+  expect player.game.is_save_due
+  player.game.note_save(did_work: false)
+  expect player.shows(["New best!", "Not saved", "X bump"]) and not player.shows(["…"])
+  player.game.note_save(did_work: true)
+  expect not player.shows(["Not saved"])
 }

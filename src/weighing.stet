@@ -35,7 +35,7 @@ pub fn trace_picture(delivery: Delivery, columns: Size, rows: Size) -> Picture {
 }
 
 // `seconds` is how long the basket has been on the scale. `unbeaten` is none if it's a new best.
-pub fn show(delivery: Delivery, seconds: F64, unbeaten: Frozen<Delivery>?) {
+pub fn show(delivery: Delivery, seconds: F64, unbeaten: Frozen<Delivery>?, is_saved: Bool) {
   load = delivery.honey
   ui.column(() => {
     ui.canvas(height: :fixed(6), (edit frame) => {
@@ -47,6 +47,10 @@ pub fn show(delivery: Delivery, seconds: F64, unbeaten: Frozen<Delivery>?) {
       ui.label("Best: {kilograms(best.honey.delivered)}, {gauges.time(best.value)}", align: :center)
     } else {
       ui.label("New best!", style: Style { color: palette.good, bold: true }, align: :center)
+    }
+
+    if not is_saved {
+      ui.label("Not saved", style: Style { color: palette.bad }, align: :center)
     }
   })
 

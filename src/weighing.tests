@@ -28,7 +28,9 @@ fn delayed(seconds: Int) -> Delivery {
 
 fn panel_for(delivery: Delivery, seconds: F64 = 5.0) -> Frame {
   var session = ui.Session.new((23, 20))
-  session.render((edit provider) => with ui.View = edit provider { show(delivery, seconds, none) })
+  session.render((edit provider) => with ui.View = edit provider {
+    show(delivery, seconds, none, is_saved: true)
+  })
 }
 
 fn grams_beside(name: Str, shown: Str) -> Int {

@@ -1,0 +1,170 @@
+// These tests run whole games on a simulated machine, where they share a disk and can be killed.
+import sim
+import tasks
+import extra/tui
+import server/scenarios {
+  HostProcess, becomes_true, main_host, read_file, start_command, write_file,
+}
+import ./main as program
+import ./pilot
+
+fn with_machine(scene: fn()) { scenarios.run(program.main, autostart: false, scene) }
+
+fn screen(game: HostProcess) -> Text {
+  var pane = tui.Pane.new(80, 24, 0)
+  _ = pane.push(game.terminal_output().bytes)
+  pane.frame(0).text()
+}
+
+fn press(game: HostProcess, keys: Str, expected: Str) {
+  game.type_text(keys)
+  expect becomes_true(1s, () => screen(game).contains(expected))
+}
+
+fn open_game() -> HostProcess {
+  game = start_command("--book book", has_terminal: true)
+  press(game, "", "Honey on a Long Rope")
+  game
+}
+
+// Plays keys that are written as in the book. Each is pressed halfway between two ticks.
+fn play(game: HostProcess, keys: Str) {
+  for index, key in keys.words().list() {
+    actions = pilot.actions_of(key)
+    game.type_text(pilot.key_for(actions[0]))
+    _ = tasks.sleep(1s / 30 * actions.size + if index == 0 { 1s / 60 } else { 0s })
+  }
+}
+
+test "a new best is saved as it's weighed, and is there after a kill" with scenarios {
+  with_machine(() => {
+    game = open_game()
+    expect screen(game).count("   -") == 6 and read_file("book") is none
+    press(game, "\r", "Space begins")
+    play(game, "p125 b4")
+    press(game, "", "New best!")
+    expect read_file("book") == "1 5000 p125 b4\n"
+
+    game.signal(:kill)
+    list = screen(open_game())
+    expect list.contains("Straight down     5.000") and list.contains("Best time         4.3 s")
+    expect list.contains("Delivered      5.000 kg")
+  })
+}
+
+// Starts a try by these keys, plays it, and waits for its weighing.
+fn deliver(game: HostProcess, start: Str, keys: Str) {
+  press(game, start, "Space begins")
+  play(game, keys)
+  press(game, "", "Its path")
+}
+
+test "only a new best is saved, so a tie leaves the first one" with scenarios {
+  with_machine(() => {
+    game = open_game()
+    deliver(game, "\r", "p125 b4")
+    for keys in ["b30 p125 b4", "p140 b4", "p112 b4", "p110 b6"] { deliver(game, "r", keys) }
+    expect read_file("book") == "1 5000 p125 b4\n1 5000 p112 b4\n"
+    expect screen(open_game()).contains("Best time         3.9 s")
+  })
+}
+
+test "bad lines stay in the file as they were" with scenarios {
+  before = """
+    1 4998 b30 p125 b4
+    1 5000 p125 b3
+    1 5000 p125 b5
+
+    3 5000 b18 p195 b26
+    3 4998 b18 p195 b26
+    7 5000 p125 b4
+    2 0 b99999999999999999999
+    """
+  with_machine(() => {
+    write_file("book", before)
+    game = open_game()
+    for text in [
+      "Straight down     4.998",
+      "The needle's eye  4.998",
+      "9.996 kg",
+      "5 bad lines skipped",
+    ] {
+      expect screen(game).contains(text)
+    }
+
+    deliver(game, "\r", "p125 b4")
+    list = screen(open_game())
+    expect list.contains("9.998 kg") and list.contains("5 bad lines skipped")
+    expect read_file("book") == "{before}\n1 5000 p125 b4\n"
+  })
+}
+
+test "two games on one book keep each other's bests" with scenarios {
+  with_machine(() => {
+    (first, second) = (open_game(), open_game())
+    deliver(first, "\r", "p125 b4")
+    deliver(second, "\r", "b30 p125 b4")
+    press(second, "\r", "The far ledge")
+    press(second, "\x1b", "Honey on a Long Rope")
+    deliver(second, "\x1b[B\r", "b18 p195 b26")
+
+    list = screen(open_game())
+    expect list.contains("Straight down     5.000") and list.contains("The needle's eye  4.998")
+  })
+}
+
+test "a best that can't be saved is kept, and the next weighing saves it" with scenarios {
+  with_machine(() => {
+    game = open_game()
+    main_host().run_function(() => io.make_folders("book") catch e { panic("{e}") })
+    deliver(game, "\r", "p125 b4")
+    expect screen(game).contains("New best!") and screen(game).contains("Not saved")
+    deliver(game, "r", "p140 b4")
+    expect screen(game).contains("Not saved")
+    press(game, "\x1b", "Straight down     5.000")
+
+    main_host().run_function(() => io.remove("book") catch e { panic("{e}") })
+    deliver(game, "\r", "b30 p125 b4")
+    expect not screen(game).contains("Not saved") and read_file("book") == "1 5000 p125 b4\n"
+  })
+}
+
+test "play goes on if the disk is full" with scenarios {
+  with_machine(() => {
+    write_file("book", "1 4998 b30 p125 b4\n")
+    game = open_game()
+    main_host().set_disk_fault(:full)
+    deliver(game, "\r", "p125 b4")
+    expect screen(game).contains("Not saved") and read_file("book") == "1 4998 b30 p125 b4\n"
+    press(game, "\r", "The far ledge")
+  })
+}
+
+// A whole game is too slow to run at every fault, so these two run a program that only saves.
+fn save_argument() -> u8 {
+  add("book", "{Env.args().map(word => "{word}").join(" ")}\n") catch _ { return 1 }
+  0
+}
+
+test "whatever fails in mid-save, only what was being saved can be lost" with scenarios {
+  scenarios.run(save_argument, autostart: false, files: [("book", "1 4998 b30 p125 b4")], () => {
+    saved = simulate(() => scenarios.run_command("1 5000 p125 b4")).exit_code == 0
+    after = read_file("book")
+    expect after == "1 4998 b30 p125 b4\n1 5000 p125 b4\n"
+      or (not saved and after == "1 4998 b30 p125 b4")
+    expect scenarios.run_command("3 4998 b18 p195 b26").exit_code == 0
+    expect Book.read(read_file("book") else "").grams(2) == 4998
+  })
+}
+
+test "games that save at the same moment lose none of each other's lines" with scenarios {
+  lines = ["1 5000 p125 b4", "1 4998 b30 p125 b4", "3 4998 b18 p195 b26"]
+  scenarios.run(save_argument, autostart: false, () => {
+    sim.set_max_delay(50ms)
+    ends =
+      simulate(only: [], () => tasks.map_index(3, index => scenarios.run_command(lines[index])))
+    expect ends.all(end => end.exit_code == 0)
+    contents = read_file("book") else ""
+    expect contents.lines().sorted() == lines.sorted()
+  })
+}
