@@ -60,6 +60,9 @@ pub fn Delivery.new(cliff: Cliff) -> Delivery { Delivery { cliff } }
 
 pub fn Delivery.seconds(self) -> F64 { units.to_seconds(@ticks) }
 
+// The key that the last tick was played with, or the brake before the first.
+pub fn Delivery.last_action(self) -> Action { @path[@ticks].action }
+
 // The screen shows this value, and the next tick blows with it.
 pub fn Delivery.wind_speed(self) -> F64 { @cliff.wind.speed_at(@seconds()) }
 

@@ -3,6 +3,7 @@ import ./book { Book }
 import ./book_line
 import ./cliffs { CliffNumber }
 import ./delivery { Delivery }
+import ./replay { Replay }
 import ./rig { Action }
 
 // A delivery begins paused, so that there's time to look at the cliff.
@@ -20,12 +21,16 @@ pub type Game {
   // The line of each new best that isn't in the book's file yet. Each weighing asks for one save.
   pub readonly unsaved: Text = "",
   pub readonly is_save_due: Bool = false,
+  // A replay covers the list or a weighing, which waits underneath as it was.
+  pub readonly replay: Replay? = none,
 }
   // A weight is kept for the cliff that it was played on.
   claim identical(@delivery.cliff, cliffs.all[@cliff])
 
   // A delivery is weighed as soon as it's over, and not before.
   claim (@stage is :weighing(_)) == (@delivery.status is not :under_way)
+
+  claim if @replay is not none { @stage is :choosing | :weighing(_) }
 
   // Nothing but a weighing changes a best.
   claim every method except [tick] { identical(@book.best, old @book.best) }
@@ -42,6 +47,7 @@ fn Game.set_up(edit self, cliff: CliffNumber, stage: Stage) {
   proved require stage is :choosing | :paused
 
   (@stage, @cliff, @delivery, @action) = (stage, cliff, Delivery(cliffs.all[cliff]), :brake)
+  @replay = none
 }
 
 // Moves through the list of cliffs, and wraps around at its ends.
@@ -97,6 +103,7 @@ pub fn Game.tick(edit self) {
     identical(@delivery, old @delivery) and not @stage is :lowering
   }
 
+  if edit @replay is some(replay) { return replay.tick() }
   match @stage {
     :choosing | :paused => {}
     :lowering => {
@@ -116,3 +123,22 @@ pub fn Game.note_save(edit self, did_work: Bool) {
   @is_save_due = false
   if did_work { @unsaved.clear() }
 }
+
+// Replays the basket on the scale, or from the list the chosen cliff's best, if it has one.
+pub fn Game.watch(edit self) {
+  match @stage {
+    :choosing => @replay = @book.best[@cliff].map(best => Replay(best))
+    :weighing(_) => @replay = Replay(Frozen.of(@delivery))
+    :paused | :lowering => {}
+  }
+}
+
+pub fn Game.play_or_pause_replay(edit self) {
+  if edit @replay is some(replay) { replay.play_or_pause() }
+}
+
+pub fn Game.skip_in_replay(edit self, ticks: Int) {
+  if edit @replay is some(replay) { replay.skip(ticks) }
+}
+
+pub fn Game.stop_watching(edit self) { @replay = none }

@@ -47,7 +47,8 @@ fn reading(name: Str, value: Str, color: Color = palette.rope) {
 
 pub fn show(delivery: Delivery, action: Action) {
   ui.column(() => {
-    carried = delivery.honey.carried
+    // On a replay's last tick the helper has the basket, with its honey still in it.
+    carried = delivery.honey.carried + delivery.honey.delivered
     reading(
       "Honey",
       "{"█".repeat((carried * 6).ceil_div(honey.full_load)).pad_end(6, '.')} {kilograms(carried)}",

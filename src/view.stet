@@ -2,10 +2,11 @@
 import extra/term_ui as ui
 import extra/tui { Style }
 import ./book
-import ./game { Game, Stage }
+import ./game { Game }
 import ./gauges
 import ./palette
 import ./picture { Picture }
+import ./replay { Replay }
 import ./scene
 import ./tally
 import ./units
@@ -24,7 +25,7 @@ pub fn show(edit game: Game) {
 
   ui.with_size((columns, rows) => {
     if columns >= least_columns and rows >= least_rows {
-      show_stage(edit game)
+      show_game(edit game)
     } else {
       // The clock doesn't run here, so the game waits while it can't be seen.
       ui.text("Make the terminal at least {least_columns} by {least_rows}.")
@@ -33,6 +34,11 @@ pub fn show(edit game: Game) {
     if ui.is_pressed(:char('q'), help: "quit") { ui.quit() }
     ui.key_help()
   })
+}
+
+fn show_game(edit game: Game) {
+  if game.replay is some(replay) { show_replay(edit game, replay) } else { show_stage(edit game) }
+  if is_moving(game) and ui.every("tick", tick_time) { game.tick() }
 }
 
 fn show_stage(edit game: Game) {
@@ -46,13 +52,12 @@ fn show_stage(edit game: Game) {
     if ui.is_pressed(:char('r'), help: "retry") { game.start() }
     if ui.is_pressed(:escape, help: "cliffs") { game.choose(0) }
   }
-
-  if is_moving(game.stage) and ui.every("tick", tick_time) { game.tick() }
 }
 
 // A screen that's still needs no clock.
-fn is_moving(stage: Stage) -> Bool {
-  match stage {
+fn is_moving(game: Game) -> Bool {
+  if game.replay is some(replay) { return replay.is_playing }
+  match game.stage {
     :choosing | :paused => false
     :lowering => true
     :weighing(ticks) => units.to_seconds(ticks) < weighing.settling_seconds
@@ -60,19 +65,25 @@ fn is_moving(stage: Stage) -> Bool {
 }
 
 // Every screen has a picture on the left, and a panel beside it.
-fn layout(title: Str, picture: fn(Size, Size) -> Picture, panel: fn()) {
+fn layout(title: Str, subtitle: Str, picture: fn(Size, Size) -> Picture, panel: fn()) {
   ui.row(height: :fill, () => {
     ui.canvas((edit frame) => picture(frame.columns, frame.rows).draw(edit frame))
-    ui.column(width: :fixed(panel_columns), gap: 1, padding: (1, 0), style: panel_style, () => {
+    ui.column(width: :fixed(panel_columns), padding: (1, 0), style: panel_style, () => {
       ui.label(title, style: Style { color: palette.honey, bold: true })
-      panel()
+      ui.label(subtitle, style: Style { color: palette.wind, bold: true })
+      ui.column(gap: 1, panel)
     })
   })
+}
+
+fn show_prompt(prompt: Str) {
+  ui.label(prompt, style: Style { color: palette.honey, reverse: true }, align: :center)
 }
 
 fn show_choosing(edit game: Game) {
   layout(
     "Honey on a Long Rope",
+    "",
     (columns, rows) => scene.of(game.delivery, columns, rows),
     () => tally.show(game),
   )
@@ -80,22 +91,22 @@ fn show_choosing(edit game: Game) {
   if ui.is_pressed(:enter, help: "start") { game.start() }
   if ui.is_pressed(:up, help: "previous cliff") { game.choose(-1) }
   if ui.is_pressed(:down, help: "next cliff") { game.choose(1) }
+  if game.book.best[game.cliff] is not none and ui.is_pressed(:char('w'), help: "watch") {
+    game.watch()
+  }
 }
 
 fn show_lowering(edit game: Game) {
   layout(
     game.delivery.cliff.name,
+    "",
     (columns, rows) => scene.of(game.delivery, columns, rows),
     () => {
       gauges.show(game.delivery, game.action)
       ui.text(game.delivery.cliff.advice)
       if game.stage is :paused {
         prompt = if game.delivery.ticks == 0 { "begins" } else { "resumes" }
-        ui.label(
-          "↑, ↓ or Space {prompt}",
-          style: Style { color: palette.honey, reverse: true },
-          align: :center,
-        )
+        show_prompt("↑, ↓ or Space {prompt}")
       }
     },
   )
@@ -109,6 +120,7 @@ fn show_lowering(edit game: Game) {
 fn show_weighing(edit game: Game, ticks: Int) {
   layout(
     game.delivery.cliff.name,
+    "",
     (columns, rows) => weighing.trace_picture(game.delivery, columns, rows),
     () => weighing.show(
       game.delivery,
@@ -119,4 +131,26 @@ fn show_weighing(edit game: Game, ticks: Int) {
   )
 
   if ui.is_pressed(:enter, help: "go on") { game.move_on() }
+  if ui.is_pressed(:char('w'), help: "watch") { game.watch() }
+}
+
+fn show_replay(edit game: Game, replay: Replay) {
+  shown = replay.shown
+  layout(
+    shown.cliff.name,
+    "Replay {gauges.time(shown)}",
+    (columns, rows) => scene.of(shown, columns, rows),
+    () => {
+      gauges.show(shown, shown.last_action())
+      ui.text(shown.cliff.advice)
+      if not replay.is_playing {
+        show_prompt(if replay.is_at_end() { "The end" } else { "Space plays" })
+      }
+    },
+  )
+
+  if ui.is_pressed(:char(' '), help: "play/pause") { game.play_or_pause_replay() }
+  if ui.is_pressed(:left, help: "-1 s") { game.skip_in_replay(-units.ticks_per_second) }
+  if ui.is_pressed(:right, help: "+1 s") { game.skip_in_replay(units.ticks_per_second) }
+  if ui.is_pressed(:escape, help: "back") { game.stop_watching() }
 }

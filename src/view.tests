@@ -8,6 +8,8 @@ const escape = "\x1b"
 const enter = "\r"
 const up = "\x1b[A"
 const down = "\x1b[B"
+const right = "\x1b[C"
+const left = "\x1b[D"
 
 type Player { game: Game, session: ui.Session }
 
@@ -142,6 +144,10 @@ test "no key changes a best weight, on any screen of any cliff" {
   screens.push(game)
   while game.stage is :lowering { game.tick() }
   screens.push(game)
+  for watching in [screens[0], game] {
+    screens.push(watching)
+    screens[screens.size - 1].watch()
+  }
 
   for before in screens {
     var looking = Player { ..Player(), game: before }
@@ -249,7 +255,7 @@ test "any keys can be pressed, on a screen of any size" (columns: u8, rows: u8, 
   var player = Player()
   player.session.resize((Int(columns / 2), Int(rows / 6)))
   for choice in choices {
-    player.press([up, down, " ", enter, escape, "p", "r"][choice % 7])
+    player.press([up, down, left, right, " ", enter, escape, "p", "r", "w"][choice % 10])
     for _ in 0..choice { player.game.tick() }
     expect player.game.delivery.cliff.name == cliffs.all[player.game.cliff].name
   }
@@ -413,4 +419,89 @@ test "the weighing has room to say that a best wasn't saved, until it has been" 
   expect player.shows(["New best!", "Not saved", "X bump"]) and not player.shows(["…"])
   player.game.note_save(did_work: true)
   expect not player.shows(["Not saved"])
+}
+
+test "w does nothing on a cliff that has no best, and replays the best of one that has" {
+  var player = Player("3 4998 b18 p195 b26")
+  list = player.screen()
+  player.press("w")
+  expect player.screen() == list and not list.contains("w watch")
+
+  player.press(down + down)
+  chosen = player.screen()
+  player.press("w", 10)
+  expect chosen.contains("w watch") and player.shows(["The needle's eye", "Replay 0.0 s"])
+  player.press(" ", 300)
+  expect player.shows(["Replay 8.0 s", "4.998 kg", "The end"])
+  player.press(escape)
+  expect player.screen() == chosen and not player.game.is_save_due
+}
+
+test "Space plays and pauses a replay, and the arrows pause it and move a second" {
+  var player = Player("1 5000 p125 b4")
+  player.press("w")
+  for (keys, ticks, time) in [
+    (left, 5, "0.0"),
+    (" ", 15, "0.5"),
+    (" ", 15, "0.5"),
+    (" ", 3, "0.6"),
+    (right, 15, "1.6"),
+    (" ", 3, "1.7"),
+    (left, 15, "0.7"),
+    (left, 0, "0.0"),
+    (right.repeat(5), 0, "4.3"),
+    (" ", 5, "4.3"),
+    (left, 5, "3.3"),
+  ] {
+    player.press(keys, ticks)
+    expect player.shows(["Replay {time} s"])
+  }
+}
+
+test "the wild swing can be watched from its weighing, which is the same afterward" {
+  var player = Player()
+  player.swing_wildly(30.0)
+  player.press("", 70)
+  weighed = player.screen()
+  expect player.game.delivery.ticks == 730 and player.shows(["by 3 bumps", "New best!"])
+
+  player.press("w" + right.repeat(12))
+  expect player.shows(["Replay 12.0 s", "4.171 kg", "2.2 m"])
+  player.press(left)
+  expect player.shows(["Replay 11.0 s", "4.986 kg", "3.6 m"])
+  player.press(right.repeat(20))
+  expect player.shows(["Replay 24.3 s"])
+  player.press(escape)
+  expect player.screen() == weighed
+}
+
+// The picture and the readings, with their colors. The rest of the panel is left out.
+fn Player.picture_and_readings(edit self) -> List<ink.Spot> {
+  frame = @session.render((edit provider) => with ui.View = edit provider { show(edit @game) })
+  whole = Picture(80, 23, units.point(0.0, 0.0), units.point(80.0, 46.0))
+  ink.in_frame(frame, whole).filter(spot => spot.place.x < 55.0 or 4.0 < spot.place.y < 26.0)
+}
+
+test "a replay of a try that isn't the best looks as it did in play, both forward and back" {
+  var player = Player("1 5000 p125 b4"), seconds = List<List<ink.Spot>>()
+  player.press(enter)
+  seconds.push(player.picture_and_readings())
+  for keys in ["p30", "p30", "p30", "p30", "p30", "p20 h10"] {
+    player.play(keys)
+    seconds.push(player.picture_and_readings())
+  }
+
+  player.play("h20 b4")
+  player.press("w")
+  for seen in seconds {
+    expect player.picture_and_readings() == seen
+    player.press(" ", 30)
+    player.press(" ")
+  }
+
+  player.press(left.repeat(7) + right.repeat(6))
+  for seen in seconds.reversed() {
+    expect player.picture_and_readings() == seen
+    player.press(left)
+  }
 }
