@@ -23,6 +23,8 @@ pub type Game {
   pub readonly is_save_due: Bool = false,
   // A replay covers the list or a weighing, which waits underneath as it was.
   pub readonly replay: Replay? = none,
+  // The moment of a replay at which the player took over. It's none in a real try.
+  pub readonly practice: Frozen<Delivery>? = none,
 }
   // A weight is kept for the cliff that it was played on.
   claim identical(@delivery.cliff, cliffs.all[@cliff])
@@ -47,7 +49,12 @@ fn Game.set_up(edit self, cliff: CliffNumber, stage: Stage) {
   proved require stage is :choosing | :paused
 
   (@stage, @cliff, @delivery, @action) = (stage, cliff, Delivery(cliffs.all[cliff]), :brake)
-  @replay = none
+  (@replay, @practice) = (none, none)
+}
+
+fn Game.practice_from(edit self, take moment: Frozen<Delivery>) {
+  (@stage, @delivery, @action) = (:paused, moment.value, moment.last_action())
+  (@replay, @practice) = (none, moment)
 }
 
 // Moves through the list of cliffs, and wraps around at its ends.
@@ -56,6 +63,10 @@ pub fn Game.choose(edit self, step: Int) {
 }
 
 pub fn Game.start(edit self) { @set_up(@cliff, :paused) }
+
+pub fn Game.retry(edit self) {
+  if @practice is some(moment) { @practice_from(moment) } else { @start() }
+}
 
 // Goes on to the next cliff, or after the last to the list with its total.
 pub fn Game.move_on(edit self) {
@@ -81,12 +92,14 @@ pub fn Game.tick(edit self) {
   // A worse try never costs the player a better one.
   claim book.is_no_worse(old @book, @book)
 
-  // A weighing keeps the better of this basket and the best so far, on this cliff alone.
+  // A real try's weighing keeps the better of this basket and the best so far, on this cliff alone.
+  spec was_real = old @practice is none
   spec was_lowering = old @stage is :lowering
   spec bests = old @book.best
   claim @cliff == old @cliff
   claim every index in 0..cliffs.count {
     if was_lowering
+        and was_real
         and @stage is :weighing(_)
         and index == @cliff
         and book.beats(@delivery, bests[index]) {
@@ -109,7 +122,7 @@ pub fn Game.tick(edit self) {
     :lowering => {
       @delivery.tick(@action)
       if @delivery.status is not :under_way {
-        @is_new_best = @book.enter(@cliff, @delivery)
+        @is_new_best = @practice is none and @book.enter(@cliff, @delivery)
         if @is_new_best { @unsaved.add("{book_line.write(@cliff, @delivery)}\n") }
         @is_save_due = not @unsaved.is_empty()
         @stage = :weighing(0)
@@ -139,6 +152,11 @@ pub fn Game.play_or_pause_replay(edit self) {
 
 pub fn Game.skip_in_replay(edit self, ticks: Int) {
   if edit @replay is some(replay) { replay.skip(ticks) }
+}
+
+// Hands the player the rope at the replay's moment, unless the delivery is over by then.
+pub fn Game.take_over(edit self) {
+  if @replay is some(replay) and not replay.is_at_end() { @practice_from(Frozen.of(replay.shown)) }
 }
 
 pub fn Game.stop_watching(edit self) { @replay = none }

@@ -49,7 +49,7 @@ fn show_stage(edit game: Game) {
   }
 
   if game.stage is not :choosing {
-    if ui.is_pressed(:char('r'), help: "retry") { game.start() }
+    if ui.is_pressed(:char('r'), help: "retry") { game.retry() }
     if ui.is_pressed(:escape, help: "cliffs") { game.choose(0) }
   }
 }
@@ -76,6 +76,10 @@ fn layout(title: Str, subtitle: Str, picture: fn(Size, Size) -> Picture, panel: 
   })
 }
 
+fn subtitle_of(game: Game) -> Str {
+  if game.practice is none { "" } else { "Practice" }
+}
+
 fn show_prompt(prompt: Str) {
   ui.label(prompt, style: Style { color: palette.honey, reverse: true }, align: :center)
 }
@@ -99,7 +103,7 @@ fn show_choosing(edit game: Game) {
 fn show_lowering(edit game: Game) {
   layout(
     game.delivery.cliff.name,
-    "",
+    subtitle_of(game),
     (columns, rows) => scene.of(game.delivery, columns, rows),
     () => {
       gauges.show(game.delivery, game.action)
@@ -120,7 +124,7 @@ fn show_lowering(edit game: Game) {
 fn show_weighing(edit game: Game, ticks: Int) {
   layout(
     game.delivery.cliff.name,
-    "",
+    subtitle_of(game),
     (columns, rows) => weighing.trace_picture(game.delivery, columns, rows),
     () => weighing.show(
       game.delivery,
@@ -152,5 +156,6 @@ fn show_replay(edit game: Game, replay: Replay) {
   if ui.is_pressed(:char(' '), help: "play/pause") { game.play_or_pause_replay() }
   if ui.is_pressed(:left, help: "-1 s") { game.skip_in_replay(-units.ticks_per_second) }
   if ui.is_pressed(:right, help: "+1 s") { game.skip_in_replay(units.ticks_per_second) }
+  if not replay.is_at_end() and ui.is_pressed(:enter, help: "practice") { game.take_over() }
   if ui.is_pressed(:escape, help: "back") { game.stop_watching() }
 }

@@ -149,6 +149,13 @@ test "no key changes a best weight, on any screen of any cliff" {
     screens[screens.size - 1].watch()
   }
 
+  game.watch()
+  game.take_over()
+  screens.push(game)
+  game.act(:pay_out)
+  while game.stage is :lowering { game.tick() }
+  screens.push(game)
+
   for before in screens {
     var looking = Player { ..Player(), game: before }
     _ = looking.screen()
@@ -470,7 +477,8 @@ test "the wild swing can be watched from its weighing, which is the same afterwa
   player.press(left)
   expect player.shows(["Replay 11.0 s", "4.986 kg", "3.6 m"])
   player.press(right.repeat(20))
-  expect player.shows(["Replay 24.3 s"])
+  player.press(enter)
+  expect player.shows(["Replay 24.3 s"]) and not player.shows(["practice"])
   player.press(escape)
   expect player.screen() == weighed
 }
@@ -504,4 +512,85 @@ test "a replay of a try that isn't the best looks as it did in play, both forwar
     expect player.picture_and_readings() == seen
     player.press(left)
   }
+}
+
+const bumpy_book = "1 4601 p170 h30 b4"
+
+test "a practice is weighed from the top and never becomes a best, and r returns to its moment" {
+  var player = Player(bumpy_book)
+  player.press("w" + right.repeat(4) + enter, 10)
+  taken_over = player.screen()
+  expect player.game.delivery == pilot.play(0, "p120")
+  expect player.shows(["Practice", "5.000 kg", "11.8 m", "Space resumes"])
+
+  player.press(" ", 4)
+  expect player.shows(["Practice", "Delivered      5.000 kg", "in 4.1 s", "Best: 4.601 kg, 6.8 s"])
+  expect player.sees(weighing.trace_picture(pilot.play(0, "p120 b4"), 55, 23))
+  expect player.game.unsaved.is_empty() and not player.game.is_save_due
+
+  player.press("r", 10)
+  expect player.screen() == taken_over
+  player.press(up, 20)
+  player.press("r", 10)
+  expect player.screen() == taken_over
+  player.press(escape)
+  expect player.shows(["Straight down     4.601"])
+}
+
+test "a practice keeps the bumps from before it" {
+  var player = Player(bumpy_book)
+  player.press("w" + right.repeat(6) + enter)
+  player.play("h20 b4")
+  expect player.shows(["Practice", "Delivered      4.601 kg", "in 6.8 s", "by 1 bump "])
+  expect player.picture(80).sum(row => row.count(shown => shown == 'X')) == 1
+}
+
+test "taking over from a replay that's playing, or at 0, is a paused practice too" {
+  ticks = each(0, 17)
+  var player = Player(bumpy_book)
+  player.press("w ", ticks)
+  player.press(enter, 10)
+  expect player.game.delivery == pilot.play(0, "p{ticks}") and player.game.stage is :paused
+  player.play("p{125 - ticks} b4")
+  expect player.shows(["Practice", "Delivered      5.000 kg", "Best: 4.601 kg"])
+}
+
+test "starting from the list, or going on, begins a real try" {
+  var player = Player(bumpy_book)
+  player.press("w" + right.repeat(4) + enter + " ", 4)
+  for key in each([enter, "r"], [escape, enter]) { player.press(key) }
+  expect player.game.stage is :paused and player.game.delivery.ticks == 0
+  expect not player.shows(["Practice"])
+  player.play("b9999")
+  expect (player.game.book.grams(1) == 0) == (player.game.cliff == 1)
+}
+
+test "a practice can be watched, and is still a practice afterward, unless it's taken over again" {
+  var player = Player(bumpy_book)
+  player.press("w" + right.repeat(4) + enter + " ", 70)
+  weighed = player.screen()
+  player.press("w" + right.repeat(9))
+  expect player.shows(["Replay 4.1 s"])
+  player.press(escape)
+  expect player.screen() == weighed
+  player.press("r")
+  expect player.game.delivery.ticks == 120
+
+  player.press(" ", 4)
+  player.press("w" + right + enter + down, 5)
+  player.press("r")
+  expect player.game.delivery.ticks == 30 and player.shows(["Practice"])
+}
+
+test "a practice's weighing tries again to save a best from before it" {
+  var player = Player()
+  player.session.resize((least_columns, least_rows))
+  player.press(enter)
+  player.play("p170 h30 b4")
+  player.game.note_save(did_work: false)
+  player.press("w" + right.repeat(4) + enter)
+  expect not player.game.is_save_due
+  player.press(" ", 4)
+  expect player.game.is_save_due and player.game.unsaved == "{bumpy_book}\n"
+  expect player.shows(["Practice", "Best: 4.601 kg", "Not saved"]) and not player.shows(["…"])
 }
