@@ -58,5 +58,6 @@ None.
 - With no `--book` and no home folder, the game says so and exits with 1.
 - A replay's last tick shows the honey that was handed over, and Space does nothing there.
 - A replay of a practice starts from the top too. Taking over in it begins a new practice.
+- The ghost is drawn in front of the rock and the helper, and behind my basket and its rope.
 - The key g works during a try or practice, paused or not, and lasts until the game is closed.
 - The game waits while the terminal is too small, and slows down if the terminal can't keep up.

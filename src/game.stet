@@ -5,6 +5,7 @@ import ./cliffs { CliffNumber }
 import ./delivery { Delivery }
 import ./replay { Replay }
 import ./rig { Action }
+import ./units { Point }
 
 // A delivery begins paused, so that there's time to look at the cliff.
 pub type Stage = choosing | paused | lowering | weighing(ticks: Int)
@@ -25,6 +26,7 @@ pub type Game {
   pub readonly replay: Replay? = none,
   // The moment of a replay at which the player took over. It's none in a real try.
   pub readonly practice: Frozen<Delivery>? = none,
+  pub readonly is_ghost_hidden: Bool = false,
 }
   // A weight is kept for the cliff that it was played on.
   claim identical(@delivery.cliff, cliffs.all[@cliff])
@@ -160,3 +162,12 @@ pub fn Game.take_over(edit self) {
 }
 
 pub fn Game.stop_watching(edit self) { @replay = none }
+
+// Where the cliff's best was at this basket's tick, or where it ended.
+pub fn Game.ghost(self) -> Point? {
+  best = try @book.best[@cliff]
+  if @is_ghost_hidden or best.honey.delivered == 0 { return none }
+  best.path[min(@delivery.ticks, best.ticks)].place
+}
+
+pub fn Game.toggle_ghost(edit self) { @is_ghost_hidden = not @is_ghost_hidden }

@@ -109,3 +109,8 @@ test "what's drawn is read back at the same place" (x: u8, y: u8) {
   [pixel] = places(of(painted), :pixel, :red) else panic("there wasn't one pixel")
   expect (pixel - place).max_abs_component() <= 0.125
 }
+
+// The ghost's outline, found by its shape and not by its color.
+pub fn outline(spots: [Spot]) -> List<Point> {
+  spots.filter(spot => spot.kind is :letter('│' | '╰' | '─' | '╯')).map(spot => spot.place)
+}

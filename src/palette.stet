@@ -11,6 +11,7 @@ pub const wind: Color = :rgb(150, 205, 235)
 pub const grass: Color = :rgb(95, 150, 75)
 pub const good: Color = :rgb(120, 225, 130)
 pub const bad: Color = :rgb(255, 105, 90)
+pub const ghost: Color = :rgb(205, 215, 235)
 pub const faint: Color = :rgb(120, 135, 160)
 pub const panel: Color = :rgb(16, 18, 26)
 

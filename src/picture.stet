@@ -83,6 +83,10 @@ pub fn Picture.paint(edit self, x: Int, y: Int, color: Color) {
 
 pub fn Picture.letter(edit self, place: Point, letter: Char, color: Color) {
   (column, row) = @cell_at(place)
+  @letter_in(column, row, letter, color)
+}
+
+pub fn Picture.letter_in(edit self, column: Int, row: Int, letter: Char, color: Color) {
   edit cell = @cell(column, row) else return
   cell.mark = :letter(letter, color)
 }

@@ -16,13 +16,14 @@ const splash_seconds = 1.2
 // A bump leaves a stain if there's rock within this many meters, so none hangs in mid-air.
 const stain_reach = 0.5
 
-pub fn of(delivery: Delivery, columns: Size, rows: Size) -> Picture {
+pub fn of(delivery: Delivery, columns: Size, rows: Size, ghost: Point? = none) -> Picture {
   var picture = scenery.sky(columns, rows)
   draw_wind(edit picture, delivery)
   draw_forecast(edit picture, delivery)
   draw_reach(edit picture, delivery)
   scenery.draw_cliff(edit picture, delivery.cliff)
   scenery.draw_helper(edit picture, delivery.cliff.helper)
+  if ghost is some(place) { draw_ghost(edit picture, place) }
   draw_spills(edit picture, delivery)
   draw_bees(edit picture, delivery)
   draw_rope(edit picture, delivery.rig)
@@ -127,4 +128,18 @@ pub fn basket_art(load: Honey) -> [Str; 2] {
 
 pub fn draw_basket(edit picture: Picture, place: Point, load: Honey) {
   scenery.draw_sprite(edit picture, basket_art(load), place, :right)
+}
+
+// The outline of a full basket. Nothing else is drawn with these lines, so it needs no color.
+fn draw_ghost(edit picture: Picture, place: Point) {
+  patch = scenery.sprite_patch(picture, basket_art(Honey()), place, :right)
+  bottom = patch.bottom.floor_div(2)
+  for row in patch.top.floor_div(2)..=bottom {
+    picture.letter_in(patch.left, row, if row == bottom { '╰' } else { '│' }, palette.ghost)
+    picture.letter_in(patch.right, row, if row == bottom { '╯' } else { '│' }, palette.ghost)
+  }
+
+  for column in patch.left + 1..patch.right {
+    picture.letter_in(column, bottom, '─', palette.ghost)
+  }
 }

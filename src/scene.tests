@@ -251,3 +251,38 @@ test "the heap of comb shrinks as honey is spilled" {
   draw_basket(edit picture, point(2.0, 2.0), load)
   expect ink.places(ink.of(picture), :pixel, palette.honey).size == lumps
 }
+
+test "the ghost is a hollow outline, around the place where it is" {
+  place = point(5.1, 8.3)
+  spots = ink.of(of(Delivery(cliffs.all[0]), ink.columns, ink.rows, place))
+  outline = ink.outline(spots)
+  expect outline.size == spots.count(spot => spot.color == palette.ghost)
+  expect outline.all(edge => (edge - place).length() < 1.3)
+  expect ink.middle(outline).x.is_near(place.x, 0.25) and ink.is_near_any(place, outline, 0.3)
+  expect not ink.is_near_any(place - point(0.0, 0.6), outline, 0.3)
+  expect ink.outline(seen(Delivery(cliffs.all[0]))).is_empty()
+}
+
+type Extra = Int where 0 <= it <= 60
+
+test "the ghost never covers my basket" (
+  across: i8,
+  down: i8,
+  extra_columns: Extra,
+  extra_rows: Extra,
+) {
+  delivery = held(0, :pay_out, 60)
+  (columns, rows) = (51 + extra_columns, 21 + extra_rows)
+  place = delivery.rig.position + point(F64(across), F64(down)) / 64.0
+  (alone, haunted) =
+    (ink.of(of(delivery, columns, rows)), ink.of(of(delivery, columns, rows, place)))
+  for color in [palette.wicker, palette.honey] {
+    expect ink.places(haunted, :pixel, color) == ink.places(alone, :pixel, color)
+  }
+}
+
+test "a ghost that's out of the picture gets no arrow" {
+  delivery = Delivery(cliffs.all[0])
+  place = each(point(0.0, -3.5), point(-20.0, 5.0), point(20.0, 25.0))
+  expect ink.of(of(delivery, 55, 23, place)) == ink.of(of(delivery, 55, 23))
+}

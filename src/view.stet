@@ -65,13 +65,20 @@ fn is_moving(game: Game) -> Bool {
 }
 
 // Every screen has a picture on the left, and a panel beside it.
-fn layout(title: Str, subtitle: Str, picture: fn(Size, Size) -> Picture, panel: fn()) {
+fn layout(
+  title: Str,
+  subtitle: Str,
+  picture: fn(Size, Size) -> Picture,
+  hint: Str = "",
+  panel: fn(),
+) {
   ui.row(height: :fill, () => {
     ui.canvas((edit frame) => picture(frame.columns, frame.rows).draw(edit frame))
     ui.column(width: :fixed(panel_columns), padding: (1, 0), style: panel_style, () => {
       ui.label(title, style: Style { color: palette.honey, bold: true })
       ui.label(subtitle, style: Style { color: palette.wind, bold: true })
-      ui.column(gap: 1, panel)
+      ui.column(height: :fill, gap: 1, panel)
+      if not hint.is_empty() { ui.label(hint) }
     })
   })
 }
@@ -104,7 +111,9 @@ fn show_lowering(edit game: Game) {
   layout(
     game.delivery.cliff.name,
     subtitle_of(game),
-    (columns, rows) => scene.of(game.delivery, columns, rows),
+    (columns, rows) => scene.of(game.delivery, columns, rows, game.ghost()),
+    // The line of keys is full at the smallest size.
+    hint: if game.is_ghost_hidden { "g show ghost" } else { "g hide ghost" },
     () => {
       gauges.show(game.delivery, game.action)
       ui.text(game.delivery.cliff.advice)
@@ -119,6 +128,7 @@ fn show_lowering(edit game: Game) {
   if ui.is_pressed(:down, help: "pay out") { game.act(:pay_out) }
   if ui.is_pressed(:char(' '), help: "brake") { game.act(:brake) }
   if ui.is_pressed(:char('p'), help: "pause") { game.pause() }
+  if ui.is_pressed(:char('g')) { game.toggle_ghost() }
 }
 
 fn show_weighing(edit game: Game, ticks: Int) {

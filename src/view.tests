@@ -262,7 +262,7 @@ test "any keys can be pressed, on a screen of any size" (columns: u8, rows: u8, 
   var player = Player()
   player.session.resize((Int(columns / 2), Int(rows / 6)))
   for choice in choices {
-    player.press([up, down, left, right, " ", enter, escape, "p", "r", "w"][choice % 10])
+    player.press([up, down, left, right, " ", enter, escape, "p", "r", "w", "g"][choice % 11])
     for _ in 0..choice { player.game.tick() }
     expect player.game.delivery.cliff.name == cliffs.all[player.game.cliff].name
   }
@@ -481,6 +481,10 @@ test "the wild swing can be watched from its weighing, which is the same afterwa
   expect player.shows(["Replay 24.3 s"]) and not player.shows(["practice"])
   player.press(escape)
   expect player.screen() == weighed
+
+  // A best of nothing has no ghost.
+  player.press("r" + down, 30)
+  expect ink.outline(player.spots()).is_empty() and player.game.ghost() is none
 }
 
 // The picture and the readings, with their colors. The rest of the panel is left out.
@@ -492,7 +496,7 @@ fn Player.picture_and_readings(edit self) -> List<ink.Spot> {
 
 test "a replay of a try that isn't the best looks as it did in play, both forward and back" {
   var player = Player("1 5000 p125 b4"), seconds = List<List<ink.Spot>>()
-  player.press(enter)
+  player.press(enter + "g")
   seconds.push(player.picture_and_readings())
   for keys in ["p30", "p30", "p30", "p30", "p30", "p20 h10"] {
     player.play(keys)
@@ -593,4 +597,96 @@ test "a practice's weighing tries again to save a best from before it" {
   player.press(" ", 4)
   expect player.game.is_save_due and player.game.unsaved == "{bumpy_book}\n"
   expect player.shows(["Practice", "Best: 4.601 kg", "Not saved"]) and not player.shows(["…"])
+}
+
+// Whether the ghost is this far below the pole's tip, and is drawn there.
+fn Player.has_ghost_at(edit self, depth: F64) -> Bool {
+  place = @game.ghost() else return false
+  place.y.is_near(depth, 0.005) and ink.is_near_any(place, ink.outline(@spots()), 0.6)
+}
+
+test "the ghost is where the best was at the same tick, and stays where that ended" {
+  var player = Player("1 5000 p125 b4")
+  player.press(enter)
+  wicker = ink.places(player.spots(), :pixel, palette.wicker).size
+  player.play("b60")
+  expect player.game.delivery.rig.position.y.is_near(4.0, 0.005) and player.has_ghost_at(7.75)
+  for keys in ["p69", "p1", "p30"] {
+    player.play(keys)
+    expect player.has_ghost_at(12.28)
+  }
+
+  player.play("p25 b3")
+  expect player.game.delivery.rig.position.y.is_near(12.24, 0.005)
+  expect ink.places(player.spots(), :pixel, palette.wicker).size == wicker
+  player.play("b1")
+  expect player.shows(["Delivered      4.990 kg", "in 6.3 s"])
+  expect ink.outline(player.spots()).is_empty()
+}
+
+test "g hides the ghost on every cliff, or shows it again, and my basket weighs the same" {
+  var player = Player("1 5000 p125 b4\n3 4998 b18 p195 b26")
+  player.press(enter)
+  player.play("b60 p50")
+  player.press("g", 75)
+  expect ink.outline(player.spots()).is_empty() and player.shows(["g show ghost"])
+  player.play("b4")
+  expect player.game.delivery == pilot.play(0, "b60 p125 b4")
+
+  player.press(enter + enter)
+  player.press(escape)
+  player.press(down + enter + up, 60)
+  expect player.game.cliff == 2 and ink.outline(player.spots()).is_empty()
+  player.press("g")
+  expect player.has_ghost_at(pilot.play(2, "b18 p42").rig.position.y)
+}
+
+test "a practice has the ghost, and a replay and a cliff with no best have none" {
+  var player = Player("1 5000 p125 b4")
+  player.press(enter)
+  player.play("b60 p125 b4")
+  player.press("w" + right.repeat(2))
+  expect ink.outline(player.spots()).is_empty()
+  player.press(enter)
+  expect player.shows(["Practice"]) and player.has_ghost_at(7.75)
+  player.press(escape)
+  player.press(down + enter + up, 30)
+  expect ink.outline(player.spots()).is_empty()
+}
+
+// The keys come from the view, so one that's added later needs a hint too.
+fn Player.check_fit_and_hints(edit self) {
+  screen = @screen()
+  expect not screen.contains("…")
+  for event in @session.active_events() {
+    :key(key, _) = event else continue
+    name = match key {
+      :tab => continue  // The library always listens for it, to move a focus that isn't used here.
+      :char(' ') => "space"
+      :char(letter) => "{letter}"
+      else => "{key}".trim_prefix(":")
+    }
+
+    hints = screen.lines().last_items(2).join("\n")
+    expect hints.contains("\n{name} ") or hints.contains(" {name} ")
+  }
+}
+
+test "at the smallest size every screen fits, with a hint for each key" {
+  // Bees take 100 s to empty a basket, which is as wide as a time gets.
+  cliff = each(0..cliffs.count)
+  emptied = pilot.play(cliff, "b9999")
+  var player = Player("{cliff + 1} 0 b{emptied.ticks}\n" + "bad\n".repeat(100_000))
+  player.session.resize((least_columns, least_rows))
+  for keys in [down.repeat(cliff), "w", right, enter, "g"] {
+    player.press(keys)
+    player.check_fit_and_hints()
+  }
+
+  player.play("b9999")
+  player.check_fit_and_hints()
+  expect player.shows(["Practice", "Best: 0.000 kg, {gauges.time(emptied)}"])
+  player.press("w" + right.repeat(110))
+  player.check_fit_and_hints()
+  expect player.shows(["The end"])
 }
