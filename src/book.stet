@@ -10,6 +10,16 @@ pub type Book {
   // How many lines were skipped as the book was read.
   pub readonly bad_lines: Size = 0,
 }
+  claim every cliff in 0..cliffs.count {
+    if @best[cliff] is some(best) { is_whole_try(best.value, cliff) }
+  }
+
+// Its own keys take it from the top of this cliff to the end of the delivery, on their last tick.
+pub spec fn is_whole_try(weighed: Delivery, cliff: CliffNumber) -> Bool {
+  identical(weighed.cliff, cliffs.all[cliff])
+    and delivery.is_earned(weighed)
+    and weighed.status is not :under_way
+}
 
 pub fn Book.new() -> Book { Book {} }
 
@@ -51,6 +61,7 @@ pub spec fn is_no_worse(before: Book, after: Book) -> Bool {
 
 // Returns whether it's the cliff's new best.
 pub fn Book.enter(edit self, cliff: CliffNumber, weighed: Delivery) -> Bool {
+  proved require is_whole_try(weighed, cliff)
   claim result == beats(weighed, (old @best)[cliff])
   claim is_no_worse(old self, self)
 

@@ -1,5 +1,6 @@
 // One line of the book, such as `1 5000 p125 b4`: the cliff, counted from 1, the grams delivered,
 // and each key with its ticks.
+import ./book
 import ./cliffs { CliffNumber }
 import ./delivery { Delivery }
 import ./rig { Action }
@@ -22,6 +23,8 @@ pub fn write(cliff: CliffNumber, weighed: Delivery) -> Text {
 // Plays a line's keys, and returns none unless they end the delivery on their last tick, at the
 // line's weight.
 pub fn read(line: [u8]) -> (CliffNumber, Delivery)? {
+  claim if result is some((cliff, weighed)) { book.is_whole_try(weighed, cliff) }
+
   var words = line.words()
   number = try (try words.next()).parse_digits(10)
   cliff = try CliffNumber.of(number - 1)

@@ -124,6 +124,9 @@ pub fn Delivery.tick(edit self, action: Action) {
       and not helper.is_near_and_slow(@cliff.helper.hands(), @rig.position, @rig.velocity)
   }
 
+  // A basket that was played from the top still has been.
+  claim if is_earned(was) { is_earned(self) }
+
   // What has been weighed can't change.
   claim if old @status is not :under_way { identical(self, old self) }
 
@@ -146,6 +149,37 @@ pub fn Delivery.tick(edit self, action: Action) {
     @honey.hand_over()
     @status = :accepted
   }
+}
+
+// For claims, which can't call a function that edits.
+pub fn Delivery.after(self, action: Action) -> Delivery {
+  var next = copy self
+  next.tick(action)
+  next
+}
+
+// What the keys in a path make of a fresh basket. It's none if they go on after the delivery's end.
+pub spec fn played(cliff: Cliff, path: [Waypoint]) -> Delivery? {
+  claim if result is some(end) { end.ticks == path.size - 1 and identical(end.cliff, cliff) }
+
+  last = try path.last()
+  if path.size == 1 { return Delivery(cliff) }
+  before = try played(cliff, path[..path.size - 1])
+  if before.status is :under_way and before.after(last.action) returns next { return next }
+  none
+}
+
+// Its own keys, played from the top of its cliff, give this very delivery.
+pub spec fn is_earned(delivery: Delivery) -> Bool {
+  identical(played(delivery.cliff, delivery.path), some(delivery))
+}
+
+// Each earlier moment of a delivery was played too, and was under way.
+pub proof fn passes_through(cliff: Cliff, path: [Waypoint], size: Int) {
+  require played(cliff, path) is not none and 1 <= size < path.size
+  claim played(cliff, path[..size]) is some(moment) and moment.status is :under_way
+
+  if size < path.size - 1 { passes_through(cliff, path[..path.size - 1], size) }
 }
 
 fn grams_spilled_at(speed: F64) -> Size {

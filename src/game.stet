@@ -34,10 +34,21 @@ pub type Game {
   // A delivery is weighed as soon as it's over, and not before.
   claim (@stage is :weighing(_)) == (@delivery.status is not :under_way)
 
-  claim if @replay is not none { @stage is :choosing | :weighing(_) }
+  claim delivery.is_earned(@delivery)
+  claim if @replay is some(replay) {
+    @stage is :choosing | :weighing(_) and identical(replay.whole.cliff, cliffs.all[@cliff])
+  }
+
+  claim if @practice is some(moment) { is_unfinished_try(moment.value, @cliff) }
 
   // Nothing but a weighing changes a best.
   claim every method except [tick] { identical(@book.best, old @book.best) }
+
+spec fn is_unfinished_try(moment: Delivery, cliff: CliffNumber) -> Bool {
+  identical(moment.cliff, cliffs.all[cliff])
+    and delivery.is_earned(moment)
+    and moment.status is :under_way
+}
 
 pub fn Game.new(take book: Book = Book()) -> Game { Game { book } }
 
@@ -55,6 +66,8 @@ fn Game.set_up(edit self, cliff: CliffNumber, stage: Stage) {
 }
 
 fn Game.practice_from(edit self, take moment: Frozen<Delivery>) {
+  proved require is_unfinished_try(moment.value, @cliff)
+
   (@stage, @delivery, @action) = (:paused, moment.value, moment.last_action())
   (@replay, @practice) = (none, moment)
 }

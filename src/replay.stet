@@ -7,8 +7,17 @@ pub type Replay {
   pub readonly shown: Delivery,
   pub readonly is_playing: Bool = false,
 }
+  claim delivery.is_earned(@whole.value)
+
+  // However it was reached, what's shown is what the keys up to that moment made of the basket.
+  claim @shown.ticks <= @whole.ticks
+    and identical(delivery.played(@whole.cliff, @whole.path[..@shown.ticks + 1]), some(@shown))
+  claim delivery.is_earned(@shown) and (@shown.status is :under_way or @shown.ticks == @whole.ticks)
+  claim every method { identical(@whole, old @whole) }
 
 pub fn Replay.new(take whole: Frozen<Delivery>) -> Replay {
+  proved require delivery.is_earned(whole.value)
+
   Replay { whole, shown: Delivery(whole.cliff) }
 }
 
@@ -30,6 +39,20 @@ pub fn Replay.tick(edit self) {
 
 // The physics can't run backward, so the way to an earlier moment is from the top.
 fn Replay.go_to(edit self, moment: Int) {
+  require 0 <= moment <= @whole.ticks
+  claim @shown.ticks == moment and @is_playing == old @is_playing
+
   if moment < @shown.ticks { @shown = Delivery(@whole.cliff) }
-  for tick in @shown.ticks..moment { @shown.tick(@whole.path[tick + 1].action) }
+  for tick in @shown.ticks..moment {
+    invariant @shown.ticks == tick
+      and identical(@whole, old @whole)
+      and @is_playing == old @is_playing
+    invariant delivery.is_earned(@shown) and (@shown.status is :under_way or tick == @whole.ticks)
+    invariant identical(delivery.played(@whole.cliff, @whole.path[..tick + 1]), some(@shown))
+
+    @shown.tick(@whole.path[tick + 1].action)
+    proof if tick + 1 < @whole.ticks {
+      delivery.passes_through(@whole.cliff, @whole.path, tick + 2)
+    }
+  }
 }
