@@ -25,8 +25,21 @@ pub fn Book.new() -> Book { Book {} }
 
 // A line is read as bytes, so one that isn't even text spoils no other.
 pub fn Book.read(contents: [u8]) -> Book {
+  // No good line is better than the best that's kept for its cliff.
+  claim every line in contents.parts('\n') {
+    if book_line.read(line) returns some((cliff, weighed)) {
+      not beats(weighed, result.best[cliff])
+    }
+  }
+
   var book = Book()
-  for line in contents.split('\n') {
+  for index, line in contents.split('\n').list() {
+    invariant every done in contents.parts('\n')[..index] {
+      if book_line.read(done) returns some((cliff, weighed)) {
+        not beats(weighed, book.best[cliff])
+      }
+    }
+
     if book_line.read(line) is some((cliff, weighed)) {
       _ = book.enter(cliff, weighed)
     } else if not line.trim().is_empty() {
@@ -63,7 +76,7 @@ pub spec fn is_no_worse(before: Book, after: Book) -> Bool {
 pub fn Book.enter(edit self, cliff: CliffNumber, weighed: Delivery) -> Bool {
   proved require is_whole_try(weighed, cliff)
   claim result == beats(weighed, (old @best)[cliff])
-  claim is_no_worse(old self, self)
+  claim is_no_worse(old self, self) and not beats(weighed, @best[cliff])
 
   if @best[cliff] is some(best) and rank(weighed) <= rank(best.value) { return false }
   @best[cliff] = Frozen.of(weighed)

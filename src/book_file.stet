@@ -23,6 +23,14 @@ pub fn add(path: Path, lines: Str) {
 }
 
 fn extended(contents: [u8], lines: Str) -> List<u8> {
+  // Every line that was there stays as it was, and nothing is run on to the last of them.
+  claim result
+    == if contents.is_empty() or contents.last() == '\n' {
+      contents + lines.bytes
+    } else {
+      contents + ['\n'] + lines.bytes
+    }
+
   is_line_open = contents.last() is some(byte) and byte != '\n'
   concat([contents, if is_line_open { "\n" } else { "" }, lines])
 }

@@ -44,6 +44,13 @@ pub type Game {
   // Nothing but a weighing changes a best.
   claim every method except [tick] { identical(@book.best, old @book.best) }
 
+  // Nothing turns a practice into a real try, or lets a real try begin below the top.
+  claim every method except [tick] {
+    @practice is not none
+      or @delivery.ticks == 0
+      or (old @practice is none and identical(@delivery, old @delivery))
+  }
+
 spec fn is_unfinished_try(moment: Delivery, cliff: CliffNumber) -> Bool {
   identical(moment.cliff, cliffs.all[cliff])
     and delivery.is_earned(moment)
@@ -80,6 +87,13 @@ pub fn Game.choose(edit self, step: Int) {
 pub fn Game.start(edit self) { @set_up(@cliff, :paused) }
 
 pub fn Game.retry(edit self) {
+  claim identical(@practice, old @practice) and @stage is :paused
+  claim if @practice is some(moment) {
+    identical(@delivery, moment.value)
+  } else {
+    @delivery.ticks == 0
+  }
+
   if @practice is some(moment) { @practice_from(moment) } else { @start() }
 }
 
@@ -111,7 +125,7 @@ pub fn Game.tick(edit self) {
   spec was_real = old @practice is none
   spec was_lowering = old @stage is :lowering
   spec bests = old @book.best
-  claim @cliff == old @cliff
+  claim @cliff == old @cliff and identical(@practice, old @practice)
   claim every index in 0..cliffs.count {
     if was_lowering
         and was_real
@@ -130,6 +144,9 @@ pub fn Game.tick(edit self) {
   } else {
     identical(@delivery, old @delivery) and not @stage is :lowering
   }
+
+  // That tick depends on the basket and the key alone, so a ghost has no part in it.
+  claim if was_lowering { identical(@delivery, (old @delivery).after(old @action)) }
 
   if edit @replay is some(replay) { return replay.tick() }
   match @stage {
@@ -154,6 +171,12 @@ pub fn Game.note_save(edit self, did_work: Bool) {
 
 // Replays the basket on the scale, or from the list the chosen cliff's best, if it has one.
 pub fn Game.watch(edit self) {
+  claim identical(self, Game { ..old self, replay: @replay })
+  claim if @stage is :choosing { identical(@replay?.whole, @book.best[@cliff]) }
+  claim if @stage is :weighing(_) {
+    @replay is some(replay) and identical(replay.whole.value, @delivery)
+  }
+
   match @stage {
     :choosing => @replay = @book.best[@cliff].map(best => Replay(best))
     :weighing(_) => @replay = Replay(Frozen.of(@delivery))
@@ -171,6 +194,15 @@ pub fn Game.skip_in_replay(edit self, ticks: Int) {
 
 // Hands the player the rope at the replay's moment, unless the delivery is over by then.
 pub fn Game.take_over(edit self) {
+  claim if old @replay is some(replay) and replay.shown.ticks < replay.whole.ticks {
+    @stage is :paused
+      and identical(@delivery, replay.shown)
+      and @practice is some(moment)
+      and identical(moment.value, replay.shown)
+  } else {
+    identical(self, old self)
+  }
+
   if @replay is some(replay) and not replay.is_at_end() { @practice_from(Frozen.of(replay.shown)) }
 }
 
@@ -183,4 +215,8 @@ pub fn Game.ghost(self) -> Point? {
   best.path[min(@delivery.ticks, best.ticks)].place
 }
 
-pub fn Game.toggle_ghost(edit self) { @is_ghost_hidden = not @is_ghost_hidden }
+pub fn Game.toggle_ghost(edit self) {
+  claim identical(self, Game { ..old self, is_ghost_hidden: not old @is_ghost_hidden })
+
+  @is_ghost_hidden = not @is_ghost_hidden
+}

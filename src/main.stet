@@ -10,6 +10,9 @@ import ./book_file
 import ./game { Game }
 import ./view
 
+// The only way that it writes a file is by adding to the book.
+claim never uses files except [files.read, book_file.add]
+
 // Honey on a Long Rope: swing baskets of honeycomb down a cliff to your helpers.
 data Options is cli.Cli {
   book: cli.File?,  // keep the best deliveries in this file, and not in ~/.honey-book
