@@ -44,6 +44,7 @@ test "a new best is saved as it's weighed, and is there after a kill" with scena
     play(game, "p125 b4")
     press(game, "", "New best!")
     expect read_file("book") == "1 5000 p125 b4\n"
+    expect not game.terminal_output().contains("Not saved")
 
     game.signal(:kill)
     list = screen(open_game())
@@ -140,7 +141,7 @@ test "play goes on if the disk is full" with scenarios {
   })
 }
 
-// A whole game is too slow to run at every fault, so these two run a program that only saves.
+// A whole game is too slow to run at every fault, so these run a program that only saves.
 fn save_argument() -> u8 {
   add("book", "{Env.args().map(word => "{word}").join(" ")}\n") catch _ { return 1 }
   0
@@ -166,5 +167,15 @@ test "games that save at the same moment lose none of each other's lines" with s
     expect ends.all(end => end.exit_code == 0)
     contents = read_file("book") else ""
     expect contents.lines().sorted() == lines.sorted()
+  })
+}
+
+test "a save gives up if another game is stuck in its own" with scenarios {
+  scenarios.run(save_argument, autostart: false, () => {
+    main_host().set_disk_fault(:slow(1m))
+    stuck = start_command("1 5000 p125 b4")
+    _ = tasks.sleep(1s)
+    expect start_command("3 4998 b18 p195 b26").wait_for_exit(3s) == 1
+    expect stuck.wait_for_exit(1h) == 0 and read_file("book") == "1 5000 p125 b4\n"
   })
 }

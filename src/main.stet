@@ -32,6 +32,8 @@ fn run_on_screen(edit game: Game, book: Path) -> ui.Ending {
   (ending, received) = terminal.full_screen(time_to_stop, screen => with ScreenIo = screen.io() {
     ui.run(edit game, (edit draft, edit provider) => with ui.View = edit provider {
       view.show(edit draft)
+
+      // The view runs once more before it's painted, so the weighing shows how this went.
       if draft.is_save_due { save(edit draft, book) }
     })
   })

@@ -1,7 +1,8 @@
 // Types into the built program, PROGRAM, on a terminal of its own, and checks what it draws.
 //
-// Keep this to starting, a key or two and quitting. Test whole screens with a ui.Session.
+// Keep this to starting, a few keys and the largest book. Test whole screens with a ui.Session.
 import exec
+import io
 import net
 import settings
 import tasks
@@ -15,7 +16,8 @@ fn wait_for(terminal: net.Conn, edit screen: tui.Pane, text: Str) {
   }
 }
 
-fn main() {
+// Starts the game, calls `play`, and quits.
+fn with_game<E>(play: fn(net.Conn, edit tui.Pane) fails E) {
   program = settings.program("PROGRAM") else panic("PROGRAM isn't set")
   options = exec.Start {
     input: :terminal,
@@ -31,13 +33,31 @@ fn main() {
   terminal = Exec.stream(child, :input) else panic("it has no terminal")
   var screen = tui.Pane.new(80, 24, 0)
   wait_for(terminal, edit screen, "Honey on a Long Rope")
-  terminal.add("\r".bytes)
-  wait_for(terminal, edit screen, "4.0 m ■ brake")
-  terminal.add("\x1b[A".bytes)
-  wait_for(terminal, edit screen, "2.0 m ↑ haul")
+  play(terminal, edit screen)
   terminal.add("q".bytes)
 
   // Read to the end, since it can't end while the terminal's buffer is full.
   while tasks.limit_waits(10s, () => terminal.next()) is not none {}
   if not exec.wait_for_end(child) is :exited(0) { panic("it didn't end cleanly") }
+}
+
+fn main() {
+  with_game((terminal, edit screen) => {
+    terminal.add("\r".bytes)
+    wait_for(terminal, edit screen, "4.0 m ■ brake")
+    terminal.add("\x1b[A".bytes)
+    wait_for(terminal, edit screen, "2.0 m ↑ haul")
+  })
+
+  // A large book, whose best on the far ledge is about as long as the bees let a delivery be.
+  longest = "2 0 {"p13 h13 ".repeat(234)}p6\n"
+  book = longest.repeat(20) + "1 4601 p170 h30 b4\n".repeat(1000) + "x".repeat(1_000_000)
+  io.save(".honey-book", book)
+  with_game((terminal, edit screen) => {
+    wait_for(terminal, edit screen, "1 bad line skipped")
+    terminal.add("\x1b[Bw{"\x1b[C".repeat(210)}\x1b[D".bytes)
+    wait_for(terminal, edit screen, "Replay 202.0 s")
+    terminal.add("\r ".bytes)
+    wait_for(terminal, edit screen, "Best: 0.000 kg, 203.0 s")
+  })
 }
