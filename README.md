@@ -3,7 +3,7 @@ A terminal game. You're a honey gatherer high on a cliff, and you have to get si
 to helpers on the ledges below. All you control is the length of the rope.
 
     stet build
-    tmp/main
+    tmp/main [--book FILE]
 
 It needs a terminal of at least 76 by 22 that shows Unicode, and looks best in full color.
 
@@ -14,7 +14,9 @@ It needs a terminal of at least 76 by 22 that shows Unicode, and looks best in f
 | ↓ | Pay out |
 | Space | Brake |
 | p | Pause, until the next rope key |
-| r | Try this cliff again |
+| r | Try this cliff again, or in practice return to where you took over |
+| g | Hide the ghost, or show it |
+| w | Watch the chosen cliff's best, or the try just weighed |
 | Enter | Start the chosen cliff, or go on after a weighing |
 | Esc | Go to the list of cliffs, where ↑ and ↓ choose one |
 | q | Quit |
@@ -35,6 +37,25 @@ Tap a rope key and don't hold it: it lasts until you press another.
 If the basket flies out of the picture, an arrow on the edge points to it.
 
 Each basket is weighed beside a trace of its path, colored by what you were doing with the rope.
+
+## Your bests
+A cliff's first weighed try is its best. Another replaces it by weighing more, or by weighing the
+same, above nothing, in less time.
+
+- **Watch** one with w. Space plays and pauses, ← and → move by 1 s, and Esc goes back.
+- **Practice** from any moment of a replay but its last, with Enter. A practice is weighed like any
+  try, but never becomes a best.
+- **Race** the ghost, a pale, hollow basket that shows where your best was at the same moment. A best
+  of nothing has none.
+
+Each new best is added to the book, which is `.honey-book` in your home folder, or the file given by
+`--book`. A line such as `1 5000 p125 b4` has the cliff, the grams delivered, and the keys: h (haul),
+b (brake) or p (pay out), each with its ticks, 30 to the second.
+
+The game plays every line as it starts. One is good only if its keys end the delivery on their last
+tick, at that weight. Each cliff's best good line counts, the first on a tie, so you can join a
+friend's book to yours. Bad lines are counted on the list, and left in the file. If the book can't be
+saved, the weighing says "Not saved", and the next one tries again.
 
 ## What's proved
 **The honey**
@@ -58,13 +79,31 @@ Each basket is weighed beside a trace of its path, colored by what you were doin
   over a lip leaves it at rest. The rest of the physics is only tested.
 - Its path records where it was after every tick, and the key. Drawing that is only tested.
 
-**The weights**
-- A delivery is weighed as soon as it's over. That cliff's best weight becomes the heavier of what
-  was delivered and its best so far. Retrying, pausing and changing cliffs leave best weights alone.
-- No key, on any screen, lowers or erases a best weight. That's proved of the whole view, so it
-  covers any key that's added to it. That a key can't raise one either is only tested.
 - Time passing moves the basket only while it's being lowered, and not during a pause. Pausing and
   resuming leave the delivery as it was.
+
+**The bests**
+- A delivery is weighed as soon as it's over. A real try becomes that cliff's best exactly when it
+  beats the best so far, by the rule above. Retrying, pausing, watching and changing cliffs leave
+  bests alone.
+- Every best, whether it was played or read from the book, is just what its own keys give from the
+  top of its own cliff.
+- No key, on any screen, erases a best or makes it worse. That's proved of the whole view, so it
+  covers any key that's added to it. That a key can't improve one either is only tested.
+- No line of the book that the game finds good beats the best that it starts with. Which lines it
+  finds good, and which wins a tie, are only tested.
+- Adding lines to a book's text leaves the old text as it was, and starts on a line of its own.
+  Nothing but a save writes a file. The rest of a save is only tested: writing a best as a line,
+  reading and replacing the file, and taking turns with another game.
+
+**Replays, practice and the ghost**
+- However you reach a moment in a replay, the delivery there is just what the keys up to that tick
+  give from the top. Which moment a key goes to, and drawing it, are only tested.
+- Taking over gives you that very delivery, paused, and retrying gives it to you again. On the last
+  tick it does nothing. A practice never becomes a best, or turns into a real try without starting
+  from the top.
+- Each tick of your basket depends on that basket and your key alone, so the ghost can't change it.
+  Hiding or showing the ghost changes nothing else. Where it's drawn is only tested.
 
 The proofs are about calls that return. They don't rule out a crash: indexes and arithmetic that the
 compiler couldn't show to be safe are checked as the game runs.
@@ -94,12 +133,18 @@ Other tests check that:
   for a basket that's against rock. It advises a haul only for a slack rope and a basket on rock.
 - In wild play the basket is always drawn or pointed to, and the weighing shows its whole path and
   every bump. Neither the basket nor an X hides the helper's face there.
-- Each key does what's listed above, and leaves the best weights as they were, on every screen of
-  every cliff. The game keeps real time.
+- Each key does what's listed above, and leaves the bests as they were, on every screen of every
+  cliff. At 76 by 22 each screen fits, with a hint for each key. The game keeps real time.
+- Wild deliveries read back from their lines exactly. Whole games, on a simulated machine, keep their
+  bests through a kill, a second game and a book that can't be saved. A save that meets a kill, a
+  power cut or a failing disk loses only its own lines, and three at once lose none.
+- A replay's picture and readings match those in play, forward and back. The ghost is where the best
+  was, never covers the basket, and gets no arrow.
 
 Nothing checks the decoration, such as how bees circle and drops fall.
 
 ## The code
 In src/, the physics is rig, route, rock and wind. The rules are honey, helper, bees and delivery,
-and cliffs has the six cliffs. game has the player's progress, and swing works out the cues. view
+and cliffs has the six cliffs. game has the player's progress, replay plays a delivery again, and
+swing works out the cues. book has the bests, book_line their text, and book_file their file. view
 lays out the screens and reads the keys, and the other modules draw for it.

@@ -10,6 +10,7 @@ pub type Book {
   // How many lines were skipped as the book was read.
   pub readonly bad_lines: Size = 0,
 }
+  // Every best was earned by its own keys.
   claim every cliff in 0..cliffs.count {
     if @best[cliff] is some(best) { is_whole_try(best.value, cliff) }
   }

@@ -34,6 +34,7 @@ pub type Game {
   // A delivery is weighed as soon as it's over, and not before.
   claim (@stage is :weighing(_)) == (@delivery.status is not :under_way)
 
+  // Every basket came from the top of the chosen cliff, in a replay and in practice too.
   claim delivery.is_earned(@delivery)
   claim if @replay is some(replay) {
     @stage is :choosing | :weighing(_) and identical(replay.whole.cliff, cliffs.all[@cliff])
