@@ -18,9 +18,13 @@ None.
    one worse, and no key makes one worse while the game is open.
 10. A replay shows exactly what was played, however I reach a moment in it.
 11. The ghost changes nothing that happens to my basket.
+12. If I never press s, the slow rope changes nothing about how the game plays.
+13. The slow rope changes how fast the rope runs, and gives the basket no push of its own.
 
 ## Other rules that a player would notice
 - The rope runs from 2 m to 20 m, and every basket starts at rest on 4 m.
+- The rope runs at 2 m/s, or at 0.5 m/s while the slow rope is on. It gathers and loses speed at
+  8 m/s² either way, and its limits, stalls, jerks and bumps go by the speed that it really has.
 - A blow of up to 0.5 m/s spills nothing. A harder one spills 100 g times its speed squared. The
   basket doesn't bounce, and it's the basket's middle that strikes rock.
 - A slack rope that comes taut is a jerk. Its speed is the basket's, straight away from the pole or
@@ -29,8 +33,8 @@ None.
 - A bump leaves a stain only if there's rock within 0.5 m, so a jerk in mid-air leaves none.
 - Rock stops the rope as well as the basket. The rope bends over the lip of an overhang, and the
   basket swings from that lip.
-- A bee comes every 8 s while the rope moves, and every 2 s while it's still, as it is when a haul
-  has stalled. Each knocks off 2 g a second, which counts as spilled, and none leaves.
+- A bee comes every 8 s while the rope moves, slow or not, and every 2 s while it's still, as it is
+  when a haul has stalled. Each knocks off 2 g a second, which counts as spilled, and none leaves.
 - A helper looks 30 times a second, and can miss a basket that's near and slow for less than that.
 - An empty basket ends the delivery, and is weighed at nothing.
 - A gust lasts 3 s and comes on a steady beat. It blows the same everywhere, even behind rock.
@@ -50,7 +54,8 @@ None.
 - A new best is added to the end of the book. No line is ever changed or removed, and a good line
   that has been beaten isn't counted as bad.
 - In the book, any spaces or tabs can part the words, a line can end in CR LF, and a key can last 0
-  ticks. Numbers are plain digits.
+  ticks. Numbers are plain digits. An s is written only where the slow rope differs from the tick
+  before, so switching it on and off again in a pause leaves no mark.
 - "New best!" goes by the bests that this game has read or played, so another open game may already
   have saved a better one. The better one counts at the next start.
 - "Not saved" shows at every weighing, even in practice, while any cliff's best is still unsaved.
@@ -58,6 +63,8 @@ None.
 - With no `--book` and no home folder, the game says so and exits with 1.
 - A replay's last tick shows the honey that was handed over, and Space does nothing there.
 - A replay of a practice starts from the top too. Taking over in it begins a new practice.
+- A replay shows the slow rope as it was on that tick, and s does nothing there. A practice begins
+  with it that way too, and r puts it back that way. At 0.0 s it's always off.
 - The ghost is drawn in front of the rock and the helper, and behind my basket and its rope.
 - The key g works during a try or practice, paused or not, and lasts until the game is closed.
 - The game waits while the terminal is too small, and slows down if the terminal can't keep up.
