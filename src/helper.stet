@@ -4,7 +4,7 @@ import ./units { Point, point }
 // In meters from the helper's hands.
 pub const reach = 1.25
 
-// In meters a second. It's half of the rope's speed, so a basket can't just be paid out to them.
+// In meters a second. It's half of the rope's full speed, so the player has to brake or slow down.
 pub const safe_speed = 1.0
 
 pub table Facing | sign: F64 {

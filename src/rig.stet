@@ -4,11 +4,19 @@ import ./rock { Contact, Rock }
 import ./route { Route }
 import ./units { Point, point }
 
-// `speed` is how fast the rope gets longer, in meters a second.
-pub table Action | speed: F64 {
-  haul           | -2.0
-  brake          | 0.0
-  pay_out        | 2.0
+// In meters a second. A blow of 0.5 m/s is the hardest that spills nothing, so this is a hair less,
+// or a rounding error could make a bump of a basket that's set straight down.
+const slow_rope = 0.5 - 1e-9
+
+// `speed` is how fast the rope gets longer, in meters a second. The slow rope has `slow_speed`.
+pub table Action | speed: F64 | slow_speed: F64 {
+  haul           | -2.0       | -slow_rope
+  brake          | 0.0        | 0.0
+  pay_out        | 2.0        | slow_rope
+}
+
+fn Action.rope_speed(self, is_slow: Bool) -> F64 {
+  if is_slow { @slow_speed } else { @speed }
 }
 
 pub const gravity = 9.8
@@ -69,15 +77,17 @@ pub fn Rig.is_rope_still(self) -> Bool { @run_speed.abs() < 0.1 }
 
 // `wind` is the air's speed to the right. Returns the speed of the tick's hardest blow, from
 // rock or the rope, which is 0 if there was none.
-pub fn Rig.tick(edit self, action: Action, wind: F64, rocks: [Rock]) -> F64 {
+pub fn Rig.tick(edit self, action: Action, wind: F64, rocks: [Rock], is_slow: Bool = false) -> F64 {
+  speed = action.rope_speed(is_slow)
   var impact = 0.0
-  for _ in 0..steps_per_tick { impact = max(impact, @step(action, wind, rocks)) }
+  for _ in 0..steps_per_tick { impact = max(impact, @step(speed, wind, rocks)) }
   impact
 }
 
-fn Rig.step(edit self, action: Action, wind: F64, rocks: [Rock]) -> F64 {
+// `speed` is what the player's keys ask of the rope.
+fn Rig.step(edit self, speed: F64, wind: F64, rocks: [Rock]) -> F64 {
   length_before = @length
-  @reel(action)
+  @reel(speed)
   is_at_lip = @reel_speed < 0.0 and @free_length() < lip_distance
   against_lip = if is_at_lip { @ride_over_lip() } else { 0.0 }
 
@@ -93,12 +103,12 @@ fn Rig.step(edit self, action: Action, wind: F64, rocks: [Rock]) -> F64 {
   max(against_lip, max(against_rope, against_face))
 }
 
-fn Rig.reel(edit self, action: Action) {
+fn Rig.reel(edit self, speed: F64) {
   // A key works the rope, and never touches the basket.
   claim identical(self, Rig { ..old self, length: @length, reel_speed: @reel_speed })
 
   spare = max(min(longest_rope - @length, most_slack - @slack()), 0.0)
-  wanted = action.speed.clamp(min(shortest_rope - @length, 0.0) * easing, spare * easing)
+  wanted = speed.clamp(min(shortest_rope - @length, 0.0) * easing, spare * easing)
   most = reel_acceleration * step_time
   @reel_speed += (wanted - @reel_speed).clamp(-most, most)
   @length += @reel_speed * step_time

@@ -7,15 +7,15 @@ import ./swing { Swing }
 import ./units { ticks_per_second }
 
 // A key that's left in force for up to a second and a half.
-data Move { action: Action, ticks: Hold }
+data Move { action: Action, ticks: Hold, is_slow: Bool }
 type Hold = Int where 1 <= it <= 45
 
 fn released(length: F64, degrees: F64) -> Rig {
   Rig(point(degrees.to_radians().sin(), degrees.to_radians().cos()) * length)
 }
 
-fn Rig.hold(edit self, action: Action, ticks: Int) {
-  for _ in 0..ticks { _ = @tick(action, 0.0, []) }
+fn Rig.hold(edit self, action: Action, ticks: Int, is_slow: Bool = false) {
+  for _ in 0..ticks { _ = @tick(action, 0.0, [], is_slow) }
 }
 
 fn Rig.angle(self) -> F64 { @position.x.atan2(@position.y) }
@@ -77,7 +77,7 @@ test "the swing follows the equation of a pendulum of changing length" (moves: [
   for move in moves {
     for _ in 0..min(move.ticks, 15) {
       before = rig.length
-      _ = rig.tick(move.action, wind, [])
+      _ = rig.tick(move.action, wind, [], move.is_slow)
       for slice in 0..50 {
         length = before + (rig.length - before) * (F64(slice) + 0.5) / 50.0
         air_across = wind * angle.cos() - momentum / length
@@ -95,7 +95,7 @@ test "the swing follows the equation of a pendulum of changing length" (moves: [
 test "no keys start a swing in a basket that hangs still in still air" (moves: List<Move>) {
   var rig = released(5.0, 0.0)
   for move in moves {
-    rig.hold(move.action, move.ticks)
+    rig.hold(move.action, move.ticks, move.is_slow)
     expect rig.position.x == 0.0
   }
 }
@@ -110,11 +110,45 @@ test "a braked basket never gains energy, even from a slack rope" {
 }
 
 test "the rope stops at both of its ends" {
+  (is_slow, seconds) = each((false, 15), (true, 40))
   var rig = released(5.0, 0.0)
-  rig.hold(:pay_out, 15 * ticks_per_second)
+  rig.hold(:pay_out, seconds * ticks_per_second, is_slow)
   expect rig.position.y.is_near(20.0, 0.001)
-  rig.hold(:haul, 15 * ticks_per_second)
+  rig.hold(:haul, seconds * ticks_per_second, is_slow)
   expect rig.position.y.is_near(2.0, 0.001)
+}
+
+// Each is a key, whether the slow rope is on, and the speed that the rope should reach.
+const rope_speeds = [
+  (Action.haul, false, -2.0),
+  (Action.haul, true, -0.5),
+  (Action.brake, false, 0.0),
+  (Action.brake, true, 0.0),
+  (Action.pay_out, true, 0.5),
+  (Action.pay_out, false, 2.0),
+]
+
+test "the rope goes from any speed to any other at 8 m/s², from the next tick on" {
+  (first_action, was_slow, from) = each(rope_speeds)
+  (action, is_slow, to) = each(rope_speeds)
+  var rig = released(10.0, 0.0)
+  rig.hold(first_action, 10, was_slow)
+  for tick in 1..=20 {
+    rig.hold(action, 1, is_slow)
+    most = 8.0 * units.to_seconds(tick)
+    expect rig.velocity.y.is_near(from + (to - from).clamp(-most, most), 1e-6)
+  }
+}
+
+test "the slow rope makes no difference to a brake" (moves: [Move; 6], gust: i8) {
+  var rig = released(6.0, 40.0)
+  for move in moves {
+    for _ in 0..move.ticks { _ = rig.tick(move.action, 0.0, crags, move.is_slow) }
+    var slow = copy rig, fast = copy rig
+    wind = F64(gust) / 8.0
+    expect slow.tick(:brake, wind, crags, is_slow: true) == fast.tick(:brake, wind, crags)
+    expect slow == fast
+  }
 }
 
 test "wind pushes the basket the way that it blows" {
@@ -127,10 +161,16 @@ test "wind pushes the basket the way that it blows" {
 const floor = Rock([(-9.0, 8.0), (9.0, 8.0), (9.0, 9.0), (-9.0, 9.0)])
 
 // Returns the speed of each blow that's more than a touch.
-fn Rig.blows(edit self, action: Action, seconds: Int, rocks: [Rock]) -> List<F64> {
+fn Rig.blows(
+  edit self,
+  action: Action,
+  seconds: Int,
+  rocks: [Rock],
+  is_slow: Bool = false,
+) -> List<F64> {
   var blows = List<F64>()
   for _ in 0..seconds * ticks_per_second {
-    impact = @tick(action, 0.0, rocks)
+    impact = @tick(action, 0.0, rocks, is_slow)
     if impact > 0.1 { blows.push(impact) }
   }
 
@@ -143,6 +183,15 @@ test "a basket that's paid out onto a ledge strikes it once, and lifts off again
   expect blow.is_near(2.0, 0.01)
   expect rig.position.y.is_near(7.98, 1e-6) and rig.slack().is_near(1.0, 0.01)
   expect rig.blows(:haul, 2, [floor]).is_empty() and rig.position.y < 6.0
+}
+
+test "a basket that the slow rope sets straight down meets a ledge at no more than 0.5 m/s" {
+  depth = F64(each(5..20))
+  ledge = Rock([(-9.0, depth), (9.0, depth), (0.0, depth + 1.0)])
+  var rig = released(depth - 0.5, 0.0)
+  [blow] = rig.blows(:pay_out, 6, [ledge], is_slow: true) else panic("there wasn't one blow")
+  expect 0.4999 < blow <= 0.5
+  expect rig.slack().is_near(1.0, 0.01) and rig.is_rope_still()
 }
 
 test "a wall stops a swing, with a blow at the swing's speed" {
@@ -204,11 +253,11 @@ test "below an overhang the basket hangs from the lip, and can be hauled back ov
 type Audited { rig: Rig, is_held: Bool = false, lips: Int = 0, jerks: List<F64> = [] }
 
 // Returns the tick's hardest blow.
-fn Audited.tick(edit self, action: Action, wind: F64, rocks: [Rock]) -> F64 {
+fn Audited.tick(edit self, action: Action, wind: F64, rocks: [Rock], is_slow: Bool = false) -> F64 {
   var stepped = copy @rig, hardest = 0.0
   for _ in 0..steps_per_tick {
     before = copy stepped
-    blow = stepped.step(action, wind, rocks)
+    blow = stepped.step(action.rope_speed(is_slow), wind, rocks)
     step = audit.Step {
       before,
       after: stepped,
@@ -226,7 +275,7 @@ fn Audited.tick(edit self, action: Action, wind: F64, rocks: [Rock]) -> F64 {
     if step.jerk() is some(jerk) { @jerks.push(jerk) }
   }
 
-  expect @rig.tick(action, wind, rocks) == hardest
+  expect @rig.tick(action, wind, rocks, is_slow) == hardest
   expect @rig == stepped
   hardest
 }
@@ -234,7 +283,9 @@ fn Audited.tick(edit self, action: Action, wind: F64, rocks: [Rock]) -> F64 {
 test "no keys or wind take the basket or the rope into rock" (moves: [(Move, i8); 12]) {
   var audited = Audited { rig: released(6.0, 40.0) }
   for (move, gust) in moves {
-    for _ in 0..move.ticks { _ = audited.tick(move.action, F64(gust) / 8.0, crags) }
+    for _ in 0..move.ticks {
+      _ = audited.tick(move.action, F64(gust) / 8.0, crags, move.is_slow)
+    }
   }
 }
 
@@ -281,10 +332,22 @@ test "every step of wild play passes the audit" {
   audit_wild_play(each(cliffs.all), u64(each(0..5)))
 }
 
+test "every step passes the audit when wild play switches the slow rope on and off" {
+  var audited = Audited { rig: released(4.0, 0.0) }, rng = random.new(u64(each(0..5)))
+  var held: Action? = none, is_slow = false
+  cliff = each(cliffs.all)
+  for tick in 0..45 * ticks_per_second {
+    if rng.below(75) == 0 { held = Action.all.get(rng.below(5)) }
+    if rng.below(60) == 0 { is_slow = not is_slow }
+    wind = cliff.wind.speed_at(units.to_seconds(tick))
+    _ = audited.tick(held else Swing.of(audited.rig).cue(:grow), wind, cliff.rocks, is_slow)
+  }
+}
+
 test "rock never gives energy to a braked basket" (moves: [Move; 6]) {
   var rig = released(6.0, 40.0)
   for move in moves {
-    for _ in 0..move.ticks { _ = rig.tick(move.action, 0.0, crags) }
+    for _ in 0..move.ticks { _ = rig.tick(move.action, 0.0, crags, move.is_slow) }
   }
 
   _ = rig.blows(:brake, 1, crags)
@@ -332,12 +395,22 @@ test "a basket that hangs still is hauled over a lip without a blow" {
   expect rig.blows(:haul, 1, rocks).is_empty() and rig.position.y < lip.y
 }
 
+test "the slow rope hauls it over a lip too, once and without a blow" {
+  (index, lip) = each(hanging_lips)
+  rocks = cliffs.all[index].rocks
+  var audited = Audited { rig: hung_from(lip, rocks) }
+  for _ in 0..5 * ticks_per_second { expect audited.tick(:haul, 0.0, rocks, is_slow: true) <= 0.5 }
+
+  expect audited.lips == 1 and audited.rig.position.y < lip.y - 1.0
+}
+
 type Depth = Int where 0 <= it <= 20
 
 test "every step passes the audit as a basket whips around a lip" (
   speed: i8,
   depth: Depth,
   action: Action,
+  is_slow: Bool,
 ) {
   (index, lip) = each(hanging_lips)
   rocks = cliffs.all[index].rocks
@@ -347,14 +420,15 @@ test "every step passes the audit as a basket whips around a lip" (
   rig.position.y -= 0.95 * F64(depth) / 20.0
   rig.length -= 0.95 * F64(depth) / 20.0
   rig.velocity = point(F64(speed) / 8.0, 0.0)
-  rig.reel_speed = action.speed
+  rig.reel_speed = action.rope_speed(is_slow)
   var audited = Audited { rig }
-  for _ in 0..ticks_per_second / 2 { _ = audited.tick(action, 0.0, rocks) }
+  for _ in 0..ticks_per_second / 2 { _ = audited.tick(action, 0.0, rocks, is_slow) }
 }
 
 // The slack is in quarters of a step's fall, so the snap comes at each part of each step of a tick.
 test "a snap is one blow, of the basket's speed less the rope's give and any paying out" {
-  (action, expected) = each((Action.haul, 5.0), (Action.brake, 5.0), (Action.pay_out, 3.0))
+  (action, is_slow, speed) = each(rope_speeds)
+  expected = 5.0 - max(speed, 0.0)
   lip = point(2.0, 8.0)
   rocks = cliffs.all[3].rocks
   for quarters in 1..=80 {
@@ -362,9 +436,10 @@ test "a snap is one blow, of the basket's speed less the rope's give and any pay
     for start in [released(5.0, 0.0), hung_from(lip, rocks)] {
       var rig = copy start
       rig.velocity = point(0.0, 7.0)
-      rig.reel_speed = action.speed
-      rig.length += (7.0 - action.speed) * step_time * F64(quarters) / 4.0
-      blows = List.filled_by(4, _ => rig.tick(action, 0.0, rocks)).filter(blow => blow > 0.0)
+      rig.reel_speed = speed
+      rig.length += (7.0 - speed) * step_time * F64(quarters) / 4.0
+      blows =
+        List.filled_by(4, _ => rig.tick(action, 0.0, rocks, is_slow)).filter(blow => blow > 0.0)
       expect blows.size == 1 and expected <= blows[0] < expected + 0.4
     }
   }
