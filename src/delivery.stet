@@ -17,7 +17,7 @@ const spill_rate = 100.0
 pub data Bump { place: Point, tick: Int, speed: F64, grams: Grams }
 
 // Where the basket was after a tick, and what the rope was doing.
-pub data Waypoint { place: Point, action: Action }
+pub data Waypoint { place: Point, action: Action, is_slow: Bool }
 
 pub type Status = under_way | accepted | emptied
 
@@ -26,7 +26,7 @@ pub type Delivery {
   pub readonly rig: Rig = Rig(start),
   pub readonly honey: Honey = Honey(),
   pub readonly bumps: List<Bump> = [],
-  pub readonly path: List<Waypoint> = [Waypoint { place: start, action: :brake }],
+  pub readonly path: List<Waypoint> = [Waypoint { place: start, action: :brake, is_slow: false }],
   pub readonly swarm: Swarm = Swarm(),
   pub readonly ticks: Int = 0,
   pub readonly status: Status = :under_way,
@@ -63,16 +63,19 @@ pub fn Delivery.seconds(self) -> F64 { units.to_seconds(@ticks) }
 // The key that the last tick was played with, or the brake before the first.
 pub fn Delivery.last_action(self) -> Action { @path[@ticks].action }
 
+// Whether the slow rope was on for the last tick. It's off before the first.
+pub fn Delivery.was_slow(self) -> Bool { @path[@ticks].is_slow }
+
 // The screen shows this value, and the next tick blows with it.
 pub fn Delivery.wind_speed(self) -> F64 { @cliff.wind.speed_at(@seconds()) }
 
 pub fn Delivery.verdict(self) -> Verdict { @cliff.helper.judge(@rig.position, @rig.velocity) }
 
-// What the physics makes of the next tick, given only the key, the wind that's shown and the rock.
+// What the physics makes of the next tick, given only the keys, the wind that's shown and the rock.
 // It returns the rig and its hardest blow.
-fn Delivery.physics(self, action: Action) -> (Rig, F64) {
+fn Delivery.physics(self, action: Action, is_slow: Bool) -> (Rig, F64) {
   var moved = @rig
-  blow = moved.tick(action, @wind_speed(), @cliff.rocks)
+  blow = moved.tick(action, @wind_speed(), @cliff.rocks, is_slow)
   (moved, blow)
 }
 
@@ -82,10 +85,10 @@ spec fn is_spill(grams: Int, speed: F64, carried: Int) -> Bool {
     and grams == min(due, carried)
 }
 
-pub fn Delivery.tick(edit self, action: Action) {
+pub fn Delivery.tick(edit self, action: Action, is_slow: Bool = false) {
   spec was = old self
   spec is_running = was.status is :under_way
-  spec physics = was.physics(action)
+  spec physics = was.physics(action, is_slow)
 
   // Nothing but the physics moves the basket.
   claim if is_running { identical(@rig, physics.0) and @ticks == was.ticks + 1 }
@@ -113,9 +116,9 @@ pub fn Delivery.tick(edit self, action: Action) {
       was.honey.spilled_by_bees
     }
 
-  // The path keeps each place and key, and its past never changes.
+  // The path keeps each place, key and setting of the slow rope, and its past never changes.
   claim if is_running {
-    identical(@path, was.path + [Waypoint { place: @rig.position, action }])
+    identical(@path, was.path + [Waypoint { place: @rig.position, action, is_slow }])
   }
 
   // The helper never lets a basket go by that they could take, and an empty one ends the delivery.
@@ -133,8 +136,8 @@ pub fn Delivery.tick(edit self, action: Action) {
   if @status is not :under_way { return }
   wind = @wind_speed()
   @ticks += 1
-  impact = @rig.tick(action, wind, @cliff.rocks)
-  @path.push(Waypoint { place: @rig.position, action })
+  impact = @rig.tick(action, wind, @cliff.rocks, is_slow)
+  @path.push(Waypoint { place: @rig.position, action, is_slow })
   if impact > gentle_speed {
     grams = @honey.spill_by_bump(grams_spilled_at(impact))
     @bumps.push(Bump { place: @rig.position, tick: @ticks, speed: impact, grams })
@@ -152,9 +155,9 @@ pub fn Delivery.tick(edit self, action: Action) {
 }
 
 // For claims, which can't call a function that edits.
-pub fn Delivery.after(self, action: Action) -> Delivery {
+pub fn Delivery.after(self, action: Action, is_slow: Bool) -> Delivery {
   var next = copy self
-  next.tick(action)
+  next.tick(action, is_slow)
   next
 }
 
@@ -165,7 +168,10 @@ pub spec fn played(cliff: Cliff, path: [Waypoint]) -> Delivery? {
   last = try path.last()
   if path.size == 1 { return Delivery(cliff) }
   before = try played(cliff, path[..path.size - 1])
-  if before.status is :under_way and before.after(last.action) returns next { return next }
+  if before.status is :under_way and before.after(last.action, last.is_slow) returns next {
+    return next
+  }
+
   none
 }
 

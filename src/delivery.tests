@@ -18,8 +18,8 @@ fn with_floor_at(depth: F64) -> Cliff {
   Cliff { ..open_air, rocks: [Rock([(-9.0, depth), (9.0, depth), (0.0, depth + 1.0)])] }
 }
 
-fn Delivery.hold(edit self, action: Action, seconds: Int) {
-  for _ in 0..seconds * ticks_per_second { @tick(action) }
+fn Delivery.hold(edit self, action: Action, seconds: Int, is_slow: Bool = false) {
+  for _ in 0..seconds * ticks_per_second { @tick(action, is_slow) }
 }
 
 test "a basket that's braked within reach is delivered whole" {
@@ -35,6 +35,18 @@ test "a basket that's paid out past the helper isn't taken" {
   delivery.hold(:pay_out, 4)
   delivery.hold(:brake, 1)
   expect delivery.verdict() is :too_far and delivery.honey.delivered == 0
+}
+
+test "a basket that's paid out slowly is taken as it comes within reach, with no brake" {
+  var delivery = Delivery(open_air)
+  delivery.hold(:pay_out, 10, is_slow: true)
+  expect delivery.status is :accepted and delivery.rig.position.y.is_near(8.75, 0.02)
+}
+
+test "a basket that the slow rope sets straight down on rock spills nothing" {
+  var delivery = Delivery(with_floor_at(8.5))
+  delivery.hold(:pay_out, 12, is_slow: true)
+  expect delivery.rig.position.y.is_near(8.48, 1e-6) and delivery.bumps.is_empty()
 }
 
 test "a basket that's dropped at the helper's feet is delivered short" {
@@ -76,6 +88,13 @@ test "waiting draws bees four times as fast as working the rope" {
   expect working.swarm.count() == 2 and working.honey.spilled_by_bees == 20
 }
 
+test "to the bees, a slow rope is a moving rope" {
+  var delivery = Delivery(open_air)
+  delivery.hold(:pay_out, 8, is_slow: true)
+  delivery.hold(:haul, 8, is_slow: true)
+  expect delivery.swarm.count() == 2 and delivery.honey.spilled_by_bees == 20
+}
+
 test "bees empty a basket that's left hanging, whichever key was pressed last" {
   var delivery = Delivery(open_air)
   delivery.hold(each(Action.all), 110)
@@ -91,7 +110,7 @@ test "a haul that has stalled counts as waiting" {
   delivery.hold(:haul, 5)
 
   snagged = copy delivery
-  delivery.hold(:haul, 8)
+  delivery.hold(:haul, 8, is_slow: each(false, true))
   expect delivery.status is :under_way and delivery.rig.length.is_near(snagged.rig.length, 1e-6)
   expect delivery.swarm.count() == snagged.swarm.count() + 4
 
@@ -143,9 +162,9 @@ test "hauling a slack rope taut lifts a basket off rock without a bump" {
 }
 
 // This looks only at how the basket moves, and not at what stopped it.
-fn check_stops_in_wild_play(cliff: Size, seed: u64) {
+fn check_stops_in_wild_play(cliff: Size, seed: u64, presses_s: Bool = false) {
   var rigs: List<Rig> = [Delivery(cliffs.all[cliff]).rig]
-  delivery = pilot.play_wildly(cliffs.all[cliff], seed, so_far => rigs.push(so_far.rig))
+  delivery = pilot.play_wildly(cliffs.all[cliff], seed, so_far => rigs.push(so_far.rig), presses_s)
 
   // A blow at the very end of a tick does most of its stopping in the next.
   for tick in 1..=delivery.ticks {
@@ -166,6 +185,10 @@ fn check_stops_in_wild_play(cliff: Size, seed: u64) {
 
 test "in wild play every hard stop is a bump, and no bump comes without a jolt" (seed: u64) {
   check_stops_in_wild_play(each(0..cliffs.count), seed)
+}
+
+test "that holds with the slow rope too" (seed: u64) {
+  check_stops_in_wild_play(each(0..cliffs.count), seed, presses_s: true)
 }
 
 test "that holds when rock stops the basket and a haul takes it on in the same tick" {

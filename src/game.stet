@@ -147,7 +147,9 @@ pub fn Game.tick(edit self) {
   }
 
   // That tick depends on the basket and the key alone, so a ghost has no part in it.
-  claim if was_lowering { identical(@delivery, (old @delivery).after(old @action)) }
+  claim if was_lowering {
+    identical(@delivery, (old @delivery).after(old @action, false))
+  }
 
   if edit @replay is some(replay) { return replay.tick() }
   match @stage {

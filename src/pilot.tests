@@ -115,12 +115,19 @@ pub fn wild_swing(seconds: F64) -> Delivery {
 }
 
 // Up to 45 s of keys that are held for a second or so. Random keys seldom build a swing, so most of
-// the time it follows the cue to grow one. It calls `after_tick` as it goes.
-pub fn play_wildly(cliff: Cliff, seed: u64, after_tick: fn(Delivery)) -> Delivery {
-  var delivery = Delivery(cliff), rng = random.new(seed), held: Action? = none
+// the time it follows the cue to grow one. It calls `after_tick` as it goes. If `presses_s`, it
+// switches the slow rope every 2 s or so.
+pub fn play_wildly(
+  cliff: Cliff,
+  seed: u64,
+  after_tick: fn(Delivery),
+  presses_s: Bool = false,
+) -> Delivery {
+  var delivery = Delivery(cliff), rng = random.new(seed), held: Action? = none, is_slow = false
   while delivery.status is :under_way and delivery.seconds() < 45.0 {
     if rng.below(30) == 0 { held = Action.all.get(rng.below(8)) }
-    delivery.tick(held else Swing.of(delivery.rig).cue(:grow))
+    if presses_s and rng.below(60) == 0 { is_slow = not is_slow }
+    delivery.tick(held else Swing.of(delivery.rig).cue(:grow), is_slow)
     after_tick(delivery)
   }
 

@@ -8,9 +8,10 @@ test "however a moment is reached, it's the one that was played" (
   seed: u64,
   cliff: CliffNumber,
   controls: [Control; 12],
+  presses_s: Bool,
 ) {
   var moments: List<Delivery> = [Delivery(cliffs.all[cliff])]
-  whole = pilot.play_wildly(cliffs.all[cliff], seed, so_far => moments.push(so_far))
+  whole = pilot.play_wildly(cliffs.all[cliff], seed, so_far => moments.push(so_far), presses_s)
   var replay = Replay(Frozen.of(whole)), now = 0, is_playing = false
   for control in controls {
     match control {
