@@ -5,6 +5,8 @@ test "a best is replaced by a heavier try, or by one that's as heavy and quicker
   for (keys, grams, ticks, is_best) in [
     ("b30 p125 b4", 4998, 159, true),
     ("p140 b4", 5000, 144, true),
+    ("s p440", 4986, 440, false),
+    ("p100 s p43", 5000, 143, true),
     ("p125 b4", 5000, 129, true),
     ("b30 p125 b4", 4998, 159, false),
     ("p140 b4", 5000, 144, false),

@@ -1,5 +1,5 @@
 // One line of the book, such as `1 5000 p125 b4`: the cliff, counted from 1, the grams delivered,
-// and each key with its ticks.
+// and each key with its ticks. An `s` between them switches the slow rope, which begins off.
 import ./book
 import ./cliffs { CliffNumber }
 import ./delivery { Delivery }
@@ -12,8 +12,10 @@ table letter(action: Action) -> Str {
 }
 
 pub fn write(cliff: CliffNumber, weighed: Delivery) -> Text {
-  var line = "{cliff + 1} {weighed.honey.delivered}"
-  for held in weighed.path[1..].chunks_by(waypoint => waypoint.action) {
+  var line = "{cliff + 1} {weighed.honey.delivered}", is_slow = false
+  for held in weighed.path[1..].chunks_by(waypoint => (waypoint.action, waypoint.is_slow)) {
+    if held[0].is_slow != is_slow { line.add(" s") }
+    is_slow = held[0].is_slow
     line.add(" {letter(held[0].action)}{held.size}")
   }
 
@@ -30,15 +32,20 @@ pub fn read(line: [u8]) -> (CliffNumber, Delivery)? {
   cliff = try CliffNumber.of(number - 1)
   grams = try (try words.next()).parse_digits(10)
 
-  var played = Delivery(cliffs.all[cliff])
+  var played = Delivery(cliffs.all[cliff]), is_slow = false
   while words.next() is some(key) {
+    if key == "s".bytes {
+      is_slow = not is_slow
+      continue
+    }
+
     action = try Action.all.first_where(named => key.starts_with(letter(named)))
     ticks = try key[1..].parse_digits(10)
 
     // However many ticks a line asks for, the bees end a delivery within a few minutes' worth.
     for _ in 0..ticks {
       if played.status is not :under_way { return none }
-      played.tick(action)
+      played.tick(action, is_slow)
     }
   }
 

@@ -5,6 +5,10 @@ test "a line has the cliff, the grams and each key with its ticks" {
     (0, "p125 b4", "1 5000 p125 b4"),
     (0, "p170 h30 b4", "1 4601 p170 h30 b4"),
     (2, "b18 p195 b26", "3 4998 b18 p195 b26"),
+    (0, "s p440", "1 4986 s p440"),
+    (0, "p100 s p43", "1 5000 p100 s p43"),
+    (0, "p125 b2 s b1 s b1", "1 5000 p125 b2 s b1 s b1"),
+    (0, "p100 s s p25 b4", "1 5000 p125 b4"),
   )
 
   weighed = pilot.play(cliff, keys)
@@ -18,6 +22,13 @@ test is_good {
   "1 5000 p125 b4"                 => true
   " 1\t5000  p125 b4\r"            => true
   "1 5000 p100 h0 p25 b4"          => true
+  "1 5000 p100 s p43"              => true
+  "1 5000 s s p125 b4 s"           => true
+  "1 5000 p100 p43"                => false
+  "1 5000 s p125 b4"               => false
+  "1 5000 p100 s0 p43"             => false
+  "1 5000 p100 sp43"               => false
+  "1 5000 p100 S p43"              => false
   "1 5000 p125 b3"                 => false
   "1 5000 p125 b5"                 => false
   "1 5000 p125 b4 h1"              => false
@@ -42,10 +53,31 @@ test is_good {
 test "any delivery reads back from its line, exactly as it was played" (
   seed: u64,
   cliff: CliffNumber,
+  presses_s: Bool,
 ) {
-  var weighed = pilot.play_wildly(cliffs.all[cliff], seed, _ => {})
+  var weighed = pilot.play_wildly(cliffs.all[cliff], seed, _ => {}, presses_s)
   while weighed.status is :under_way { weighed.tick(:brake) }
   expect read(write(cliff, weighed)) == (cliff, weighed)
+}
+
+// The game wrote these lines, and gave these endings, before it had a slow rope.
+test "with no s, wild keys play as they always have" {
+  (line, x, y) = each(
+    ("1 4488 h3 p15 b19 p560 h28 b4", -0.198, 13.167),
+    (
+      "2 0 h16 p69 h88 p24 h25 p25 h25 p25 h25 p26 h26 p27 h27 p20 b11 h47 p6 h31 p29 h29 p55 h13 p1",
+      0.191,
+      3.534,
+    ),
+    ("3 4837 h16 p69 h31 b69 p174 h5", -0.390, 17.035),
+    ("4 0 h16 p23 b101 h24 p61 h3 p137 h1 p10 h8 p398 b57 p470 b18 h22 p1 b1740", -0.942, 7.394),
+    ("5 0 h16 p23 b101 h24 p61 h3 p137 h1 p10 h8 p398 b57 p470 b18 h22 p1 b1740", 0.726, 6.830),
+    ("6 0 h16 p210 b37 p116 h48 p170 h58 p28 h19 b11 h1 p599 h13 p24 b1560", -1.117, 6.383),
+  )
+
+  (cliff, weighed) = read(line) else panic("it's no longer a good line")
+  expect weighed.rig.position.x.is_near(x, 0.001) and weighed.rig.position.y.is_near(y, 0.001)
+  expect write(cliff, weighed) == line
 }
 
 test "a damaged line is good only if it still says what its keys do" (position: u8, byte: u8) {

@@ -149,10 +149,17 @@ pub fn actions_of(keys: Str) -> List<Action> {
   })
 }
 
-// Plays such keys on a cliff, until they run out or the delivery is over.
+// Plays such keys on a cliff, until they run out or the delivery is over. They may include "s".
 pub fn play(cliff: Size, keys: Str) -> Delivery {
-  var delivery = Delivery(cliffs.all[cliff])
-  for action in actions_of(keys) { delivery.tick(action) }
+  var delivery = Delivery(cliffs.all[cliff]), is_slow = false
+  for key in keys.words() {
+    if key == "s" {
+      is_slow = not is_slow
+    } else {
+      for action in actions_of(key) { delivery.tick(action, is_slow) }
+    }
+  }
+
   delivery
 }
 
