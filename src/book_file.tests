@@ -30,6 +30,11 @@ fn open_game() -> HostProcess {
 // Plays keys that are written as in the book. Each is pressed halfway between two ticks.
 fn play(game: HostProcess, keys: Str) {
   for index, key in keys.words().list() {
+    if key == "s" {
+      game.type_text(key)
+      continue
+    }
+
     actions = pilot.actions_of(key)
     game.type_text(pilot.key_for(actions[0]))
     _ = tasks.sleep(1s / 30 * actions.size + if index == 0 { 1s / 60 } else { 0s })
@@ -67,6 +72,19 @@ test "only a new best is saved, so a tie leaves the first one" with scenarios {
     for keys in ["b30 p125 b4", "p140 b4", "p112 b4", "p110 b6"] { deliver(game, "r", keys) }
     expect read_file("book") == "1 5000 p125 b4\n1 5000 p112 b4\n"
     expect screen(open_game()).contains("Best time         3.9 s")
+  })
+}
+
+test "a best that used the slow rope is saved like any other, and can be watched later"
+    with scenarios {
+  with_machine(() => {
+    write_file("book", "1 4998 b30 p125 b4\n")
+    deliver(open_game(), "\r", "p100 s p43")
+    expect read_file("book") == "1 4998 b30 p125 b4\n1 5000 p100 s p43\n"
+
+    later = open_game()
+    expect screen(later).contains("Best time         4.8 s") and not screen(later).contains("bad")
+    press(later, "w{"\x1b[C".repeat(4)}", "Slow rope ON")
   })
 }
 

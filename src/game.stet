@@ -16,6 +16,8 @@ pub type Game {
   pub readonly delivery: Delivery = Delivery(cliffs.all[0]),
   // A terminal doesn't say when a key is released, so an action lasts until the next one.
   pub readonly action: Action = :brake,
+  // Whether the slow rope is on. That lasts through any rope key, and through a pause.
+  pub readonly is_slow: Bool = false,
   pub readonly book: Book,
   // Whether the basket on the scale has just become its cliff's best.
   is_new_best: Bool = false,
@@ -70,14 +72,14 @@ fn Game.set_up(edit self, cliff: CliffNumber, stage: Stage) {
   proved require stage is :choosing | :paused
 
   (@stage, @cliff, @delivery, @action) = (stage, cliff, Delivery(cliffs.all[cliff]), :brake)
-  (@replay, @practice) = (none, none)
+  (@is_slow, @replay, @practice) = (false, none, none)
 }
 
 fn Game.practice_from(edit self, take moment: Frozen<Delivery>) {
   proved require is_unfinished_try(moment.value, @cliff)
 
   (@stage, @delivery, @action) = (:paused, moment.value, moment.last_action())
-  (@replay, @practice) = (none, moment)
+  (@is_slow, @replay, @practice) = (moment.was_slow(), none, moment)
 }
 
 // Moves through the list of cliffs, and wraps around at its ends.
@@ -110,6 +112,8 @@ pub fn Game.act(edit self, action: Action) {
   @action = action
   if @stage is :paused { @stage = :lowering }
 }
+
+pub fn Game.toggle_slow(edit self) { @is_slow = not @is_slow }
 
 pub fn Game.pause(edit self) {
   // A pause stops the basket where it is.
@@ -146,16 +150,16 @@ pub fn Game.tick(edit self) {
     identical(@delivery, old @delivery) and not @stage is :lowering
   }
 
-  // That tick depends on the basket and the key alone, so a ghost has no part in it.
+  // That tick depends on the basket and the keys alone, so a ghost has no part in it.
   claim if was_lowering {
-    identical(@delivery, (old @delivery).after(old @action, false))
+    identical(@delivery, (old @delivery).after(old @action, old @is_slow))
   }
 
   if edit @replay is some(replay) { return replay.tick() }
   match @stage {
     :choosing | :paused => {}
     :lowering => {
-      @delivery.tick(@action)
+      @delivery.tick(@action, @is_slow)
       if @delivery.status is not :under_way {
         @is_new_best = @practice is none and @book.enter(@cliff, @delivery)
         if @is_new_best { @unsaved.add("{book_line.write(@cliff, @delivery)}\n") }

@@ -45,7 +45,7 @@ fn reading(name: Str, value: Str, color: Color = palette.rope) {
   ui.styled_text(runs, wraps: false)
 }
 
-pub fn show(delivery: Delivery, action: Action) {
+pub fn show(delivery: Delivery, action: Action, is_slow: Bool) {
   ui.column(() => {
     // On a replay's last tick the helper has the basket, with its honey still in it.
     carried = delivery.honey.carried + delivery.honey.delivered
@@ -64,6 +64,11 @@ pub fn show(delivery: Delivery, action: Action) {
       "Rope",
       "{delivery.rig.length.to_fixed(1).pad_start(4)} m {action_label(action)}",
       action_color(action),
+    )
+    reading(
+      "Slow rope ",
+      if is_slow { "ON" } else { "off" },
+      if is_slow { palette.good } else { palette.faint },
     )
     speed_reading(delivery)
   })

@@ -6,7 +6,11 @@ import ./units
 
 fn gauges_for(delivery: Delivery, action: Action) -> Text {
   var session = ui.Session.new((23, 12))
-  session.render((edit provider) => with ui.View = edit provider { show(delivery, action) }).text()
+  session
+    .render((edit provider) => with ui.View = edit provider {
+      show(delivery, action, is_slow: false)
+    })
+    .text()
 }
 
 fn gauges_after(cliff: Size, action: Action, ticks: Int) -> Text {

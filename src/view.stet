@@ -113,14 +113,18 @@ fn show_lowering(edit game: Game) {
     subtitle_of(game),
     (columns, rows) => scene.of(game.delivery, columns, rows, game.ghost()),
     // The line of keys is full at the smallest size.
-    hint: if game.is_ghost_hidden { "g show ghost" } else { "g hide ghost" },
+    hint: "s slow  g {if game.is_ghost_hidden { "show" } else { "hide" }} ghost",
     () => {
-      gauges.show(game.delivery, game.action)
-      ui.text(game.delivery.cliff.advice)
-      if game.stage is :paused {
-        prompt = if game.delivery.ticks == 0 { "begins" } else { "resumes" }
-        show_prompt("↑, ↓ or Space {prompt}")
-      }
+      gauges.show(game.delivery, game.action, game.is_slow)
+
+      // At the smallest size, there's no room for a gap above the prompt.
+      ui.column(() => {
+        ui.text(game.delivery.cliff.advice)
+        if game.stage is :paused {
+          prompt = if game.delivery.ticks == 0 { "begins" } else { "resumes" }
+          show_prompt("↑, ↓ or Space {prompt}")
+        }
+      })
     },
   )
 
@@ -128,6 +132,7 @@ fn show_lowering(edit game: Game) {
   if ui.is_pressed(:down, help: "pay out") { game.act(:pay_out) }
   if ui.is_pressed(:char(' '), help: "brake") { game.act(:brake) }
   if ui.is_pressed(:char('p'), help: "pause") { game.pause() }
+  if ui.is_pressed(:char('s')) { game.toggle_slow() }
   if ui.is_pressed(:char('g')) { game.toggle_ghost() }
 }
 
@@ -155,7 +160,7 @@ fn show_replay(edit game: Game, replay: Replay) {
     "Replay {gauges.time(shown)}",
     (columns, rows) => scene.of(shown, columns, rows),
     () => {
-      gauges.show(shown, shown.last_action())
+      gauges.show(shown, shown.last_action(), shown.was_slow())
       ui.text(shown.cliff.advice)
       if not replay.is_playing {
         show_prompt(if replay.is_at_end() { "The end" } else { "Space plays" })

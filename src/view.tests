@@ -1,5 +1,6 @@
 // A Session runs the view with no terminal.
 import ./book { Book }
+import ./book_line
 import ./cliffs
 import ./ink
 import ./pilot { key_for }
@@ -40,6 +41,11 @@ fn Player.deliver_first_basket(edit self) {
 // is ticked directly between keys.
 fn Player.play(edit self, keys: Str) {
   for key in keys.words() {
+    if key == "s" {
+      @press(key)
+      continue
+    }
+
     actions = pilot.actions_of(key)
     @press(key_for(actions[0]))
     for _ in actions {
@@ -262,7 +268,7 @@ test "any keys can be pressed, on a screen of any size" (columns: u8, rows: u8, 
   var player = Player()
   player.session.resize((Int(columns / 2), Int(rows / 6)))
   for choice in choices {
-    player.press([up, down, left, right, " ", enter, escape, "p", "r", "w", "g"][choice % 11])
+    player.press([up, down, left, right, " ", enter, escape, "p", "r", "w", "g", "s"][choice % 12])
     for _ in 0..choice { player.game.tick() }
     expect player.game.delivery.cliff.name == cliffs.all[player.game.cliff].name
   }
@@ -491,7 +497,7 @@ test "the wild swing can be watched from its weighing, which is the same afterwa
 fn Player.picture_and_readings(edit self) -> List<ink.Spot> {
   frame = @session.render((edit provider) => with ui.View = edit provider { show(edit @game) })
   whole = Picture(80, 23, units.point(0.0, 0.0), units.point(80.0, 46.0))
-  ink.in_frame(frame, whole).filter(spot => spot.place.x < 55.0 or 4.0 < spot.place.y < 26.0)
+  ink.in_frame(frame, whole).filter(spot => spot.place.x < 55.0 or 4.0 < spot.place.y < 28.0)
 }
 
 test "a replay of a try that isn't the best looks as it did in play, both forward and back" {
@@ -678,7 +684,7 @@ test "at the smallest size every screen fits, with a hint for each key" {
   emptied = pilot.play(cliff, "b9999")
   var player = Player("{cliff + 1} 0 b{emptied.ticks}\n" + "bad\n".repeat(100_000))
   player.session.resize((least_columns, least_rows))
-  for keys in [down.repeat(cliff), "w", right, enter, "g"] {
+  for keys in [down.repeat(cliff), "w", right, enter, "g", "s"] {
     player.press(keys)
     player.check_fit_and_hints()
   }
@@ -689,4 +695,138 @@ test "at the smallest size every screen fits, with a hint for each key" {
   player.press("w" + right.repeat(110))
   player.check_fit_and_hints()
   expect player.shows(["The end"])
+}
+
+// A player who has started a try on the first cliff, at the smallest size.
+fn ready_player() -> Player {
+  var player = Player("1 5000 p112 b4")
+  player.session.resize((least_columns, least_rows))
+  player.press(enter)
+  player
+}
+
+test "s turns the slow rope on without starting the clock, and a retry begins with it off" {
+  var player = ready_player()
+  expect player.shows(["Slow rope off", "s slow"])
+  player.press("s", 10)
+  expect player.shows(["Slow rope ON", "Space begins"]) and player.game.delivery.ticks == 0
+  player.press(down, 60)
+  expect player.shows(["5.0 m ↓ pay out", "Speed   0.5 m/s"])
+  player.press("r")
+  player.press(down, 60)
+  expect player.shows(["Slow rope off", "7.8 m ↓ pay out"])
+}
+
+test "a slow haul stops at the shortest rope" {
+  var player = ready_player()
+  player.press("s" + up, 60)
+  expect player.shows(["3.0 m ↑ haul"])
+  player.press("", 240)
+  expect player.shows(["2.0 m ↑ haul"]) and player.game.delivery.rig.is_rope_still()
+}
+
+test "s alone slows a rope that's already running, or speeds it up" {
+  (first, rope, speed) = each(("", "8.9", "0.5"), ("s", "8.8", "2.0"))
+  var player = ready_player()
+  player.press(first + down, 60)
+  player.press("s", 60)
+  expect player.shows(["{rope} m ↓ pay out", "Speed   {speed} m/s"])
+}
+
+test "the slow rope stays on through braking and a pause, where s switches it and no more" {
+  var player = ready_player()
+  player.press("s" + down, 60)
+  player.press(" ", 30)
+  expect player.shows(["5.0 m ■ brake", "Slow rope ON"])
+  player.press("p")
+  expect player.shows(["Slow rope ON"])
+  player.press("s", 10)
+  expect player.shows(["Slow rope off", "Space resumes"]) and player.game.delivery.ticks == 90
+  player.press("s" + down, 30)
+  expect player.shows(["Slow rope ON", "5.5 m ↓ pay out"])
+}
+
+// The trace is the only line below the pole, and the basket covers its last meter or two.
+fn Player.check_trace_is_paying_out(edit self) {
+  @session.resize((80, 24))
+  dots = @spots().filter(spot => spot.kind is :dot and spot.place.y > 1.0)
+  expect dots.all(dot => dot.color == gauges.action_color(:pay_out))
+  expect dots.any(dot => dot.place.y < 4.5) and dots.any(dot => dot.place.y > 9.0)
+}
+
+test "the slow rope can take a basket all the way, at the cost of a bee" {
+  var player = ready_player()
+  player.play("s p239")
+  expect player.shows(["Bees   0"])
+  player.press("", 1)
+  expect player.shows(["Bees   1"])
+  player.press("", 200)
+  expect player.game.delivery.ticks == 440
+  expect player.shows(["Delivered      4.986 kg", "in 14.7 s", "by 0 bumps", "Best: 5.000 kg"])
+  player.check_trace_is_paying_out()
+}
+
+test "a basket that's eased in is taken with no brake, and its trace has one color" {
+  var player = ready_player()
+  player.play("p100 s")
+  player.press("", 43)
+  expect player.game.delivery.ticks == 143 and player.shows(["Delivered      5.000 kg", "in 4.8 s"])
+  player.check_trace_is_paying_out()
+}
+
+test "the slow rope works in practice" {
+  var player = Player("1 5000 p112 b4")
+  player.press("w" + right.repeat(3) + enter)
+  player.press("s" + down, 82)
+  expect player.game.delivery.ticks == 172
+  expect player.shows(["Practice", "Delivered      5.000 kg", "in 5.7 s"])
+}
+
+test "every new try from the top begins with the slow rope off" {
+  var player = ready_player()
+  player.play("p100 s p43")
+  for key in each("r", enter, escape + enter).chars { player.press("{key}") }
+  expect player.shows(["Slow rope off", "Space begins"])
+}
+
+test "s does nothing on the list, at a weighing or in a replay" {
+  var player = ready_player()
+  player.play(each("p100 s p43", "p125 b4"))
+  for keys in ["", "w", escape, escape] {
+    player.press(keys, 1)
+    before = copy player.game
+    player.press("s")
+    expect player.game == before
+  }
+}
+
+test "a replay shows the slow rope as it was, and a practice begins and is retried that way" {
+  (seconds, before, after) =
+    each((0, "off", "ON"), (1, "ON", "off"), (2, "ON", "off"), (3, "off", "ON"))
+  var player = Player(book_line.write(0, pilot.play(0, "s p30 b30 s p110 b9")))
+  player.press("w" + right.repeat(4) + left.repeat(4 - seconds))
+  expect player.shows(["Replay {seconds}.0 s", "Slow rope {before}"])
+  player.press(enter)
+  taken_over = player.screen()
+  expect player.shows(["Practice", "Slow rope {before}"])
+  player.press("s" + down, 10)
+  expect player.shows(["Slow rope {after}"])
+  player.press("r")
+  expect player.screen() == taken_over
+}
+
+test "at the smallest size, the slow rope's row leaves room for all of each cliff's advice" {
+  cliff = each(0..cliffs.count)
+  var player = Player()
+  player.session.resize((least_columns, least_rows))
+  player.press(down.repeat(cliff) + enter + "s")
+  screen = player.screen()
+  rows = screen.lines().map(line => {
+    Text.from_chars(line.pad_end(least_columns).char_list().last_items(panel_columns))
+  })
+
+  panel = rows.join(" ")
+  words = panel.words().list().join(" ")
+  expect words.contains("{cliffs.all[cliff].advice} ↑, ↓ or Space begins")
+  expect words.contains("Slow rope ON") and words.contains("s slow g hide ghost")
 }
