@@ -54,6 +54,13 @@ pub type Game {
       or (old @practice is none and identical(@delivery, old @delivery))
   }
 
+  // Only s turns the slow rope on, unless a practice begins at a moment when it was.
+  claim every method except [toggle_slow] {
+    if @is_slow {
+      old @is_slow or (@practice is some(moment) and moment.was_slow())
+    }
+  }
+
 spec fn is_unfinished_try(moment: Delivery, cliff: CliffNumber) -> Bool {
   identical(moment.cliff, cliffs.all[cliff])
     and delivery.is_earned(moment)
@@ -87,14 +94,18 @@ pub fn Game.choose(edit self, step: Int) {
   @set_up((@cliff + step).floor_mod(cliffs.count), :choosing)
 }
 
-pub fn Game.start(edit self) { @set_up(@cliff, :paused) }
+pub fn Game.start(edit self) {
+  claim not @is_slow
+
+  @set_up(@cliff, :paused)
+}
 
 pub fn Game.retry(edit self) {
   claim identical(@practice, old @practice) and @stage is :paused
   claim if @practice is some(moment) {
-    identical(@delivery, moment.value)
+    identical(@delivery, moment.value) and @is_slow == moment.was_slow()
   } else {
-    @delivery.ticks == 0
+    @delivery.ticks == 0 and not @is_slow
   }
 
   if @practice is some(moment) { @practice_from(moment) } else { @start() }
@@ -102,22 +113,31 @@ pub fn Game.retry(edit self) {
 
 // Goes on to the next cliff, or after the last to the list with its total.
 pub fn Game.move_on(edit self) {
+  claim not @is_slow
+
   if CliffNumber.of(@cliff + 1) is some(next) { @set_up(next, :paused) } else { @choose(1) }
 }
 
 pub fn Game.act(edit self, action: Action) {
   // A rope key is kept for the ticks to come, and moves nothing by itself.
   claim @action == action and identical(@delivery, old @delivery) and not @stage is :paused
+  claim @is_slow == old @is_slow
 
   @action = action
   if @stage is :paused { @stage = :lowering }
 }
 
-pub fn Game.toggle_slow(edit self) { @is_slow = not @is_slow }
+pub fn Game.toggle_slow(edit self) {
+  // It moves nothing by itself, and doesn't start the clock.
+  claim identical(self, Game { ..old self, is_slow: not old @is_slow })
+
+  @is_slow = not @is_slow
+}
 
 pub fn Game.pause(edit self) {
   // A pause stops the basket where it is.
   claim identical(@delivery, old @delivery) and not @stage is :lowering
+  claim @is_slow == old @is_slow
 
   if @stage is :lowering { @stage = :paused }
 }
@@ -154,6 +174,9 @@ pub fn Game.tick(edit self) {
   claim if was_lowering {
     identical(@delivery, (old @delivery).after(old @action, old @is_slow))
   }
+
+  // Time passing never switches the slow rope.
+  claim @is_slow == old @is_slow
 
   if edit @replay is some(replay) { return replay.tick() }
   match @stage {
@@ -204,6 +227,7 @@ pub fn Game.take_over(edit self) {
   claim if old @replay is some(replay) and replay.shown.ticks < replay.whole.ticks {
     @stage is :paused
       and identical(@delivery, replay.shown)
+      and @is_slow == replay.shown.was_slow()
       and @practice is some(moment)
       and identical(moment.value, replay.shown)
   } else {

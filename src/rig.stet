@@ -16,6 +16,16 @@ pub table Action | speed: F64 | slow_speed: F64 {
 }
 
 fn Action.rope_speed(self, is_slow: Bool) -> F64 {
+  // Hauling and paying out ask for 2 m/s, or for just under 0.5 m/s while the slow rope is on.
+  spec pace = if self is :haul { -result } else { result }
+  claim if self is :brake {
+    pace == 0.0
+  } else if is_slow {
+    0.499999 < pace < 0.5
+  } else {
+    pace == 2.0
+  }
+
   if is_slow { @slow_speed } else { @speed }
 }
 
