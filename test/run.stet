@@ -47,6 +47,9 @@ fn main() {
     wait_for(terminal, edit screen, "4.0 m ■ brake")
     terminal.add("\x1b[A".bytes)
     wait_for(terminal, edit screen, "2.0 m ↑ haul")
+    terminal.add("s\x1b[B".bytes)
+    wait_for(terminal, edit screen, "Slow rope ON")
+    wait_for(terminal, edit screen, "Speed   0.5 m/s")
   })
 
   // A large book, whose best on the far ledge is about as long as the bees let a delivery be.
@@ -59,5 +62,18 @@ fn main() {
     wait_for(terminal, edit screen, "Replay 202.0 s")
     terminal.add("\r ".bytes)
     wait_for(terminal, edit screen, "Best: 0.000 kg, 203.0 s")
+  })
+
+  // The longest kind of line switches the slow rope at every tick.
+  switching = "2 0 {"{"p1 s ".repeat(13)}{"h1 s ".repeat(13)}".repeat(212)}{"p1 s ".repeat(7)}p1\n"
+  io.save(".honey-book", switching.repeat(20))
+  with_game((terminal, edit screen) => {
+    terminal.add("\x1b[Bw{"\x1b[C".repeat(190)}\x1b[D".bytes)
+    wait_for(terminal, edit screen, "Replay 183.0 s")
+    terminal.add("\r".bytes)
+    wait_for(terminal, edit screen, "Practice")
+    wait_for(terminal, edit screen, "Slow rope ON")
+    terminal.add(" ".bytes)
+    wait_for(terminal, edit screen, "Best: 0.000 kg, 184.0 s")
   })
 }
