@@ -27,6 +27,8 @@ None.
   8 m/s² either way, and its limits, stalls, jerks and bumps go by the speed that it really has.
 - A blow of up to 0.5 m/s spills nothing. A harder one spills 100 g times its speed squared. The
   basket doesn't bounce, and it's the basket's middle that strikes rock.
+- The slow rope is right at that limit. A basket that it sets straight down on rock spills nothing,
+  but even a small swing can make that a bump of 25 g or more.
 - A slack rope that comes taut is a jerk. Its speed is the basket's, straight away from the pole or
   lip that it hangs from, less the rope's own if that's paying out. Hauling adds nothing. The rope's
   give takes the first 2 m/s, and the rest is a blow. One snap is one blow, even across two ticks.
@@ -64,7 +66,7 @@ None.
 - A replay's last tick shows the honey that was handed over, and Space does nothing there.
 - A replay of a practice starts from the top too. Taking over in it begins a new practice.
 - A replay shows the slow rope as it was on that tick, and s does nothing there. A practice begins
-  with it that way too, and r puts it back that way. At 0.0 s it's always off.
+  with it that way too, and r puts it back that way. Before the first tick it shows as off.
 - The ghost is drawn in front of the rock and the helper, and behind my basket and its rope.
 - The key g works during a try or practice, paused or not, and lasts until the game is closed.
 - The game waits while the terminal is too small, and slows down if the terminal can't keep up.

@@ -13,6 +13,7 @@ It needs a terminal of at least 76 by 22 that shows Unicode, and looks best in f
 | ↑ | Haul in |
 | ↓ | Pay out |
 | Space | Brake |
+| s | Turn the slow rope on, or off again |
 | p | Pause, until the next rope key |
 | r | Try this cliff again, or in practice return to where you took over |
 | g | Hide the ghost, or show it |
@@ -28,7 +29,9 @@ Tap a rope key and don't hold it: it lasts until you press another.
 - **To get around an overhang,** pay out while the basket is beyond its lip. Gray dots show where the
   basket would go if you braked now.
 - **To land,** bring the basket inside the helper's ring, 1.25 m from their hands, at 1 m/s or less.
-  The rope runs at 2 m/s, so you'll have to brake.
+  The rope runs at 2 m/s, so you'll have to brake or use the slow rope.
+- **The slow rope** hauls and pays out at 0.5 m/s, from the next tick on. It stays on through braking
+  and pauses, and each try from the top begins with it off. A try that uses it counts like any other.
 - **Bumps spill honey, and so do bees,** which come four times as fast while the rope is still. A
   slack rope that snaps taut is a bump too, if it catches the basket at over 2.5 m/s.
 - **The panel says "wide!" of a swing of 55° or more,** because the rope can go slack at the ends of
@@ -50,7 +53,8 @@ same, above nothing, in less time.
 
 Each new best is added to the book, which is `.honey-book` in your home folder, or the file given by
 `--book`. A line such as `1 5000 p125 b4` has the cliff, the grams delivered, and the keys: h (haul),
-b (brake) or p (pay out), each with its ticks, 30 to the second.
+b (brake) or p (pay out), each with its ticks, 30 to the second. An s by itself switches the slow
+rope, as in `1 5000 p100 s p43`.
 
 The game plays every line as it starts. One is good only if its keys end the delivery on their last
 tick, at that weight. Each cliff's best good line counts, the first on a tie, so you can join a
@@ -72,15 +76,24 @@ saved, the weighing says "Not saved", and the next one tries again.
   that's both, and isn't empty, has been taken. Where a helper's hands are is only tested.
 
 **The basket**
-- In a delivery, nothing moves it but the physics, which is given the player's key, the cliff's rock
-  and that moment's wind. So bees and spills can't push it. Reading the keyboard and working out the
-  wind are only tested.
+- In a delivery, nothing moves it but the physics, which is given the player's key, whether the slow
+  rope is on, the cliff's rock and that moment's wind. So bees and spills can't push it. Reading the
+  keyboard and working out the wind are only tested.
 - In the physics, the part that works the rope leaves the basket alone, and the part that lifts it
   over a lip leaves it at rest. The rest of the physics is only tested.
-- Its path records where it was after every tick, and the key. Drawing that is only tested.
-
+- Its path records where it was after every tick, the key, and whether the slow rope was on. Drawing
+  that is only tested.
 - Time passing moves the basket only while it's being lowered, and not during a pause. Pausing and
   resuming leave the delivery as it was.
+
+**The slow rope**
+- Hauling and paying out ask the rope for 2 m/s, or for just under 0.5 m/s while it's on. That the
+  rope then runs at that speed, and that nothing else in the physics changes, are only tested.
+- Switching it changes nothing else, so it neither moves the basket nor starts the clock. Rope keys,
+  pausing and time passing leave it as it is.
+- Starting a cliff, going on to the next and retrying a real try all turn it off. Taking over a
+  replay, or retrying a practice, sets it as it was at that moment. Only that, or switching it, turns
+  it on. Which screens listen for s is only tested.
 
 **The bests**
 - A delivery is weighed as soon as it's over. A real try becomes that cliff's best exactly when it
@@ -102,7 +115,7 @@ saved, the weighing says "Not saved", and the next one tries again.
 - Taking over gives you that very delivery, paused, and retrying gives it to you again. On the last
   tick it does nothing. A practice never becomes a best, or turns into a real try without starting
   from the top.
-- Each tick of your basket depends on that basket and your key alone, so the ghost can't change it.
+- Each tick of your basket depends on that basket and your keys alone, so the ghost can't change it.
   Hiding or showing the ghost changes nothing else. Where it's drawn is only tested.
 
 The proofs are about calls that return. They don't rule out a crash: indexes and arithmetic that the
@@ -110,7 +123,7 @@ compiler couldn't show to be safe are checked as the game runs.
 
 ## What's only tested
 An audit (src/audit.tests) looks at every step of the physics, 480 to the second, under scripted,
-generated and wild play. It checks that:
+generated and wild play, with and without the slow rope. It checks that:
 - Neither the basket nor any part of the rope is in rock, and the basket crossed none. One that rides
   over a lip is moved up to 0.3 m in one step, and there the way by the corner has to be clear.
 - Gravity, the wind and a pull along a taut rope explain the basket's motion, or else rock is right
@@ -124,6 +137,9 @@ Other tests check that:
   3 m/s in a tick has had a bump, and no bump comes without a jolt.
 - The swing follows the textbook equation for a pendulum of changing length. No keys start a swing in
   still, open air, and in still air a braked basket gains no energy.
+- The rope goes between any two of its speeds at 8 m/s². The slow rope makes no difference to a
+  brake, and sets a still basket down on rock without a spill. Wild deliveries from before there was
+  a slow rope still end on the same tick, at the same place and weight.
 - The right timing grows a swing and the opposite calms it, even when the panel's cues are followed
   late.
 - A scripted player with a person's reaction time makes all six deliveries without a bump.
@@ -135,9 +151,9 @@ Other tests check that:
   every bump. Neither the basket nor an X hides the helper's face there.
 - Each key does what's listed above, and leaves the bests as they were, on every screen of every
   cliff. At 76 by 22 each screen fits, with a hint for each key. The game keeps real time.
-- Wild deliveries read back from their lines exactly. Whole games, on a simulated machine, keep their
-  bests through a kill, a second game and a book that can't be saved. A save that meets a kill, a
-  power cut or a failing disk loses only its own lines, and three at once lose none.
+- Wild deliveries, slow or not, read back from their lines exactly. Whole games, on a simulated
+  machine, keep their bests through a kill, a second game and a book that can't be saved. A save that
+  meets a kill, a power cut or a failing disk loses only its own lines, and three at once lose none.
 - A replay's picture and readings match those in play, forward and back. The ghost is where the best
   was, never covers the basket, and gets no arrow.
 
