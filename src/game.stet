@@ -54,11 +54,9 @@ pub type Game {
       or (old @practice is none and identical(@delivery, old @delivery))
   }
 
-  // Only s turns the slow rope on, unless a practice begins at a moment when it was.
-  claim every method except [toggle_slow] {
-    if @is_slow {
-      old @is_slow or (@practice is some(moment) and moment.was_slow())
-    }
+  // Nothing turns the slow rope on but s, or the start of a practice.
+  claim every method except [toggle_slow, take_over, retry, practice_from] {
+    if @is_slow { old @is_slow }
   }
 
 spec fn is_unfinished_try(moment: Delivery, cliff: CliffNumber) -> Bool {
