@@ -62,6 +62,8 @@ friend's book to yours. Bad lines are counted on the list, and left in the file.
 saved, the weighing says "Not saved", and the next one tries again.
 
 ## What's proved
+The proofs cover the game's rules. Which key does what, and all that's drawn, are only tested.
+
 **The honey**
 - When a delivery is over, delivered and spilled honey add up to the 5 kg that it began with, and
   its weights can't change afterward. All that's spilled is put down to a recorded bump or to bees.
@@ -77,12 +79,11 @@ saved, the weighing says "Not saved", and the next one tries again.
 
 **The basket**
 - In a delivery, nothing moves it but the physics, which is given the player's key, whether the slow
-  rope is on, the cliff's rock and that moment's wind. So bees and spills can't push it. Reading the
-  keyboard and working out the wind are only tested.
+  rope is on, the cliff's rock and that moment's wind. So bees and spills can't push it. Working out
+  the wind is only tested.
 - In the physics, the part that works the rope leaves the basket alone, and the part that lifts it
   over a lip leaves it at rest. The rest of the physics is only tested.
-- Its path records where it was after every tick, the key, and whether the slow rope was on. Drawing
-  that is only tested.
+- Its path records where it was after every tick, the key, and whether the slow rope was on.
 - Time passing moves the basket only while it's being lowered, and not during a pause. Pausing and
   resuming leave the delivery as it was.
 
@@ -91,9 +92,9 @@ saved, the weighing says "Not saved", and the next one tries again.
   rope then runs at that speed, and that nothing else in the physics changes, are only tested.
 - Switching it changes nothing else, so it neither moves the basket nor starts the clock. Rope keys,
   pausing and time passing leave it as it is.
-- Starting a cliff, going on to the next and retrying a real try all turn it off. Taking over a
-  replay, or retrying a practice, sets it as it was at that moment. Only that, or switching it, turns
-  it on. Which screens listen for s is only tested.
+- Starting a cliff, going on to the next and retrying a real try all turn it off.
+- Nothing turns it on but switching it, or beginning or retrying a practice. That a practice begins
+  with it as it was in the replay is only tested.
 
 **The bests**
 - A delivery is weighed as soon as it's over. A real try becomes that cliff's best exactly when it
@@ -101,22 +102,24 @@ saved, the weighing says "Not saved", and the next one tries again.
   bests alone.
 - Every best, whether it was played or read from the book, is just what its own keys give from the
   top of its own cliff.
-- No key, on any screen, erases a best or makes it worse. That's proved of the whole view, so it
-  covers any key that's added to it. That a key can't improve one either is only tested.
-- No line of the book that the game finds good beats the best that it starts with. Which lines it
-  finds good, and which wins a tie, are only tested.
+- While the game is open, no key on any screen erases a best or makes it worse. This one is proved
+  of the keys themselves. That a key can't improve a best either is only tested.
+- Reading a book's text keeps, for each cliff, a best that no good line beats. What a line says,
+  whether it's good and which wins a tie are only tested.
 - Adding lines to a book's text leaves the old text as it was, and starts on a line of its own.
-  Nothing but a save writes a file. The rest of a save is only tested: writing a best as a line,
-  reading and replacing the file, and taking turns with another game.
+  Nothing but a save writes a file.
+- That your bests last from one game to the next is only tested: that each new best is saved and
+  nothing else is, that two games take turns, and that the next game starts with what the file holds.
 
 **Replays, practice and the ghost**
 - However you reach a moment in a replay, the delivery there is just what the keys up to that tick
-  give from the top. Which moment a key goes to, and drawing it, are only tested.
-- Taking over gives you that very delivery, paused, and retrying gives it to you again. On the last
-  tick it does nothing. A practice never becomes a best, or turns into a real try without starting
-  from the top.
+  give from the top. Going to the right moment is only tested.
+- Taking over gives you that very delivery, paused, or on the last tick does nothing. That r always
+  returns to that same moment is only tested.
+- Weighing a practice changes no best, and a practice can't turn into a real try without starting
+  from the top. Keeping it out of the book, where it would count at the next start, is only tested.
 - Each tick of your basket depends on that basket and your keys alone, so the ghost can't change it.
-  Hiding or showing the ghost changes nothing else. Where it's drawn is only tested.
+  Hiding or showing the ghost changes nothing else.
 
 The proofs are about calls that return. They don't rule out a crash: indexes and arithmetic that the
 compiler couldn't show to be safe are checked as the game runs.
