@@ -1,6 +1,7 @@
 // Types into the built program, PROGRAM, on a terminal of its own, and checks what it draws.
 //
-// Keep this to starting, a few keys and the largest book. Test whole screens with a ui.Session.
+// Keep this to starting, a few keys, a stuck terminal and the largest book. Test whole screens with
+// a ui.Session.
 import exec
 import io
 import net
@@ -41,6 +42,45 @@ fn with_game<E>(play: fn(net.Conn, edit tui.Pane) fails E) {
   if not exec.wait_for_end(child) is :exited(0) { panic("it didn't end cleanly") }
 }
 
+// Takes the game's output for 1 s, and then none of it for 6 s. It types `key` halfway through
+// that.
+fn freeze(terminal: net.Conn, edit screen: tui.Pane, key: Str) {
+  end = Clock.monotonic() + 1s
+  while Clock.monotonic() < end { _ = screen.push(terminal.next() else panic("it ended")) }
+  _ = tasks.sleep(3s)
+  terminal.add(key.bytes)
+  _ = tasks.sleep(3s)
+}
+
+fn check_reading(screen: tui.Pane, name: Str, is_right: fn(F64) -> Bool) {
+  shown = screen.frame(0).text()
+  (_, after) = shown.cut_text(name)
+  if not (after?.words().first()?.to_float() is some(number) and is_right(number)) {
+    panic("{name} is wrong in {shown}")
+  }
+}
+
+fn check_stuck_terminal() {
+  io.save(".honey-book", "1 4986 s p440\n")
+  with_game((terminal, edit screen) => {
+    terminal.add("\r\x1b[B".bytes)
+    freeze(terminal, edit screen, "\x1b[B")
+    terminal.add("p".bytes)
+    wait_for(terminal, edit screen, "Space resumes")
+    check_reading(screen, "Rope ", meters => 4.0 < meters < 7.5)
+    check_reading(screen, "Honey  ██████", kilograms => kilograms == 5.0)
+    check_reading(screen, "Bees ", bees => bees == 0.0)
+
+    terminal.add("\x1b".bytes)
+    wait_for(terminal, edit screen, "w watch")
+    terminal.add("w ".bytes)
+    freeze(terminal, edit screen, "")
+    terminal.add(" ".bytes)
+    wait_for(terminal, edit screen, "Space plays")
+    check_reading(screen, "Replay ", seconds => 0.0 < seconds < 2.0)
+  })
+}
+
 fn main() {
   with_game((terminal, edit screen) => {
     terminal.add("\r".bytes)
@@ -51,6 +91,8 @@ fn main() {
     wait_for(terminal, edit screen, "Slow rope ON")
     wait_for(terminal, edit screen, "Speed   0.5 m/s")
   })
+
+  check_stuck_terminal()
 
   // A large book, whose best on the far ledge is about as long as the bees let a delivery be.
   longest = "2 0 {"p13 h13 ".repeat(234)}p6\n"
