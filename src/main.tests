@@ -1,7 +1,9 @@
 // These tests run the real main on a fake terminal. Time is simulated, so waiting takes no time.
 import sockets { FakeSignals }
 import system { FakeDisk, FakeEnv, FakeLog, FakeStdin, FakeStdout }
+import tasks
 import unix { FakeTerminal }
+import ./book { Book }
 
 with Env = FakeEnv { vars: Map.of_pairs([("HOME", "/home/ann")]) },
   Fs, Disk, FileInfo, FileControl = disk_with_home(),
@@ -77,4 +79,73 @@ test "it says so if there's no home folder for the book" {
   run_as_written()
   Env.vars = Map()
   expect main() == 1 and Log.lines.any(line => line.contains("HOME"))
+}
+
+// The way to a terminal that's stuck for a while, or slow. Like a real write that has begun, one
+// that's waiting here can't be canceled.
+type Link {
+  opened: MonotonicTime,
+  stuck_at: Duration = 0s,
+  stuck_for: Duration = 0s,
+  time_per_byte: Duration = 0s,
+}
+
+Link is Stdout {
+  forward write, flush
+
+  fn write_unbuffered(self, data: [u8], more_ms: Int) -> Stdout.write_unbuffered {
+    since = Clock.monotonic() - @opened - @stuck_at
+    wait = if 0s <= since < @stuck_for { @stuck_for - since } else { @time_per_byte * data.size }
+    tasks.uncanceled(forever, () => {
+      if wait > 0s { _ = tasks.sleep(wait) }
+      Stdout.write_unbuffered(data, more_ms)
+    })
+  }
+}
+
+// Each way to start the clock from the list, on a cliff that has a best.
+table Play | keys: Str {
+  real_try | "\r\x1b[B"
+  practice | "w\r\x1b[B"
+  replay   | "w "
+}
+
+// Starts the clock after 1 s, and quits `time` later. Returns how many ticks were played.
+fn ticks_played(play: Play, link: Link, time: Duration) -> Int {
+  Stdin.after(1s, play.keys)
+  Stdin.after(1s + time, "q")
+  var game = Game(Book.read("1 4986 s p440"))
+  with Stdout = link { _ = run_on_screen(edit game, "book") }
+  game.replay?.shown.ticks else game.delivery.ticks
+}
+
+type Lead = Int where 1 <= it <= 300
+type Stall = Int where 0 <= it <= 1500
+
+test "a stuck terminal holds up any play, whatever keys arrive, and it then goes on in real time" (
+  play: Play,
+  before_ms: Lead,
+  stall_ms: Stall,
+  presses: [(u8, u8); 4],
+) {
+  run_as_written()
+  (before, stall) = (Duration.from_ms(before_ms), Duration.from_ms(stall_ms))
+
+  // None of these leaves the game paused. The last is Ctrl-L, which draws the whole screen again.
+  keys = ["\x1b[A", "\x1b[B", "  ", "p\x1b[B", "s", "g", "\x0c"]
+  for (when, key) in presses.sorted() {
+    Stdin.after(1s + before + stall * Int(when) / 256, keys[key % keys.size])
+  }
+
+  link = Link { opened: Clock.monotonic(), stuck_at: 1s + before, stuck_for: stall }
+  seconds = F64(ticks_played(play, link, before + stall + 300ms)) / 30.0
+  unseen = seconds - (before + 300ms).float_seconds()
+  expect -0.1 <= unseen <= 0.5
+}
+
+test "a slow terminal slows any play down, and is given a picture for each tick" {
+  run_as_written()
+  link = Link { opened: Clock.monotonic(), time_per_byte: 1s / each(4000, 20_000, 100_000) }
+  ticks = ticks_played(each(Play.all), link, 10s)
+  expect 0 < ticks <= Stdout.write_unbuffered.calls.size
 }
