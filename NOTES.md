@@ -20,6 +20,7 @@ None.
 11. The ghost changes nothing that happens to my basket.
 12. If I never press s, the slow rope changes nothing about how the game plays.
 13. The slow rope changes how fast the rope runs, and gives the basket no push of its own.
+14. The game doesn't play on while the terminal isn't taking its pictures.
 
 ## Other rules that a player would notice
 - The rope runs from 2 m to 20 m, and every basket starts at rest on 4 m.
@@ -69,4 +70,5 @@ None.
   with it that way too, and r puts it back that way. Before the first tick it shows as off.
 - The ghost is drawn in front of the rock and the helper, and behind my basket and its rope.
 - The key g works during a try or practice, paused or not, and lasts until the game is closed.
-- The game waits while the terminal is too small, and slows down if the terminal can't keep up.
+- The game waits while the terminal is too small.
+- Keys still count while the terminal is stuck, though no tick is played until it takes output again.

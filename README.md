@@ -7,6 +7,11 @@ to helpers on the ledges below. All you control is the length of the rope.
 
 It needs a terminal of at least 76 by 22 that shows Unicode, and looks best in full color.
 
+If the terminal stops taking output, at most half a second more is played, and a try, practice or
+replay goes on from there when the terminal does. So a slow terminal slows the game down. But the game
+can't know what a link, such as SSH or the system's own buffer, has accepted and not yet shown. It
+plays on unseen until that's full, which can take several seconds if little in the picture is moving.
+
 ## Playing
 | Key | What it does |
 |-|-|
@@ -154,6 +159,8 @@ Other tests check that:
   every bump. Neither the basket nor an X hides the helper's face there.
 - Each key does what's listed above, and leaves the bests as they were, on every screen of every
   cliff. At 76 by 22 each screen fits, with a hint for each key. The game keeps real time.
+- A try, practice or replay waits for a stuck terminal, whatever keys arrive, and doesn't catch up
+  afterward. A slow terminal is given every picture.
 - Wild deliveries, slow or not, read back from their lines exactly. Whole games, on a simulated
   machine, keep their bests through a kill, a second game and a book that can't be saved. A save that
   meets a kill, a power cut or a failing disk loses only its own lines, and three at once lose none.
@@ -166,4 +173,5 @@ Nothing checks the decoration, such as how bees circle and drops fall.
 In src/, the physics is rig, route, rock and wind. The rules are honey, helper, bees and delivery,
 and cliffs has the six cliffs. game has the player's progress, replay plays a delivery again, and
 swing works out the cues. book has the bests, book_line their text, and book_file their file. view
-lays out the screens and reads the keys, and the other modules draw for it.
+lays out the screens and reads the keys, and outbox has what the terminal hasn't taken yet. The other
+modules draw for view.

@@ -8,6 +8,7 @@ import terminal
 import extra/term_ui as ui
 import ./book_file
 import ./game { Game }
+import ./outbox { Outbox }
 import ./view
 
 // The only way that it writes a file is by adding to the book.
@@ -27,15 +28,21 @@ fn save(edit game: Game, book: Path) {
   game.note_save(did_work: true)
 }
 
+fn run_view(edit game: Game, book: Path) -> ui.Ending {
+  ui.run(edit game, (edit draft, edit provider) => with ui.View = edit provider {
+    view.show(edit draft, is_terminal_behind: not Outbox.is_empty())
+
+    // The view runs once more before it's painted, so the weighing shows how this went.
+    if draft.is_save_due { save(edit draft, book) }
+  })
+}
+
 // Takes over the terminal, runs the view until it ends, and then puts the terminal back.
 fn run_on_screen(edit game: Game, book: Path) -> ui.Ending {
-  (ending, received) = terminal.full_screen(time_to_stop, screen => with ScreenIo = screen.io() {
-    ui.run(edit game, (edit draft, edit provider) => with ui.View = edit provider {
-      view.show(edit draft)
-
-      // The view runs once more before it's painted, so the weighing shows how this went.
-      if draft.is_save_due { save(edit draft, book) }
-    })
+  (ending, received) = terminal.full_screen(time_to_stop, screen => {
+    with Outbox = outbox.Unsent(), ScreenIo = screen.io(), ScreenIo = outbox.Screen {} {
+      run_view(edit game, book)
+    }
   })
 
   // If a signal stopped the program, it exits by that signal once main has returned.

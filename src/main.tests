@@ -4,6 +4,9 @@ import system { FakeDisk, FakeEnv, FakeLog, FakeStdin, FakeStdout }
 import tasks
 import unix { FakeTerminal }
 import ./book { Book }
+import ./delivery { Delivery }
+import ./ink
+import ./scene
 
 with Env = FakeEnv { vars: Map.of_pairs([("HOME", "/home/ann")]) },
   Fs, Disk, FileInfo, FileControl = disk_with_home(),
@@ -110,13 +113,13 @@ table Play | keys: Str {
   replay   | "w "
 }
 
-// Starts the clock after 1 s, and quits `time` later. Returns how many ticks were played.
-fn ticks_played(play: Play, link: Link, time: Duration) -> Int {
+// Starts the clock after 1 s, and quits `time` later. Returns what was played.
+fn played(play: Play, link: Link, time: Duration) -> Delivery {
   Stdin.after(1s, play.keys)
   Stdin.after(1s + time, "q")
   var game = Game(Book.read("1 4986 s p440"))
   with Stdout = link { _ = run_on_screen(edit game, "book") }
-  game.replay?.shown.ticks else game.delivery.ticks
+  game.replay?.shown else game.delivery
 }
 
 type Lead = Int where 1 <= it <= 300
@@ -138,14 +141,25 @@ test "a stuck terminal holds up any play, whatever keys arrive, and it then goes
   }
 
   link = Link { opened: Clock.monotonic(), stuck_at: 1s + before, stuck_for: stall }
-  seconds = F64(ticks_played(play, link, before + stall + 300ms)) / 30.0
+  seconds = played(play, link, before + stall + 300ms).seconds()
   unseen = seconds - (before + 300ms).float_seconds()
   expect -0.1 <= unseen <= 0.5
 }
 
-test "a slow terminal slows any play down, and is given a picture for each tick" {
+// How many of its ticks changed the picture.
+fn count_pictures(whole: Delivery) -> Int {
+  var again = Delivery(whole.cliff), pictures = List<Text>()
+  for waypoint in whole.path[1..] {
+    again.tick(waypoint.action, waypoint.is_slow)
+    pictures.push(ink.frame_of(scene.of(again, 55, 23)).text())
+  }
+
+  pictures.dedup()
+  pictures.size
+}
+
+test "a slow terminal slows any play down, and is given every picture" {
   run_as_written()
   link = Link { opened: Clock.monotonic(), time_per_byte: 1s / each(4000, 20_000, 100_000) }
-  ticks = ticks_played(each(Play.all), link, 10s)
-  expect 0 < ticks <= Stdout.write_unbuffered.calls.size
+  expect 0 < count_pictures(played(each(Play.all), link, 10s)) <= Stdout.write_unbuffered.calls.size
 }

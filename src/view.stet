@@ -19,13 +19,13 @@ const panel_columns = 25
 const panel_style = Style { color: palette.rope, background: palette.panel }
 
 // This runs again after every key or timer, so it changes the game only inside a handler.
-pub fn show(edit game: Game) {
+pub fn show(edit game: Game, is_terminal_behind: Bool = false) {
   // No key, on any screen, erases a best or makes it worse.
   claim book.is_no_worse(old game.book, game.book)
 
   ui.with_size((columns, rows) => {
     if columns >= least_columns and rows >= least_rows {
-      show_game(edit game)
+      show_game(edit game, is_terminal_behind)
     } else {
       // The clock doesn't run here, so the game waits while it can't be seen.
       ui.text("Make the terminal at least {least_columns} by {least_rows}.")
@@ -36,9 +36,11 @@ pub fn show(edit game: Game) {
   })
 }
 
-fn show_game(edit game: Game) {
+fn show_game(edit game: Game, is_terminal_behind: Bool) {
   if game.replay is some(replay) { show_replay(edit game, replay) } else { show_stage(edit game) }
-  if is_moving(game) and ui.every("tick", tick_time) { game.tick() }
+
+  // A beat that comes before the terminal has taken the last picture is dropped, and never made up.
+  if is_moving(game) and ui.every("tick", tick_time) and not is_terminal_behind { game.tick() }
 }
 
 fn show_stage(edit game: Game) {
