@@ -21,8 +21,8 @@ fn press(game: HostProcess, keys: Str, expected: Str) {
   expect becomes_true(1s, () => screen(game).contains(expected))
 }
 
-fn open_game() -> HostProcess {
-  game = start_command("--book book", has_terminal: true)
+fn open_game(book: Str = "book") -> HostProcess {
+  game = start_command("--book {book}", has_terminal: true)
   press(game, "", "Honey on a Long Rope")
   game
 }
@@ -135,7 +135,7 @@ test "two games on one book keep each other's bests" with scenarios {
 test "a best that can't be saved is kept, and the next weighing saves it" with scenarios {
   with_machine(() => {
     game = open_game()
-    main_host().run_function(() => io.make_folders("book") catch e { panic("{e}") })
+    make_folder("book")
     deliver(game, "\r", "p125 b4")
     expect screen(game).contains("New best!") and screen(game).contains("Not saved")
     deliver(game, "r", "p140 b4")
@@ -156,6 +156,69 @@ test "play goes on if the disk is full" with scenarios {
     deliver(game, "\r", "p125 b4")
     expect screen(game).contains("Not saved") and read_file("book") == "1 4998 b30 p125 b4\n"
     press(game, "\r", "The far ledge")
+  })
+}
+
+// What the game printed after it had put the terminal back.
+fn parting_lines(game: HostProcess) -> List<Text> {
+  output = game.terminal_output()
+  (_, after) = output.cut_text("\x1b[?1049l")
+  (after else panic("it kept the screen")).lines().map(line => "{line}")
+}
+
+fn make_folder(name: Path) {
+  main_host().run_function(() => io.make_folders(name) catch e { panic("{e}") })
+}
+
+test "the list says that a best isn't saved, and q saves it once its folder is there"
+    with scenarios {
+  with_machine(() => {
+    game = open_game("new/book")
+    deliver(game, "\r", "p125 b4")
+    expect screen(game).contains("Not saved")
+    press(game, "\x1b", "Straight down     5.000")
+    expect screen(game).contains("Not saved")
+
+    make_folder("new")
+    game.type_text("q")
+    expect game.wait_for_exit(1s) == 0 and parting_lines(game).is_empty()
+    expect read_file("new/book") == "1 5000 p125 b4\n"
+  })
+}
+
+test "a best that still can't be saved is printed, below the reason" with scenarios {
+  (key, exit_code) = each(("q", 1), ("\x03", 130))
+  with_machine(() => {
+    game = open_game("new/book")
+    deliver(game, "\r", "p125 b4")
+    game.type_text(key)
+    expect game.wait_for_exit(1s) == exit_code
+    [reason, line] = parting_lines(game) else panic("there weren't two lines")
+    expect reason.contains("no such file or folder") and line == "1 5000 p125 b4"
+  })
+}
+
+test "a best that a later weighing saved is in the book once, and quitting adds nothing"
+    with scenarios {
+  before = "1 5000 p125 b4\n".repeat(300)
+  with_machine(() => {
+    make_folder("new")
+    write_file("new/book", before)
+    game = open_game("new/book")
+    main_host().run_function(() => io.rename("new", "away") catch e { panic("{e}") })
+    deliver(game, "\x1b[B\x1b[B\r", "b18 p195 b26")
+    expect screen(game).contains("4.998 kg") and screen(game).contains("Not saved")
+
+    main_host().run_function(() => io.rename("away", "new") catch e { panic("{e}") })
+    deliver(game, "r", "b18 p195 b26")
+    expect not screen(game).contains("Not saved")
+    press(game, "\x1b", "The needle's eye  4.998")
+    expect not screen(game).contains("Not saved")
+    expect read_file("new/book") == "{before}3 4998 b18 p195 b26\n"
+
+    game.type_text("q")
+    expect game.wait_for_exit(1s) == 0 and parting_lines(game).is_empty()
+    expect read_file("new/book") == "{before}3 4998 b18 p195 b26\n"
   })
 }
 
