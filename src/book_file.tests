@@ -1,10 +1,12 @@
 // These tests run whole games on a simulated machine, where they share a disk and can be killed.
 import sim
 import tasks
+import unix
 import extra/tui
 import server/scenarios {
   HostProcess, becomes_true, main_host, read_file, start_command, write_file,
 }
+import ./book_line
 import ./main as program
 import ./pilot
 
@@ -219,6 +221,103 @@ test "a best that a later weighing saved is in the book once, and quitting adds 
     game.type_text("q")
     expect game.wait_for_exit(1s) == 0 and parting_lines(game).is_empty()
     expect read_file("new/book") == "{before}3 4998 b18 p195 b26\n"
+  })
+}
+
+// Every way to leave that the game gets to hear of. A closed terminal also sends SIGHUP.
+table Exit     | signal: unix.SignalKind? | exit_code: Int {
+  q            | none                     | 0
+  ctrl_c       | none                     | 130
+  end_of_input | none                     | 130
+  sigterm      | :term                    | 143
+  sigint       | :int                     | 130
+  sighup       | :hup                     | 129
+  sigquit      | :quit                    | 131
+}
+
+fn leave(game: HostProcess, exit: Exit) {
+  if exit.signal is some(signal) { return game.signal(signal) }
+  if exit is :end_of_input { return game.close_input() }
+  game.type_text(if exit is :q { "q" } else { "\x03" })
+}
+
+// Each of `bests` was added to the book once, or else printed once below the reason.
+fn check_parting(game: HostProcess, exit: Exit, bests: [Str], can_save: Bool) {
+  expect game.wait_for_exit(5s) == if exit is :q and not can_save { 1 } else { exit.exit_code }
+  (book, printed) = (read_file("book") else "", parting_lines(game))
+  if can_save {
+    expect book == "{old_line}{bests.join("\n")}\n" and printed.is_empty()
+  } else {
+    expect book == old_line and printed[1..].join("\n") == bests.join("\n")
+    expect printed[0].starts_with("honey: can't save the book: ")
+  }
+}
+
+const old_line = "3 4998 b18 p195 b26\n"
+
+test "however I leave, and from any screen, every new best is in the book or printed"
+    with scenarios {
+  set_time_limit(120s)
+  (exit, is_mended) = (each(Exit.all), each(false, true))
+  keys = each("", "\x1b", "w ", "\r\x1b[B")
+  with_machine(() => {
+    write_file("book", old_line)
+    game = open_game()
+    main_host().set_disk_fault(:full)
+    deliver(game, "\r", "p125 b4")
+    deliver(game, "r", "p112 b4")
+    game.type_text(keys)
+    _ = tasks.sleep(100ms)
+
+    if is_mended { main_host().set_disk_fault(:ok) }
+    leave(game, exit)
+    check_parting(game, exit, ["1 5000 p125 b4", "1 5000 p112 b4"], can_save: is_mended)
+  })
+}
+
+// Another game is in the middle of its own save for this long.
+fn hold_book(time: Duration) {
+  main_host()
+    .run_function(
+      () => io.update("book", _ => {
+        _ = tasks.sleep(time)
+        copy old_line.bytes
+      }) catch e {
+        panic("{e}")
+      }
+    )
+}
+
+test "leaving while a save waits for another game loses no best, and saves none twice"
+    with scenarios {
+  (exit, is_let_go) = (each(Exit.all), each(false, true))
+  with_machine(() => {
+    write_file("book", old_line)
+    game = open_game()
+    press(game, "\r", "Space begins")
+    _ = tasks.all(
+      () => {
+        play(game, "p125 b15")
+        leave(game, exit)
+        check_parting(game, exit, ["1 5000 p125 b4"], can_save: is_let_go)
+      },
+      () => hold_book(if is_let_go { 5500ms } else { 1m }),
+    )
+  })
+}
+
+// A log would cut this line short.
+test "a long line is printed whole" with scenarios {
+  keys = "{"{"p1 s ".repeat(13)}{"h1 s ".repeat(13)}".repeat(33)}p125 b9"
+  line = book_line.write(0, pilot.play(0, keys))
+  expect line.size > 4096 and book_line.read(line) is not none
+  with_machine(() => {
+    write_file("book", old_line)
+    game = open_game()
+    main_host().set_disk_fault(:full)
+    deliver(game, "\r", keys)
+    leave(game, :q)
+    check_parting(game, :q, [line], can_save: false)
   })
 }
 

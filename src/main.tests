@@ -2,7 +2,7 @@
 import sockets { FakeSignals }
 import system { FakeDisk, FakeEnv, FakeLog, FakeStdin, FakeStdout }
 import tasks
-import unix { FakeTerminal }
+import unix { FakeStderr, FakeTerminal }
 import ./book { Book }
 import ./delivery { Delivery }
 import ./ink
@@ -12,6 +12,7 @@ with Env = FakeEnv { vars: Map.of_pairs([("HOME", "/home/ann")]) },
   Fs, Disk, FileInfo, FileControl = disk_with_home(),
   Log = FakeLog.new(),
   Signals = FakeSignals.new(),
+  Stderr = FakeStderr.new(),
   Stdin = FakeStdin { input: [], stays_open: true },
   Stdout, Console = FakeStdout.new(),
   Terminal = FakeTerminal.new()
@@ -162,4 +163,29 @@ test "a slow terminal slows any play down, and is given every picture" {
   run_as_written()
   link = Link { opened: Clock.monotonic(), time_per_byte: 1s / each(4000, 20_000, 100_000) }
   expect 0 < count_pictures(played(each(Play.all), link, 10s)) <= Stdout.write_unbuffered.calls.size
+}
+
+// A signal ends the game 5 s later, whatever it's doing, so this can't wait for the terminal.
+test "leaving a stuck terminal saves an unsaved best at once, and it's put back when it can be" {
+  run_as_written()
+  Env.arguments = ["--book", "new/book"]
+  for (time, keys) in [(1s, "\r\x1b[B"), (5s, " "), (7s, "r\x1b[B")] { Stdin.after(time, keys) }
+  match each("q", "\x03", "") {
+    "" => Signals.after(9s, :term)
+    key => Stdin.after(9s, key)
+  }
+
+  link = Link { opened: Clock.monotonic(), stuck_at: 7500ms, stuck_for: 1m }
+  (_, saved) = tasks.all(
+    () => with Stdout = link { main() },
+    () => {
+      _ = tasks.sleep(8s)
+      io.make_folders("new") catch e { panic("{e}") }
+      _ = tasks.sleep(3s)
+      book_file.read("new/book") catch e { panic("{e}") }
+    },
+  )
+
+  expect saved.grams(0) == 5000
+  expect Terminal.mode is :normal and Log.lines.is_empty() and Stderr.bytes.is_empty()
 }
