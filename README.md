@@ -64,7 +64,7 @@ rope, as in `1 5000 p100 s p43`.
 The game plays every line as it starts. One is good only if its keys end the delivery on their last
 tick, at that weight. Each cliff's best good line counts, the first on a tie, so you can join a
 friend's book to yours. Bad lines are counted on the list, and left in the file. If the book can't be
-saved, the weighing says "Not saved", and the next one tries again.
+saved, the weighing and the list say "Not saved", and the next weighing tries again.
 
 ## What's proved
 The proofs cover the game's rules. Which key does what, and all that's drawn, are only tested.

@@ -1,6 +1,6 @@
 // What the screen shows, and what each key does.
 import extra/term_ui as ui
-import extra/tui { Style }
+import extra/tui { Color, Style }
 import ./book
 import ./game { Game }
 import ./gauges
@@ -71,6 +71,7 @@ fn layout(
   title: Str,
   subtitle: Str,
   picture: fn(Size, Size) -> Picture,
+  subtitle_color: Color = palette.wind,
   hint: Str = "",
   panel: fn(),
 ) {
@@ -78,7 +79,7 @@ fn layout(
     ui.canvas((edit frame) => picture(frame.columns, frame.rows).draw(edit frame))
     ui.column(width: :fixed(panel_columns), padding: (1, 0), style: panel_style, () => {
       ui.label(title, style: Style { color: palette.honey, bold: true })
-      ui.label(subtitle, style: Style { color: palette.wind, bold: true })
+      ui.label(subtitle, style: Style { color: subtitle_color, bold: true })
       ui.column(height: :fill, gap: 1, panel)
       if not hint.is_empty() { ui.label(hint) }
     })
@@ -96,8 +97,10 @@ fn show_prompt(prompt: Str) {
 fn show_choosing(edit game: Game) {
   layout(
     "Honey on a Long Rope",
-    "",
+    // At the smallest size, the count of bad lines may have taken every other row.
+    if game.unsaved.is_empty() { "" } else { "Not saved" },
     (columns, rows) => scene.of(game.delivery, columns, rows),
+    subtitle_color: palette.bad,
     () => tally.show(game),
   )
 

@@ -434,6 +434,21 @@ test "the weighing has room to say that a best wasn't saved, until it has been" 
   expect not player.shows(["Not saved"])
 }
 
+test "the list says so on every cliff while any best is unsaved, and has room to" {
+  var player = Player("bad\n".repeat(100_000))
+  player.session.resize((least_columns, least_rows))
+  player.press(enter)
+  player.play("p125 b4")
+  player.game.note_save(did_work: false)
+  for key in [escape] + List.filled(cliffs.count, down) {
+    player.press(key)
+    expect player.shows(["Not saved", "skipped"]) and not player.shows(["…"])
+  }
+
+  player.game.note_save(did_work: true)
+  expect not player.shows(["Not saved"])
+}
+
 test "w does nothing on a cliff that has no best, and replays the best of one that has" {
   var player = Player("3 4998 b18 p195 b26")
   list = player.screen()
