@@ -21,6 +21,7 @@ None.
 12. If I never press s, the slow rope changes nothing about how the game plays.
 13. The slow rope changes how fast the rope runs, and gives the basket no push of its own.
 14. The game doesn't play on while the terminal isn't taking its pictures.
+15. When I quit, every new best is either in the book or printed for me.
 
 ## Other rules that a player would notice
 - The rope runs from 2 m to 20 m, and every basket starts at rest on 4 m.
@@ -61,8 +62,9 @@ None.
   before, so switching it on and off again in a pause leaves no mark.
 - "New best!" goes by the bests that this game has read or played, so another open game may already
   have saved a better one. The better one counts at the next start.
-- "Not saved" shows at every weighing, even in practice, while any cliff's best is still unsaved.
-  Quitting doesn't try again. A save gives up if another game holds the book for 2 s.
+- "Not saved" shows on the list and at every weighing, even in practice, while any cliff's best is
+  still unsaved. A save gives up if another game holds the book for 2 s.
+- An unsaved best that has since been beaten is still saved or printed, before the one that beat it.
 - With no `--book` and no home folder, the game says so and exits with 1.
 - A replay's last tick shows the honey that was handed over, and Space does nothing there.
 - A replay of a practice starts from the top too. Taking over in it begins a new practice.

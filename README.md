@@ -66,6 +66,11 @@ tick, at that weight. Each cliff's best good line counts, the first on a tie, so
 friend's book to yours. Bad lines are counted on the list, and left in the file. If the book can't be
 saved, the weighing and the list say "Not saved", and the next weighing tries again.
 
+So does leaving, by q, Ctrl-C or a signal that the game catches (SIGTERM, SIGINT, SIGHUP or SIGQUIT).
+If that fails too, the game says why on standard error, and below that gives each unsaved line for
+you to paste into a book. Then q exits with 1. Ctrl-C still exits with 130, and a signal by that
+signal.
+
 ## What's proved
 The proofs cover the game's rules. Which key does what, and all that's drawn, are only tested.
 
@@ -164,6 +169,7 @@ Other tests check that:
 - Wild deliveries, slow or not, read back from their lines exactly. Whole games, on a simulated
   machine, keep their bests through a kill, a second game and a book that can't be saved. A save that
   meets a kill, a power cut or a failing disk loses only its own lines, and three at once lose none.
+- However you leave, each new best is in the book once, or is printed whole.
 - A replay's picture and readings match those in play, forward and back. The ghost is where the best
   was, never covers the basket, and gets no arrow.
 

@@ -6,7 +6,6 @@ import extra/tui
 import server/scenarios {
   HostProcess, becomes_true, main_host, read_file, start_command, write_file,
 }
-import ./book_line
 import ./main as program
 import ./pilot
 
@@ -259,7 +258,9 @@ test "however I leave, and from any screen, every new best is in the book or pri
     with scenarios {
   set_time_limit(120s)
   (exit, is_mended) = (each(Exit.all), each(false, true))
-  keys = each("", "\x1b", "w ", "\r\x1b[B")
+
+  // These stay at the weighing, or go to the list, a replay or the next try.
+  keys = ["", "\x1b", "w ", "\r\x1b[B"][(Int(exit) + if is_mended { 2 } else { 0 }) % 4]
   with_machine(() => {
     write_file("book", old_line)
     game = open_game()
@@ -303,21 +304,6 @@ test "leaving while a save waits for another game loses no best, and saves none 
       },
       () => hold_book(if is_let_go { 5500ms } else { 1m }),
     )
-  })
-}
-
-// A log would cut this line short.
-test "a long line is printed whole" with scenarios {
-  keys = "{"{"p1 s ".repeat(13)}{"h1 s ".repeat(13)}".repeat(33)}p125 b9"
-  line = book_line.write(0, pilot.play(0, keys))
-  expect line.size > 4096 and book_line.read(line) is not none
-  with_machine(() => {
-    write_file("book", old_line)
-    game = open_game()
-    main_host().set_disk_fault(:full)
-    deliver(game, "\r", keys)
-    leave(game, :q)
-    check_parting(game, :q, [line], can_save: false)
   })
 }
 

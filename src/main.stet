@@ -22,10 +22,21 @@ data Options is cli.Cli {
 // How long the program has to finish after a signal such as SIGTERM.
 const time_to_stop = 5s
 
-// Play goes on if it fails, and the weighing says so.
-fn save(edit game: Game, book: Path) {
-  book_file.add(book, game.unsaved) catch _ { return game.note_save(did_work: false) }
+// Returns why it failed, if it did. It runs to its end even if the player is leaving.
+fn save(edit game: Game, book: Path) -> io.Error? {
+  as_cleanup(() => book_file.add(book, game.unsaved)) catch e {
+    game.note_save(did_work: false)
+    return e
+  }
+
   game.note_save(did_work: true)
+  none
+}
+
+// The lines don't go through the log, which would cut a long one short.
+fn print_unsaved(game: Game, reason: io.Error) {
+  Log.line("honey: can't save the book: {reason}")
+  io.print_error(game.unsaved.trim_end())
 }
 
 fn run_view(edit game: Game, book: Path) -> ui.Ending {
@@ -33,17 +44,28 @@ fn run_view(edit game: Game, book: Path) -> ui.Ending {
     view.show(edit draft, is_terminal_behind: not Outbox.is_empty())
 
     // The view runs once more before it's painted, so the weighing shows how this went.
-    if draft.is_save_due { save(edit draft, book) }
+    if draft.is_save_due { _ = save(edit draft, book) }
   })
 }
 
-// Takes over the terminal, runs the view until it ends, and then puts the terminal back.
+// Takes over the terminal, runs the view until it ends, and then puts the terminal back. Any
+// best that can't be saved even then is printed.
 fn run_on_screen(edit game: Game, book: Path) -> ui.Ending {
+  var failure: io.Error? = none
   (ending, received) = terminal.full_screen(time_to_stop, screen => {
     with Outbox = outbox.Unsent(), ScreenIo = screen.io(), ScreenIo = outbox.Screen {} {
-      run_view(edit game, book)
+      view_ending = run_view(edit game, book)
+
+      // This comes before the terminal is put back, when a second Ctrl-C would kill the program.
+      if not game.unsaved.is_empty() { failure = save(edit game, book) }
+      view_ending
     }
-  })
+  }) catch e {
+    if failure is some(reason) { print_unsaved(game, reason) }
+    fail e
+  }
+
+  if failure is some(reason) { print_unsaved(game, reason) }
 
   // If a signal stopped the program, it exits by that signal once main has returned.
   if received is some(signal) { Signals.exit_with_signal(signal) }
@@ -64,7 +86,7 @@ pub fn main() -> u8 {
   }
 
   match ending {
-    :quit => 0
+    :quit => if game.unsaved.is_empty() { 0 } else { 1 }
     :interrupted => 130  // as a shell reports Ctrl-C
   }
 }

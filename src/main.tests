@@ -6,6 +6,7 @@ import unix { FakeStderr, FakeTerminal }
 import ./book { Book }
 import ./delivery { Delivery }
 import ./ink
+import ./pilot
 import ./scene
 
 with Env = FakeEnv { vars: Map.of_pairs([("HOME", "/home/ann")]) },
@@ -163,6 +164,23 @@ test "a slow terminal slows any play down, and is given every picture" {
   run_as_written()
   link = Link { opened: Clock.monotonic(), time_per_byte: 1s / each(4000, 20_000, 100_000) }
   expect 0 < count_pictures(played(each(Play.all), link, 10s)) <= Stdout.write_unbuffered.calls.size
+}
+
+// It switches the slow rope at every tick, for as long as the bees allow. A log would cut it short.
+test "the longest line is printed whole" {
+  run_as_written()
+  line = "2 0 {"{"p1 s ".repeat(13)}{"h1 s ".repeat(13)}".repeat(212)}{"p1 s ".repeat(7)}p1"
+  var game = Game()
+  game.move_on()
+  for action in pilot.actions_of(line[4..].replace(" s", "")) {
+    game.act(action)
+    game.tick()
+    game.toggle_slow()
+  }
+
+  Stdin.after(1s, "q")
+  _ = run_on_screen(edit game, "new/book")
+  expect Log.lines.size == 1 and Stderr.bytes == "{line}\n".bytes
 }
 
 // A signal ends the game 5 s later, whatever it's doing, so this can't wait for the terminal.
