@@ -1,7 +1,9 @@
 # Notes
 
 ## Open questions about the spec
-None.
+- Where should an unsaved best go if the book can't be written and standard error is a terminal that
+  has closed, or that stays stuck for 5 s after a signal? It's lost, in spite of rule 15, since the
+  game may write no file but the book.
 
 ## Rules that must always hold
 1. Delivered and spilled honey add up to the starting load. None appears, and none goes missing.

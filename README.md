@@ -69,7 +69,9 @@ saved, the weighing and the list say "Not saved", and the next weighing tries ag
 So does leaving, by q, Ctrl-C or a signal that the game catches (SIGTERM, SIGINT, SIGHUP or SIGQUIT).
 If that fails too, the game says why on standard error, and below that gives each unsaved line for
 you to paste into a book. Then q exits with 1. Ctrl-C still exits with 130, and a signal by that
-signal.
+signal. On a stuck terminal, q and Ctrl-C wait for it to come back, but a signal saves at once, and
+ends the game within 5 s. A terminal that's still stuck by then, or has closed, can't show the lines.
+To get them even then, send standard error to a file.
 
 ## What's proved
 The proofs cover the game's rules. Which key does what, and all that's drawn, are only tested.
@@ -169,7 +171,8 @@ Other tests check that:
 - Wild deliveries, slow or not, read back from their lines exactly. Whole games, on a simulated
   machine, keep their bests through a kill, a second game and a book that can't be saved. A save that
   meets a kill, a power cut or a failing disk loses only its own lines, and three at once lose none.
-- However you leave, each new best is in the book once, or is printed whole.
+- However you leave, each new best is in the book once, or is printed whole. After a signal, the
+  last save doesn't wait for a stuck terminal.
 - A replay's picture and readings match those in play, forward and back. The ghost is where the best
   was, never covers the basket, and gets no arrow.
 

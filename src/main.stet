@@ -48,17 +48,34 @@ fn run_view(edit game: Game, book: Path) -> ui.Ending {
   })
 }
 
-// Takes over the terminal, runs the view until it ends, and then puts the terminal back. Any
-// best that can't be saved even then is printed.
+// Tries once more to save any unsaved bests, and returns why if they're still to be printed.
+fn save_at_last(edit game: Game, book: Path, output: outbox.Screen) -> io.Error? {
+  if game.unsaved.is_empty() { return none }
+  reason = try save(edit game, book)
+
+  // A stuck terminal may never be put back, and a file or a pipe needn't wait for that.
+  if Terminal.is_terminal(:error) or as_cleanup(() => output.wait_for_terminal(500ms)) {
+    return reason
+  }
+
+  print_unsaved(game, reason)
+  none
+}
+
+// Takes over the terminal, runs the view until it ends, and then puts the terminal back. Any best
+// that can't be saved even then is printed.
 fn run_on_screen(edit game: Game, book: Path) -> ui.Ending {
   var failure: io.Error? = none
   (ending, received) = terminal.full_screen(time_to_stop, screen => {
-    with Outbox = outbox.Unsent(), ScreenIo = screen.io(), ScreenIo = outbox.Screen {} {
-      view_ending = run_view(edit game, book)
+    with Outbox = outbox.Unsent(), ScreenIo = screen.io() {
+      outbox.while_sending(output => {
+        view_ending = with ScreenIo = output { run_view(edit game, book) }
 
-      // This comes before the terminal is put back, when a second Ctrl-C would kill the program.
-      if not game.unsaved.is_empty() { failure = save(edit game, book) }
-      view_ending
+        // This can't wait until the terminal is put back. If it's stuck, a signal's time would run
+        // out first, and once it's back a second Ctrl-C would kill the program.
+        failure = save_at_last(edit game, book, output)
+        view_ending
+      })
     }
   }) catch e {
     if failure is some(reason) { print_unsaved(game, reason) }

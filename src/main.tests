@@ -183,27 +183,57 @@ test "the longest line is printed whole" {
   expect Log.lines.size == 1 and Stderr.bytes == "{line}\n".bytes
 }
 
-// A signal ends the game 5 s later, whatever it's doing, so this can't wait for the terminal.
-test "leaving a stuck terminal saves an unsaved best at once, and it's put back when it can be" {
+// Delivers a best whose folder is missing. The terminal then sticks for 5 s, and meanwhile the
+// player tries a key and then SIGTERM. Returns the book's best and what has been printed, just
+// before the terminal comes back.
+fn signal_while_stuck(makes_folder: Bool) -> (Int?, List<u8>) {
   run_as_written()
   Env.arguments = ["--book", "new/book"]
-  for (time, keys) in [(1s, "\r\x1b[B"), (5s, " "), (7s, "r\x1b[B")] { Stdin.after(time, keys) }
-  match each("q", "\x03", "") {
-    "" => Signals.after(9s, :term)
-    key => Stdin.after(9s, key)
-  }
+  for (time, keys) in [(1s, "\r\x1b[B"), (5s, " "), (6s, "r\x1b[B")] { Stdin.after(time, keys) }
+  Stdin.after(7500ms, each("s", "q", "\x03"))
+  Signals.after(8s, :term)
 
-  link = Link { opened: Clock.monotonic(), stuck_at: 7500ms, stuck_for: 1m }
-  (_, saved) = tasks.all(
+  link = Link { opened: Clock.monotonic(), stuck_at: 6500ms, stuck_for: 5s }
+  (_, seen) = tasks.all(
     () => with Stdout = link { main() },
     () => {
-      _ = tasks.sleep(8s)
-      io.make_folders("new") catch e { panic("{e}") }
-      _ = tasks.sleep(3s)
-      book_file.read("new/book") catch e { panic("{e}") }
+      _ = tasks.sleep(7s)
+      if makes_folder {
+        io.make_folders("new") catch e { panic("{e}") }
+      }
+
+      _ = tasks.sleep(4s)
+      saved = book_file.read("new/book") catch e { panic("{e}") }
+      (saved.grams(0), Stderr.bytes)
     },
   )
 
-  expect saved.grams(0) == 5000
-  expect Terminal.mode is :normal and Log.lines.is_empty() and Stderr.bytes.is_empty()
+  seen
+}
+
+// A signal ends the game 5 s later, whatever it's doing, so this can't wait for the terminal.
+test "a signal saves an unsaved best at once, and a stuck terminal is put back when it can be" {
+  expect signal_while_stuck(makes_folder: true).0 == 5000
+  expect Terminal.mode is :normal and Signals.exit_signal == :term
+  expect Log.lines.is_empty() and Stderr.bytes.is_empty()
+}
+
+// Says whether standard error is the terminal.
+type Errors { is_on_terminal: Bool }
+
+Errors is Terminal {
+  forward size, set_exit_sequence, redirect_output, restore_output, set_input_mode
+
+  fn is_terminal(self, of: unix.Stream) -> Bool { of is not :error or @is_on_terminal }
+}
+
+test "a best is printed once, without waiting for a stuck terminal if it's going elsewhere" {
+  is_on_terminal = each(false, true)
+  (_, printed) = with Terminal = Errors { is_on_terminal } {
+    signal_while_stuck(makes_folder: false)
+  }
+
+  expect printed.is_empty() == is_on_terminal
+  expect Log.lines.size == 1 and Stderr.bytes.utf8_lossy().lines().size == 1
+  expect Book.read(Stderr.bytes).grams(0) == 5000
 }
