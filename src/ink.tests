@@ -114,3 +114,8 @@ test "what's drawn is read back at the same place" (x: u8, y: u8) {
 pub fn outline(spots: [Spot]) -> List<Point> {
   spots.filter(spot => spot.kind is :letter('│' | '╰' | '─' | '╯')).map(spot => spot.place)
 }
+
+// Whether rock, a person, a line of dots, a bee, a drop, an X, the ghost or an arrow is drawn with it.
+pub fn is_taken(shown: Char) -> Bool {
+  shown is '\u{2800}'..='⣿' | '←'..='↙' or " ▀▄█*•·X│╰─╯".char_list().has(shown)
+}

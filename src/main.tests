@@ -3,6 +3,7 @@ import sockets { FakeSignals }
 import system { FakeDisk, FakeEnv, FakeLog, FakeStdin, FakeStdout }
 import tasks
 import unix { FakeStderr, FakeTerminal }
+import extra/tui
 import ./book { Book }
 import ./delivery { Delivery }
 import ./ink
@@ -84,6 +85,41 @@ test "it says so if there's no home folder for the book" {
   run_as_written()
   Env.vars = Map()
   expect main() == 1 and Log.lines.any(line => line.contains("HOME"))
+}
+
+// Runs the game at the smallest size, and quits after this long. Returns its last screen.
+fn last_screen(time: Duration) -> Text {
+  (Terminal.columns, Terminal.rows) = (76, 22)
+  Stdin.after(time, "q")
+  expect main() == 0
+
+  var pane = tui.Pane.new(76, 22, 0)
+  _ = pane.push(Stdout.out.cut_bytes("\x1b[?1049l").0)
+  pane.frame(0).text()
+}
+
+test "without color, the basket has a character of its own on every screen, and in color it hasn't" {
+  run_as_written()
+  has_color = each(false, true)
+  Env.vars["TERM"] = "xterm-256color"
+  if not has_color { Env.vars["NO_COLOR"] = "1" }
+  Fs.files["/home/ann/.honey-book"] = copy "1 4601 p170 h30 b4\n".bytes
+
+  overhang = "\x1b[B\x1b[B\x1b[B\r"
+  (first, second, reading) = each(
+    ("", "", "Best time"),
+    ("", overhang, "Space begins"),
+    ("{overhang}\x1b[B", "p", "4.624 kg"),
+    ("\r\x1b[B", " ", "Not a drop lost!"),
+    ("", "w{"\x1b[C".repeat(6)}", "Replay 6.0 s"),
+  )
+
+  Stdin.after(1s, first)
+  Stdin.after(5s + 20ms, second)
+  shown = last_screen(6s)
+  expect shown.contains(reading)
+  picture = shown.lines()[..21].flat_map(line => copy line.char_list().first_items(51))
+  expect picture.all(ink.is_taken) == has_color
 }
 
 // The way to a terminal that's stuck for a while, or slow. Like a real write that has begun, one
