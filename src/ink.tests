@@ -115,7 +115,17 @@ pub fn outline(spots: [Spot]) -> List<Point> {
   spots.filter(spot => spot.kind is :letter('│' | '╰' | '─' | '╯')).map(spot => spot.place)
 }
 
-// Whether rock, a person, a line of dots, a bee, a drop, an X, the ghost or an arrow is drawn with it.
+// Whether rock, a person, a line of dots, a bee, a drop, an X, the ghost or an arrow is drawn with
+// it.
 pub fn is_taken(shown: Char) -> Bool {
   shown is '\u{2800}'..='⣿' | '←'..='↙' or " ▀▄█*•·X│╰─╯".char_list().has(shown)
+}
+
+// Without color, the basket has to be just where the characters are that nothing else is drawn
+// with.
+pub fn check_basket_shape(picture: Picture, place: Point) {
+  own = of(picture).filter(spot => spot.kind is :letter(shown) and not is_taken(shown))
+  pixel = 1.0 / picture.scale
+  expect own.all(spot => (spot.place - place).max_abs_component() <= 1.0 + 1.5 * pixel)
+  expect not own.is_empty()
 }

@@ -286,3 +286,19 @@ test "a ghost that's out of the picture gets no arrow" {
   place = each(point(0.0, -3.5), point(-20.0, 5.0), point(20.0, 25.0))
   expect ink.of(of(delivery, 55, 23, place)) == ink.of(of(delivery, 55, 23))
 }
+
+test "without color, the basket has a shape of its own, in the air, on rock and over the ghost" (
+  cliff: cliffs.CliffNumber,
+  keys: [(Action, u8); 4],
+  extra_columns: Extra,
+  extra_rows: Extra,
+) {
+  var delivery = Delivery(cliffs.all[cliff])
+  for (action, ticks) in [(Action.pay_out, u8(100))] + keys[..] {
+    for _ in 0..ticks { delivery.tick(action) }
+  }
+
+  place = delivery.rig.position
+  picture = of(delivery, 51 + extra_columns, 21 + extra_rows, ghost: place)
+  if ink.covers(picture, place) { ink.check_basket_shape(picture, place) }
+}

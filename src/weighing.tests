@@ -276,3 +276,17 @@ test remark_on {
   1    => "More wax than honey"
   0    => "Nothing left to weigh"
 }
+
+test "without color, the basket has a shape of its own, however its delivery ended" {
+  (columns, rows) = each((51, 21), (55, 23), (90, 40))
+
+  // This one lies empty on the overhang, among so many Xs that they cover it.
+  var endings: List<Delivery> = [pilot.play(3, "b80 p80 h40 p70 h20 p3100"), bumped(), delayed(0)]
+  for seed, cliff in pilot.wild_cliffs {
+    endings.push(pilot.play_wildly(cliff, u64(seed), _ => {}))
+  }
+
+  for delivery in endings {
+    ink.check_basket_shape(trace_picture(delivery, columns, rows), delivery.rig.position)
+  }
+}
