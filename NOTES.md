@@ -56,6 +56,8 @@
   whole gorge. The people and the basket stay at least as large as they are on the smallest screen.
 - The weighing draws the basket and each X where they really are. If one would hide the helper's hat
   or face, the helper is drawn just far enough back to be clear of it.
+- Without color, if the weighing's Xs would cover all of the basket's #s, its middle shows in place
+  of the X there.
 - Any cliff can be played at any time, and a basket that's abandoned isn't weighed.
 - A new best is added to the end of the book. No line is ever changed or removed, and a good line
   that has been beaten isn't counted as bad.

@@ -6,6 +6,8 @@ to helpers on the ledges below. All you control is the length of the rope.
     tmp/main [--book FILE]
 
 It needs a terminal of at least 76 by 22 that shows Unicode, and looks best in full color.
+Without color, as with `NO_COLOR=1`, the basket is drawn as `###`, with any honey above it as `ooo`.
+The trace at a weighing still needs color to tell its three keys apart.
 
 If the terminal stops taking output, at most half a second more is played, and a try, practice or
 replay goes on from there when the terminal does. So a slow terminal slows the game down. But the game
@@ -164,6 +166,7 @@ Other tests check that:
   for a basket that's against rock. It advises a haul only for a slack rope and a basket on rock.
 - In wild play the basket is always drawn or pointed to, and the weighing shows its whole path and
   every bump. Neither the basket nor an X hides the helper's face there.
+- Without color, the basket has characters that nothing else in the picture has, on every screen.
 - Each key does what's listed above, and leaves the bests as they were, on every screen of every
   cliff. At 76 by 22 each screen fits, with a hint for each key. The game keeps real time.
 - A try, practice or replay waits for a stuck terminal, whatever keys arrive, and doesn't catch up

@@ -40,8 +40,9 @@ fn print_unsaved(game: Game, reason: io.Error) {
 }
 
 fn run_view(edit game: Game, book: Path) -> ui.Ending {
+  has_color = ScreenIo.palette() is not :plain | :no_color
   ui.run(edit game, (edit draft, edit provider) => with ui.View = edit provider {
-    view.show(edit draft, is_terminal_behind: not Outbox.is_empty())
+    view.show(edit draft, has_color, is_terminal_behind: not Outbox.is_empty())
 
     // The view runs once more before it's painted, so the weighing shows how this went.
     if draft.is_save_due { _ = save(edit draft, book) }

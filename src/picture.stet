@@ -24,6 +24,11 @@ pub fn Patch.overlaps(self, other: Patch) -> Bool {
   @left <= other.right and other.left <= @right and @top <= other.bottom and other.top <= @bottom
 }
 
+// All the pixels of the cells that it touches.
+pub fn Patch.whole_cells(self) -> Patch {
+  Patch { ..self, top: @top.floor_div(2) * 2, bottom: @bottom.floor_div(2) * 2 + 1 }
+}
+
 pub type Picture {
   pub readonly columns: Size,
   pub readonly rows: Size,
@@ -89,6 +94,10 @@ pub fn Picture.letter(edit self, place: Point, letter: Char, color: Color) {
 pub fn Picture.letter_in(edit self, column: Int, row: Int, letter: Char, color: Color) {
   edit cell = @cell(column, row) else return
   cell.mark = :letter(letter, color)
+}
+
+pub fn Picture.shows(self, letter: Char) -> Bool {
+  @cells.any(cell => cell.mark is :letter(shown, _) and shown == letter)
 }
 
 // The pixels that a letter at this place hides.

@@ -16,7 +16,13 @@ const splash_seconds = 1.2
 // A bump leaves a stain if there's rock within this many meters, so none hangs in mid-air.
 const stain_reach = 0.5
 
-pub fn of(delivery: Delivery, columns: Size, rows: Size, ghost: Point? = none) -> Picture {
+pub fn of(
+  delivery: Delivery,
+  columns: Size,
+  rows: Size,
+  ghost: Point? = none,
+  has_color: Bool = true,
+) -> Picture {
   var picture = scenery.sky(columns, rows)
   draw_wind(edit picture, delivery)
   draw_forecast(edit picture, delivery)
@@ -27,7 +33,7 @@ pub fn of(delivery: Delivery, columns: Size, rows: Size, ghost: Point? = none) -
   draw_spills(edit picture, delivery)
   draw_bees(edit picture, delivery)
   draw_rope(edit picture, delivery.rig)
-  draw_basket(edit picture, delivery.rig.position, delivery.honey)
+  draw_basket(edit picture, delivery.rig.position, delivery.honey, has_color)
   picture.point_out(delivery.rig.position, palette.honey)
   picture
 }
@@ -126,8 +132,9 @@ pub fn basket_art(load: Honey) -> [Str; 2] {
   [["...", ".h.", "hh.", "hhh"][thirds], "www"]
 }
 
-pub fn draw_basket(edit picture: Picture, place: Point, load: Honey) {
-  scenery.draw_sprite(edit picture, basket_art(load), place, :right)
+// Without color, its pixels would look just like rock.
+pub fn draw_basket(edit picture: Picture, place: Point, load: Honey, has_color: Bool = true) {
+  scenery.draw_sprite(edit picture, basket_art(load), place, :right, in_letters: not has_color)
 }
 
 // The outline of a full basket. Nothing else is drawn with these lines, so it needs no color.

@@ -299,6 +299,6 @@ test "without color, the basket has a shape of its own, in the air, on rock and 
   }
 
   place = delivery.rig.position
-  picture = of(delivery, 51 + extra_columns, 21 + extra_rows, ghost: place)
+  picture = of(delivery, 51 + extra_columns, 21 + extra_rows, ghost: place, has_color: false)
   if ink.covers(picture, place) { ink.check_basket_shape(picture, place) }
 }

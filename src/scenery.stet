@@ -32,6 +32,10 @@ table sprite_color(letter: u8) -> Color? {
   else => none
 }
 
+// Without color, the basket is drawn with these, and nothing else is.
+pub const wicker_letter = '#'
+const honey_letter = 'o'
+
 // A blank picture of the whole gorge. If any of `places` would be outside it, it takes in more.
 fn framing(columns: Size, rows: Size, places: [Point]) -> Picture {
   var low = point(-14.0, -2.5), high = point(14.0, 20.5)
@@ -135,16 +139,28 @@ pub fn sprite_patch(picture: Picture, art: [Str], base: Point, facing: Facing) -
   }
 }
 
-// Sprites are written facing right.
-pub fn draw_sprite(edit picture: Picture, art: [Str], base: Point, facing: Facing) {
+// Sprites are written facing right. The basket's can be drawn in letters, which fill whole cells.
+pub fn draw_sprite(
+  edit picture: Picture,
+  art: [Str],
+  base: Point,
+  facing: Facing,
+  in_letters: Bool = false,
+) {
   patch = sprite_patch(picture, art, base, facing)
   (width, height) = (patch.right - patch.left + 1, patch.bottom - patch.top + 1)
   for y in 0..height {
     row = art[(2 * y + 1) * art.size / (2 * height)]
     for x in 0..width {
-      color = sprite_color(row[(2 * x + 1) * row.size / (2 * width)]) else continue
+      material = row[(2 * x + 1) * row.size / (2 * width)]
+      color = sprite_color(material) else continue
       column = if facing is :right { patch.left + x } else { patch.right - x }
-      picture.paint(column, patch.top + y, color)
+      if in_letters {
+        letter = if material == 'w' { wicker_letter } else { honey_letter }
+        picture.letter_in(column, (patch.top + y).floor_div(2), letter, color)
+      } else {
+        picture.paint(column, patch.top + y, color)
+      }
     }
   }
 }

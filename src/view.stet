@@ -19,13 +19,13 @@ const panel_columns = 25
 const panel_style = Style { color: palette.rope, background: palette.panel }
 
 // This runs again after every key or timer, so it changes the game only inside a handler.
-pub fn show(edit game: Game, is_terminal_behind: Bool = false) {
+pub fn show(edit game: Game, has_color: Bool = true, is_terminal_behind: Bool = false) {
   // No key, on any screen, erases a best or makes it worse.
   claim book.is_no_worse(old game.book, game.book)
 
   ui.with_size((columns, rows) => {
     if columns >= least_columns and rows >= least_rows {
-      show_game(edit game, is_terminal_behind)
+      show_game(edit game, has_color, is_terminal_behind)
     } else {
       // The clock doesn't run here, so the game waits while it can't be seen.
       ui.text("Make the terminal at least {least_columns} by {least_rows}.")
@@ -36,18 +36,22 @@ pub fn show(edit game: Game, is_terminal_behind: Bool = false) {
   })
 }
 
-fn show_game(edit game: Game, is_terminal_behind: Bool) {
-  if game.replay is some(replay) { show_replay(edit game, replay) } else { show_stage(edit game) }
+fn show_game(edit game: Game, has_color: Bool, is_terminal_behind: Bool) {
+  if game.replay is some(replay) {
+    show_replay(edit game, replay, has_color)
+  } else {
+    show_stage(edit game, has_color)
+  }
 
   // A beat that comes before the terminal has taken the last picture is dropped, and never made up.
   if is_moving(game) and ui.every("tick", tick_time) and not is_terminal_behind { game.tick() }
 }
 
-fn show_stage(edit game: Game) {
+fn show_stage(edit game: Game, has_color: Bool) {
   match game.stage {
-    :choosing => show_choosing(edit game)
-    :paused | :lowering => show_lowering(edit game)
-    :weighing(ticks) => show_weighing(edit game, ticks)
+    :choosing => show_choosing(edit game, has_color)
+    :paused | :lowering => show_lowering(edit game, has_color)
+    :weighing(ticks) => show_weighing(edit game, ticks, has_color)
   }
 
   if game.stage is not :choosing {
@@ -94,12 +98,12 @@ fn show_prompt(prompt: Str) {
   ui.label(prompt, style: Style { color: palette.honey, reverse: true }, align: :center)
 }
 
-fn show_choosing(edit game: Game) {
+fn show_choosing(edit game: Game, has_color: Bool) {
   layout(
     "Honey on a Long Rope",
     // At the smallest size, the count of bad lines may have taken every other row.
     if game.unsaved.is_empty() { "" } else { "Not saved" },
-    (columns, rows) => scene.of(game.delivery, columns, rows),
+    (columns, rows) => scene.of(game.delivery, columns, rows, has_color: has_color),
     subtitle_color: palette.bad,
     () => tally.show(game),
   )
@@ -112,11 +116,11 @@ fn show_choosing(edit game: Game) {
   }
 }
 
-fn show_lowering(edit game: Game) {
+fn show_lowering(edit game: Game, has_color: Bool) {
   layout(
     game.delivery.cliff.name,
     subtitle_of(game),
-    (columns, rows) => scene.of(game.delivery, columns, rows, game.ghost()),
+    (columns, rows) => scene.of(game.delivery, columns, rows, game.ghost(), has_color),
     // The line of keys is full at the smallest size.
     hint: "s slow  g {if game.is_ghost_hidden { "show" } else { "hide" }} ghost",
     () => {
@@ -141,11 +145,11 @@ fn show_lowering(edit game: Game) {
   if ui.is_pressed(:char('g')) { game.toggle_ghost() }
 }
 
-fn show_weighing(edit game: Game, ticks: Int) {
+fn show_weighing(edit game: Game, ticks: Int, has_color: Bool) {
   layout(
     game.delivery.cliff.name,
     subtitle_of(game),
-    (columns, rows) => weighing.trace_picture(game.delivery, columns, rows),
+    (columns, rows) => weighing.trace_picture(game.delivery, columns, rows, has_color),
     () => weighing.show(
       game.delivery,
       units.to_seconds(ticks),
@@ -158,12 +162,12 @@ fn show_weighing(edit game: Game, ticks: Int) {
   if ui.is_pressed(:char('w'), help: "watch") { game.watch() }
 }
 
-fn show_replay(edit game: Game, replay: Replay) {
+fn show_replay(edit game: Game, replay: Replay, has_color: Bool) {
   shown = replay.shown
   layout(
     shown.cliff.name,
     "Replay {gauges.time(shown)}",
-    (columns, rows) => scene.of(shown, columns, rows),
+    (columns, rows) => scene.of(shown, columns, rows, has_color: has_color),
     () => {
       gauges.show(shown, shown.last_action(), shown.was_slow())
       ui.text(shown.cliff.advice)

@@ -16,7 +16,12 @@ import ./units { Point, point }
 pub const settling_seconds = 2.0
 
 // The path takes its color from what the rope was doing, so a player can check their timing.
-pub fn trace_picture(delivery: Delivery, columns: Size, rows: Size) -> Picture {
+pub fn trace_picture(
+  delivery: Delivery,
+  columns: Size,
+  rows: Size,
+  has_color: Bool = true,
+) -> Picture {
   var picture = scenery.sky(columns, rows, delivery.path.map(waypoint => waypoint.place))
   scenery.draw_cliff(edit picture, delivery.cliff)
   var previous = delivery.path[0].place
@@ -25,12 +30,19 @@ pub fn trace_picture(delivery: Delivery, columns: Size, rows: Size) -> Picture {
     previous = waypoint.place
   }
 
-  basket =
-    scenery.sprite_patch(picture, scene.basket_art(delivery.honey), delivery.rig.position, :right)
+  place = delivery.rig.position
+  pixels = scenery.sprite_patch(picture, scene.basket_art(delivery.honey), place, :right)
+  basket = if has_color { pixels } else { pixels.whole_cells() }
   marks = delivery.bumps.map(bump => picture.letter_patch(bump.place))
   scenery.draw_helper(edit picture, delivery.cliff.helper, in_front: marks + [basket])
-  scene.draw_basket(edit picture, delivery.rig.position, delivery.honey)
+  scene.draw_basket(edit picture, place, delivery.honey, has_color)
   for bump in delivery.bumps { picture.letter(bump.place, 'X', palette.bad) }
+
+  // Bumps side by side can cover all of the basket.
+  if not has_color and not picture.shows(scenery.wicker_letter) {
+    picture.letter(place, scenery.wicker_letter, palette.wicker)
+  }
+
   picture
 }
 

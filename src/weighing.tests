@@ -162,8 +162,14 @@ test "the weighing shows all of a wild path, and its picture changes only if it 
 
 // The weighing has as many pixels of these colors as the helper and the basket have when they're
 // drawn far apart. The gatherer and the combs are left of x = -3.4 or above y = 5.
-fn check_sprites_are_whole(delivery: Delivery, columns: Size, rows: Size, colors: [Color]) {
-  picture = trace_picture(delivery, columns, rows)
+fn check_sprites_are_whole(
+  delivery: Delivery,
+  columns: Size,
+  rows: Size,
+  colors: [Color],
+  has_color: Bool = true,
+) {
+  picture = trace_picture(delivery, columns, rows, has_color)
   spots = ink.of(picture).filter(spot => spot.place.x > -3.4 or spot.place.y > 5.0)
 
   var apart = Picture(60, 30, point(0.0, 0.0), point(60.0, 60.0) / picture.scale)
@@ -196,6 +202,13 @@ test "wherever a helper takes the basket, their hat and face show, and so does a
   expect delivery.status is :accepted
   colors = [ink.hat, ink.skin, palette.wicker, palette.honey]
   check_sprites_are_whole(delivery, 51 + extra_columns, 21 + extra_rows, colors)
+  check_sprites_are_whole(
+    delivery,
+    51 + extra_columns,
+    21 + extra_rows,
+    colors[..2],
+    has_color: false,
+  )
 }
 
 test "the X of a jerk beside the helper's head doesn't hide it" {
@@ -287,6 +300,7 @@ test "without color, the basket has a shape of its own, however its delivery end
   }
 
   for delivery in endings {
-    ink.check_basket_shape(trace_picture(delivery, columns, rows), delivery.rig.position)
+    picture = trace_picture(delivery, columns, rows, has_color: false)
+    ink.check_basket_shape(picture, delivery.rig.position)
   }
 }
