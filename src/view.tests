@@ -830,18 +830,38 @@ test "a replay shows the slow rope as it was, and a practice begins and is retri
   expect player.screen() == taken_over
 }
 
-test "at the smallest size, the slow rope's row leaves room for all of each cliff's advice" {
-  cliff = each(0..cliffs.count)
-  var player = Player()
-  player.session.resize((least_columns, least_rows))
-  player.press(down.repeat(cliff) + enter + "s")
-  screen = player.screen()
+// The panel at the smallest size, however its words are wrapped.
+fn Player.panel_words(edit self) -> Text {
+  screen = @screen()
   rows = screen.lines().map(line => {
     Text.from_chars(line.pad_end(least_columns).char_list().last_items(panel_columns))
   })
 
   panel = rows.join(" ")
-  words = panel.words().list().join(" ")
+  panel.words().list().join(" ")
+}
+
+test "at the smallest size, the slow rope's row leaves room for all of each cliff's advice" {
+  cliff = each(0..cliffs.count)
+  var player = Player()
+  player.session.resize((least_columns, least_rows))
+  player.press(down.repeat(cliff) + enter + "s")
+  words = player.panel_words()
   expect words.contains("{cliffs.all[cliff].advice} ↑, ↓ or Space begins")
   expect words.contains("Slow rope ON") and words.contains("s slow g hide ghost")
+}
+
+test "a snagged basket gets the advice to pay out, which frees it" {
+  var player = Player()
+  player.session.resize((least_columns, least_rows))
+  player.press(down + down + enter)
+  player.play("h267 p218 h175")
+  for key in ["", "p"] {
+    player.press(key)
+    expect player.shows(["4.352 kg", "12.6 m"]) and not player.shows(["…"])
+    expect player.panel_words().contains("The basket is against rock. If it's snagged, pay out.")
+  }
+
+  player.play("p30")
+  expect player.shows(["4.338 kg", "13.8 m", "To grow"]) and not player.shows(["snagged"])
 }
