@@ -148,9 +148,14 @@ fn check_notice(delivery: Delivery) {
   }
 
   expect said.contains("The rope is slack.") == is_slack
+
+  // Rock can hold a basket for good, so there the panel has to name a key, and not be cut short.
+  if audit.is_near_rock(place, delivery.cliff.rocks, 1e-6) {
+    expect said.ends_with(if is_slack { "Haul to lift the basket." } else { "snagged, pay out." })
+  }
 }
 
-test "what the panel says of rock and a slack rope is true in wild play" {
+test "what the panel says of rock and a slack rope is true in wild play, and offers a way out" {
   var delivery = Delivery(cliffs.all[each(0..cliffs.count)]), rng = random.new(u64(each(0..5)))
   var held: Action? = none
   while delivery.status is :under_way and delivery.seconds() < 45.0 {
