@@ -50,6 +50,7 @@
   swing's speed. One that hangs still goes over without a spill.
 - The panel shows no swing and no cues while the rope is slack or the basket is against rock. With a
   slack rope, it says to haul if the basket is against rock, and otherwise that it's flying free.
+  With a taut one it says to pay out if it's snagged, and doesn't work out whether it is.
 - During play the picture keeps its size. While the basket's middle is outside it, an arrow on the
   edge points to it, in its column or row, or from the corner if it's beyond two edges.
 - If the path doesn't fit that picture, the weighing's shrinks just enough to hold the path and the

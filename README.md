@@ -41,6 +41,8 @@ Tap a rope key and don't hold it: it lasts until you press another.
   and pauses, and each try from the top begins with it off. A try that uses it counts like any other.
 - **Bumps spill honey, and so do bees,** which come four times as fast while the rope is still. A
   slack rope that snaps taut is a bump too, if it catches the basket at over 2.5 m/s.
+- **If the basket snags** under a corner as you haul, the rope stalls and the bees come fast. Hauling
+  on won't help, so pay out until it hangs free.
 - **The panel says "wide!" of a swing of 55° or more,** because the rope can go slack at the ends of
   one so wide, above all as you pay out. The basket then falls until the rope catches it with a jerk.
 
@@ -163,7 +165,8 @@ Other tests check that:
 - The screen tells the truth. Pictures are read back into meters (src/ink.tests), to measure the
   wind's streaks, the rock, rope and basket, the helper's ring, the forecast, the trace and the
   needle. The panel's readings and the weights are compared with the game's, and it shows no swing
-  for a basket that's against rock. It advises a haul only for a slack rope and a basket on rock.
+  for a basket that's against rock. It advises a haul only for a slack rope and a basket on rock,
+  and paying out for one on rock whose rope is taut.
 - In wild play the basket is always drawn or pointed to, and the weighing shows its whole path and
   every bump. Neither the basket nor an X hides the helper's face there.
 - Without color, the basket has characters that nothing else in the picture has, on every screen.

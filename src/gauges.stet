@@ -79,7 +79,7 @@ pub fn show(delivery: Delivery, action: Action, is_slow: Bool) {
     match (is_slack, is_on_rock) {
       (true, true) => no_swing_notice("The rope is slack. Haul to lift the basket.")
       (true, false) => no_swing_notice("The rope is slack. The basket is flying free.")
-      (false, true) => no_swing_notice("The basket is against rock.")
+      (false, true) => no_swing_notice("The basket is against rock. If it's snagged, pay out.")
       (false, false) => swing_gauge(Swing.of(delivery.rig))
     }
   })
