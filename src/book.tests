@@ -53,6 +53,21 @@ test "blank lines aren't bad, and bytes that aren't text spoil only their own li
   expect book.grams(0) == 5000 and book.bad_lines == 1
 }
 
+const mark = "\u{feff}"
+
+test "a byte order mark is ignored at the start of a line, and nowhere else" {
+  (text, ticks, bad_lines) = each(
+    ("{mark}1 5000 p125 b4", some(129), 0),
+    ("1 4986 s p440\n{mark}1 5000 p125 b4", some(129), 0),
+    ("{mark}", none, 0),
+    ("1 {mark}5000 p125 b4", none, 1),
+  )
+
+  book = Book.read(text)
+  expect book.best[0]?.ticks == ticks and book.bad_lines == bad_lines
+  expect book.total() == if ticks is none { 0 } else { 5000 }
+}
+
 // Lines for the first cliff, with their places in a contest. A bad line has none.
 table Sample | line: Str            | place: Int? {
   quick      | "1 5000 p112 b4"     | 1
