@@ -90,3 +90,23 @@ test "in books that are joined in any order, the first of the best lines counts"
     == winner.map(sample => "{sample.line}")
   expect book.bad_lines == samples.size - good.size
 }
+
+test "books read the same when joined, whichever of them had marks or CR LF from an editor" (
+  books: [(Sample?, Bool, Bool); 4],
+) {
+  var plain = "", edited = ""
+  for (sample, has_mark, has_cr) in books {
+    line = sample?.line else ""
+    plain.add("{line}\n")
+    edited.add("{if has_mark { mark } else { "" }}{line}{if has_cr { "\r" } else { "" }}\n")
+  }
+
+  expect Book.read(edited) == Book.read(plain)
+}
+
+test "any other mark makes its line bad, even a second one at the start" {
+  line = "{each("", mark)}{each("1 5000 p112 b4", " 1 5000 p112 b4 ", " ")}"
+  at = each(1..=line.size)
+  book = Book.read(concat([line.bytes[..at], mark, line.bytes[at..]]))
+  expect book.total() == 0 and book.bad_lines == 1
+}

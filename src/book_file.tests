@@ -119,6 +119,16 @@ test "bad lines stay in the file as they were" with scenarios {
   })
 }
 
+test "a byte order mark stays in the file" with scenarios {
+  with_machine(() => {
+    write_file("book", "\u{feff}1 4998 b30 p125 b4\n")
+    game = open_game()
+    expect screen(game).contains("Best time         5.3 s") and not screen(game).contains("bad")
+    deliver(game, "\r", "p125 b4")
+    expect read_file("book") == "\u{feff}1 4998 b30 p125 b4\n1 5000 p125 b4\n"
+  })
+}
+
 test "two games on one book keep each other's bests" with scenarios {
   with_machine(() => {
     (first, second) = (open_game(), open_game())
