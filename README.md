@@ -67,15 +67,17 @@ rope, as in `1 5000 p100 s p43`.
 
 The game plays every line as it starts. One is good only if its keys end the delivery on their last
 tick, at that weight. Each cliff's best good line counts, the first on a tie, so you can join a
-friend's book to yours. Bad lines are counted on the list, and left in the file. If the book can't be
-saved, the weighing and the list say "Not saved", and the next weighing tries again.
+friend's book to yours. One byte order mark at the start of a line is ignored. Bad lines are
+counted on the list, and left in the file.
 
-So does leaving, by q, Ctrl-C or a signal that the game catches (SIGTERM, SIGINT, SIGHUP or SIGQUIT).
-If that fails too, the game says why on standard error, and below that gives each unsaved line for
-you to paste into a book. Then q exits with 1. Ctrl-C still exits with 130, and a signal by that
-signal. On a stuck terminal, q and Ctrl-C wait for it to come back, but a signal saves at once, and
-ends the game within 5 s. A terminal that's still stuck by then, or has closed, can't show the lines.
-To get them even then, send standard error to a file.
+If the book can't be saved, the weighing and the list say "Not saved", and the next weighing tries
+again. So does leaving, by q, Ctrl-C or a signal that the game catches (SIGTERM, SIGINT, SIGHUP or
+SIGQUIT). If that fails too, the game says why on standard error, and below that gives each unsaved
+line for you to paste into a book. Then q exits with 1, Ctrl-C with 130, and a signal by that signal.
+
+On a stuck terminal, q and Ctrl-C wait for it to come back, but a signal saves at once, and ends the
+game some 5 s later. A terminal that's still stuck by then, or has closed, can't show the lines. To
+get them even then, send standard error to a file.
 
 ## What's proved
 The proofs cover the game's rules. Which key does what, and all that's drawn, are only tested.

@@ -43,7 +43,7 @@ pub fn Book.read(contents: [u8]) -> Book {
 
     if book_line.read(line) is some((cliff, weighed)) {
       _ = book.enter(cliff, weighed)
-    } else if not line.trim().is_empty() {
+    } else if not book_line.is_blank(line) {
       book.bad_lines += 1
     }
   }

@@ -22,12 +22,18 @@ pub fn write(cliff: CliffNumber, weighed: Delivery) -> Text {
   line
 }
 
+// An editor may begin a book with a byte order mark, and books get joined, so any line can have
+// one.
+fn without_mark(line: [u8]) -> [u8] { line.strip_prefix("\u{feff}") else line }
+
+pub fn is_blank(line: [u8]) -> Bool { without_mark(line).trim().is_empty() }
+
 // Plays a line's keys, and returns none unless they end the delivery on their last tick, at the
 // line's weight.
 pub fn read(line: [u8]) -> (CliffNumber, Delivery)? {
   claim if result is some((cliff, weighed)) { book.is_whole_try(weighed, cliff) }
 
-  var words = line.words()
+  var words = without_mark(line).words()
   number = try (try words.next()).parse_digits(10)
   cliff = try CliffNumber.of(number - 1)
   grams = try (try words.next()).parse_digits(10)
