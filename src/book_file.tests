@@ -1,4 +1,5 @@
 // These tests run whole games on a simulated machine, where they share a disk and can be killed.
+import file_details
 import sim
 import tasks
 import unix
@@ -10,6 +11,11 @@ import ./main as program
 import ./pilot
 
 fn with_machine(scene: fn()) { scenarios.run(program.main, autostart: false, scene) }
+
+// Works on the machine's files, as another program would.
+fn on_disk(work: fn() fails io.Error) {
+  main_host().run_function(() => work() catch e { panic("{e}") })
+}
 
 fn screen(game: HostProcess) -> Text {
   var pane = tui.Pane.new(80, 24, 0)
@@ -129,6 +135,23 @@ test "a byte order mark stays in the file" with scenarios {
   })
 }
 
+test "a book that's named by a link stays behind it, and keeps its permissions" with scenarios {
+  with_machine(() => {
+    write_file("real", "1 4998 b30 p125 b4\n")
+    on_disk(() => {
+      file_details.chmod("real", 0o640)
+      file_details.make_symlink("real", "link")
+    })
+
+    deliver(open_game("link"), "\r", "p125 b4")
+    expect read_file("real") == "1 4998 b30 p125 b4\n1 5000 p125 b4\n"
+    on_disk(() => {
+      expect file_details.link_target("link") == "real".bytes
+      expect file_details.metadata("real", follow: false)?.mode == 0o640
+    })
+  })
+}
+
 test "two games on one book keep each other's bests" with scenarios {
   with_machine(() => {
     (first, second) = (open_game(), open_game())
@@ -153,7 +176,7 @@ test "a best that can't be saved is kept, and the next weighing saves it" with s
     expect screen(game).contains("Not saved")
     press(game, "\x1b", "Straight down     5.000")
 
-    main_host().run_function(() => io.remove("book") catch e { panic("{e}") })
+    on_disk(() => io.remove("book"))
     deliver(game, "\r", "b30 p125 b4")
     expect not screen(game).contains("Not saved") and read_file("book") == "1 5000 p125 b4\n"
   })
@@ -177,9 +200,7 @@ fn parting_lines(game: HostProcess) -> List<Text> {
   (after else panic("it kept the screen")).lines().map(line => "{line}")
 }
 
-fn make_folder(name: Path) {
-  main_host().run_function(() => io.make_folders(name) catch e { panic("{e}") })
-}
+fn make_folder(name: Path) { on_disk(() => io.make_folders(name)) }
 
 test "the list says that a best isn't saved, and q saves it once its folder is there"
     with scenarios {
@@ -197,11 +218,20 @@ test "the list says that a best isn't saved, and q saves it once its folder is t
   })
 }
 
-test "a best that still can't be saved is printed, below the reason" with scenarios {
+test "a best that still can't be saved is printed below the reason, from any screen"
+    with scenarios {
   (key, exit_code) = each(("q", 1), ("\x03", 130))
+  (keys, sign) = each(
+    ("", "New best!"),
+    ("\x1b", "Honey on a Long Rope"),
+    ("w ", "Replay"),
+    ("\r\x1b[B", "m ↓ pay out"),
+  )
+
   with_machine(() => {
     game = open_game("new/book")
     deliver(game, "\r", "p125 b4")
+    press(game, keys, sign)
     game.type_text(key)
     expect game.wait_for_exit(1s) == exit_code
     [reason, line] = parting_lines(game) else panic("there weren't two lines")
@@ -216,11 +246,11 @@ test "a best that a later weighing saved is in the book once, and quitting adds 
     make_folder("new")
     write_file("new/book", before)
     game = open_game("new/book")
-    main_host().run_function(() => io.rename("new", "away") catch e { panic("{e}") })
+    on_disk(() => io.rename("new", "away"))
     deliver(game, "\x1b[B\x1b[B\r", "b18 p195 b26")
     expect screen(game).contains("4.998 kg") and screen(game).contains("Not saved")
 
-    main_host().run_function(() => io.rename("away", "new") catch e { panic("{e}") })
+    on_disk(() => io.rename("away", "new"))
     deliver(game, "r", "b18 p195 b26")
     expect not screen(game).contains("Not saved")
     press(game, "\x1b", "The needle's eye  4.998")
@@ -288,15 +318,10 @@ test "however I leave, and from any screen, every new best is in the book or pri
 
 // Another game is in the middle of its own save for this long.
 fn hold_book(time: Duration) {
-  main_host()
-    .run_function(
-      () => io.update("book", _ => {
-        _ = tasks.sleep(time)
-        copy old_line.bytes
-      }) catch e {
-        panic("{e}")
-      }
-    )
+  on_disk(() => io.update("book", _ => {
+    _ = tasks.sleep(time)
+    copy old_line.bytes
+  }))
 }
 
 test "leaving while a save waits for another game loses no best, and saves none twice"

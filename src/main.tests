@@ -87,15 +87,21 @@ test "it says so if there's no home folder for the book" {
   expect main() == 1 and Log.lines.any(line => line.contains("HOME"))
 }
 
-// Runs the game at the smallest size, and quits after this long. Returns its last screen.
-fn last_screen(time: Duration) -> Text {
-  (Terminal.columns, Terminal.rows) = (76, 22)
+// Runs the game on a terminal of this size, and quits after this long. Returns its last screen.
+fn last_screen(columns: Size, rows: Size, time: Duration, link: Link) -> Text {
+  (Terminal.columns, Terminal.rows) = (columns, rows)
   Stdin.after(time, "q")
-  expect main() == 0
+  with Stdout = link { expect main() == 0 }
 
-  var pane = tui.Pane.new(76, 22, 0)
+  var pane = tui.Pane.new(columns, rows, 0)
   _ = pane.push(Stdout.out.cut_bytes("\x1b[?1049l").0)
   pane.frame(0).text()
+}
+
+test "a terminal that's too small is told so, and q still quits" {
+  run_as_written()
+  shown = last_screen(60, 10, 1s, Link())
+  expect shown.contains("Make the terminal at least 76 by 22.") and shown.contains("q quit")
 }
 
 test "without color, the basket has a character of its own on every screen, and in color it hasn't" {
@@ -116,7 +122,7 @@ test "without color, the basket has a character of its own on every screen, and 
 
   Stdin.after(1s, first)
   Stdin.after(5s + 20ms, second)
-  shown = last_screen(6s)
+  shown = last_screen(76, 22, 6s, Link())
   expect shown.contains(reading)
   picture = shown.lines()[..21].flat_map(line => copy line.char_list().first_items(51))
   expect picture.all(ink.is_taken) == has_color
@@ -126,9 +132,17 @@ test "without color, the basket has a character of its own on every screen, and 
 // that's waiting here can't be canceled.
 type Link {
   opened: MonotonicTime,
+  stuck_at: Duration,
+  stuck_for: Duration,
+  time_per_byte: Duration,
+}
+
+fn Link.new(
   stuck_at: Duration = 0s,
   stuck_for: Duration = 0s,
   time_per_byte: Duration = 0s,
+) -> Link {
+  Link { opened: Clock.monotonic(), stuck_at, stuck_for, time_per_byte }
 }
 
 Link is Stdout {
@@ -178,10 +192,21 @@ test "a stuck terminal holds up any play, whatever keys arrive, and it then goes
     Stdin.after(1s + before + stall * Int(when) / 256, keys[key % keys.size])
   }
 
-  link = Link { opened: Clock.monotonic(), stuck_at: 1s + before, stuck_for: stall }
+  link = Link(stuck_at: 1s + before, stuck_for: stall)
   seconds = played(play, link, before + stall + 300ms).seconds()
   unseen = seconds - (before + 300ms).float_seconds()
   expect -0.1 <= unseen <= 0.5
+}
+
+test "s and p count while the terminal is stuck, and find the basket where it was" {
+  run_as_written()
+  Stdin.after(1s, "\r\x1b[B")
+  Stdin.after(4s, "sp")
+  link = Link(stuck_at: 2s, stuck_for: 3s)
+  shown = last_screen(80, 24, 7s, link)
+  expect shown.contains("Slow rope ON") and shown.contains("↑, ↓ or Space resumes")
+  expect shown.contains("5.000 kg")
+  expect shown.cut_text("Rope ").1?.words().first()?.to_float() is some(rope) and 4.0 < rope < 7.5
 }
 
 // How many of its ticks changed the picture.
@@ -198,7 +223,7 @@ fn count_pictures(whole: Delivery) -> Int {
 
 test "a slow terminal slows any play down, and is given every picture" {
   run_as_written()
-  link = Link { opened: Clock.monotonic(), time_per_byte: 1s / each(4000, 20_000, 100_000) }
+  link = Link(time_per_byte: 1s / each(4000, 20_000, 100_000))
   expect 0 < count_pictures(played(each(Play.all), link, 10s)) <= Stdout.write_unbuffered.calls.size
 }
 
@@ -229,7 +254,7 @@ fn signal_while_stuck(makes_folder: Bool) -> (Int?, List<u8>) {
   Stdin.after(7500ms, each("s", "q", "\x03"))
   Signals.after(8s, :term)
 
-  link = Link { opened: Clock.monotonic(), stuck_at: 6500ms, stuck_for: 5s }
+  link = Link(stuck_at: 6500ms, stuck_for: 5s)
   (_, seen) = tasks.all(
     () => with Stdout = link { main() },
     () => {

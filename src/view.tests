@@ -865,3 +865,30 @@ test "a snagged basket gets the advice to pay out, which frees it" {
   player.play("p30")
   expect player.shows(["4.338 kg", "13.8 m", "To grow"]) and not player.shows(["snagged"])
 }
+
+test "a weighing's remark changes at 4.750 kg and at 3.500 kg" {
+  (keys, weight, remark) = each(
+    ("b530 h30 p155 b4", "4.750 kg", "A fine basket"),
+    ("b561 p125 b4", "4.748 kg", "Sticky, but welcome"),
+    ("b1525 p125 b4", "3.500 kg", "Sticky, but welcome"),
+    ("b1530 p120 b4", "3.498 kg", "More wax than honey"),
+  )
+
+  var player = Player()
+  player.press(enter)
+  player.play(keys)
+  expect player.shows(["Delivered      {weight}", remark])
+}
+
+test "the keys of a try do nothing in a replay, or to the practice that follows it" {
+  var player = Player("1 5000 p125 b4")
+  player.press("w" + right + right)
+  watched = player.screen()
+  for key in ["r", "p", "g", "w", up, down] {
+    player.press(key, 1)
+    expect player.screen() == watched
+  }
+
+  player.press(enter)
+  expect player.shows(["Practice", "7.8 m", "g hide ghost"])
+}
