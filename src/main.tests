@@ -298,3 +298,29 @@ test "a best is printed once, without waiting for a stuck terminal if it's going
   expect Log.lines.size == 1 and Stderr.bytes.utf8_lossy().lines().size == 1
   expect Book.read(Stderr.bytes).grams(0) == 5000
 }
+
+// A terminal that the game can take over, but can't put back.
+type Jammed {}
+
+Jammed is Stdout {
+  forward write
+
+  fn flush(self) -> Stdout.flush { :failed(:other) }
+
+  fn write_unbuffered(self, data: [u8], more_ms: Int) -> Stdout.write_unbuffered {
+    if data.contains("\x1b[?1049l") {
+      :failed(:other)
+    } else {
+      Stdout.write_unbuffered(data, more_ms)
+    }
+  }
+}
+
+test "a best is printed once even if the terminal can't be put back" {
+  run_as_written()
+  Env.arguments = ["--book", "new/book"]
+  for (time, keys) in [(1s, "\r\x1b[B"), (5s, " "), (6s, "\x03")] { Stdin.after(time, keys) }
+  with Stdout = Jammed {} { expect main() == 130 }
+  expect Log.lines.size == 1 and Log.lines[0].contains("can't save the book")
+  expect Stderr.bytes.utf8_lossy().lines().size == 1 and Book.read(Stderr.bytes).grams(0) == 5000
+}
