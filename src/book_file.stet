@@ -2,6 +2,7 @@
 import io
 import settings
 import ./book { Book }
+import ./game { Game }
 
 // The screen stands still during a save, so one doesn't wait long for a game that's stuck in its
 // own.
@@ -14,6 +15,17 @@ pub fn usual_path() -> Path {
 pub fn read(path: Path) -> Book {
   contents = io.read(path) catch io.Error { reason: :missing, .. } { return Book() }
   Book.read(contents)
+}
+
+// Adds the game's unsaved bests, and tells it how that went. This runs to its end even if the
+// player is leaving.
+pub fn save(edit game: Game, path: Path) {
+  as_cleanup(() => add(path, game.unsaved)) catch e {
+    game.note_save(did_work: false)
+    fail e
+  }
+
+  game.note_save(did_work: true)
 }
 
 // Adds lines to whatever the file holds by now, which another game may have added to. It replaces

@@ -5,9 +5,11 @@ import cli
 import io
 import screen_io { ScreenIo }
 import terminal
+import unix
 import extra/term_ui as ui
 import ./book_file
 import ./game { Game }
+import ./leaving { Bests }
 import ./outbox { Outbox }
 import ./view
 
@@ -22,22 +24,8 @@ data Options is cli.Cli {
 // How long the program has to finish after a signal such as SIGTERM.
 const time_to_stop = 5s
 
-// Returns why it failed, if it did. It runs to its end even if the player is leaving.
-fn save(edit game: Game, book: Path) -> io.Error? {
-  as_cleanup(() => book_file.add(book, game.unsaved)) catch e {
-    game.note_save(did_work: false)
-    return e
-  }
-
-  game.note_save(did_work: true)
-  none
-}
-
-// The lines don't go through the log, which would cut a long one short.
-fn print_unsaved(game: Game, reason: io.Error) {
-  Log.line("honey: can't save the book: {reason}")
-  io.print_error(game.unsaved.trim_end())
-}
+// How the game's time on the terminal ended, and by which signal if one stopped it.
+type Outcome = left(ui.Ending, unix.SignalKind?) | no_terminal(reason: LogLine)
 
 fn run_view(edit game: Game, book: Path) -> ui.Ending {
   has_color = ScreenIo.palette() is not :plain | :no_color
@@ -45,49 +33,54 @@ fn run_view(edit game: Game, book: Path) -> ui.Ending {
     view.show(edit draft, has_color, is_terminal_behind: not Outbox.is_empty())
 
     // The view runs once more before it's painted, so the weighing shows how this went.
-    if draft.is_save_due { _ = save(edit draft, book) }
+    if draft.is_save_due {
+      book_file.save(edit draft, book) catch _ {}
+    }
   })
 }
 
-// Tries once more to save any unsaved bests, and returns why if they're still to be printed.
-fn save_at_last(edit game: Game, book: Path, output: outbox.Screen) -> io.Error? {
-  if game.unsaved.is_empty() { return none }
-  reason = try save(edit game, book)
-
-  // A stuck terminal may never be put back, and a file or a pipe needn't wait for that.
-  if Terminal.is_terminal(:error) or as_cleanup(() => output.wait_for_terminal(500ms)) {
-    return reason
-  }
-
-  print_unsaved(game, reason)
-  none
+fn run_and_save(
+  edit game: Game,
+  book: Path,
+  output: outbox.Screen,
+  edit bests: Bests,
+) -> ui.Ending {
+  ending = with ScreenIo = output { run_view(edit game, book) }
+  bests = leaving.save_at_last(edit game, book, output)
+  ending
 }
 
-// Takes over the terminal, runs the view until it ends, and then puts the terminal back. Any best
-// that can't be saved even then is printed.
-fn run_on_screen(edit game: Game, book: Path) -> ui.Ending {
-  var failure: io.Error? = none
-  (ending, received) = terminal.full_screen(time_to_stop, screen => {
+// Takes over the terminal, and puts it back once the player has left. `bests` is edited, and not
+// returned, so that it outlasts a failure of the terminal.
+fn run_on_screen(edit game: Game, book: Path, edit bests: Bests) -> Outcome {
+  (ending, signal) = terminal.full_screen(time_to_stop, screen => {
     with Outbox = outbox.Unsent(), ScreenIo = screen.io() {
-      outbox.while_sending(output => {
-        view_ending = with ScreenIo = output { run_view(edit game, book) }
-
-        // This can't wait until the terminal is put back. If it's stuck, a signal's time would run
-        // out first, and once it's back a second Ctrl-C would kill the program.
-        failure = save_at_last(edit game, book, output)
-        view_ending
-      })
+      outbox.while_sending(output => run_and_save(edit game, book, output, edit bests))
     }
   }) catch e {
-    if failure is some(reason) { print_unsaved(game, reason) }
-    fail e
+    return :no_terminal("{e}")
   }
 
-  if failure is some(reason) { print_unsaved(game, reason) }
+  :left(ending, signal)
+}
 
-  // If a signal stopped the program, it exits by that signal once main has returned.
-  if received is some(signal) { Signals.exit_with_signal(signal) }
-  ending
+// Runs the game until the player leaves, and returns the exit code.
+pub fn play(edit game: Game, book: Path) -> u8 {
+  var bests = Bests.in_book
+  outcome = run_on_screen(edit game, book, edit bests)
+  bests.print_if_due()
+
+  match outcome {
+    :no_terminal(reason) => io.report(1, "honey: can't use the terminal: {reason}")
+    :left(ending, signal) => {
+      // If a signal stopped the program, it exits by that signal once main has returned.
+      if signal is some(received) { Signals.exit_with_signal(received) }
+      match ending {
+        :quit => if bests is :in_book { 0 } else { 1 }
+        :interrupted => 130  // as a shell reports Ctrl-C
+      }
+    }
+  }
 }
 
 fn book_path(options: Options) -> Path {
@@ -99,12 +92,5 @@ pub fn main() -> u8 {
   path = book_path(options) catch e { return io.report(1, "honey: can't find the book: {e}") }
   book = book_file.read(path) catch e { return io.report(1, "honey: can't read the book: {e}") }
   var game = Game(book)
-  ending = run_on_screen(edit game, path) catch e {
-    return io.report(1, "honey: can't use the terminal: {e}")
-  }
-
-  match ending {
-    :quit => if game.unsaved.is_empty() { 0 } else { 1 }
-    :interrupted => 130  // as a shell reports Ctrl-C
-  }
+  play(edit game, path)
 }

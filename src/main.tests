@@ -159,18 +159,18 @@ Link is Stdout {
 }
 
 // Each way to start the clock from the list, on a cliff that has a best.
-table Play | keys: Str {
-  real_try | "\r\x1b[B"
-  practice | "w\r\x1b[B"
-  replay   | "w "
+table Start | keys: Str {
+  real_try  | "\r\x1b[B"
+  practice  | "w\r\x1b[B"
+  replay    | "w "
 }
 
 // Starts the clock after 1 s, and quits `time` later. Returns what was played.
-fn played(play: Play, link: Link, time: Duration) -> Delivery {
-  Stdin.after(1s, play.keys)
+fn played(start: Start, link: Link, time: Duration) -> Delivery {
+  Stdin.after(1s, start.keys)
   Stdin.after(1s + time, "q")
   var game = Game(Book.read("1 4986 s p440"))
-  with Stdout = link { _ = run_on_screen(edit game, "book") }
+  with Stdout = link { _ = play(edit game, "book") }
   game.replay?.shown else game.delivery
 }
 
@@ -178,7 +178,7 @@ type Lead = Int where 1 <= it <= 300
 type Stall = Int where 0 <= it <= 1500
 
 test "a stuck terminal holds up any play, whatever keys arrive, and it then goes on in real time" (
-  play: Play,
+  start: Start,
   before_ms: Lead,
   stall_ms: Stall,
   presses: [(u8, u8); 4],
@@ -193,7 +193,7 @@ test "a stuck terminal holds up any play, whatever keys arrive, and it then goes
   }
 
   link = Link(stuck_at: 1s + before, stuck_for: stall)
-  seconds = played(play, link, before + stall + 300ms).seconds()
+  seconds = played(start, link, before + stall + 300ms).seconds()
   unseen = seconds - (before + 300ms).float_seconds()
   expect -0.1 <= unseen <= 0.5
 }
@@ -224,7 +224,9 @@ fn count_pictures(whole: Delivery) -> Int {
 test "a slow terminal slows any play down, and is given every picture" {
   run_as_written()
   link = Link(time_per_byte: 1s / each(4000, 20_000, 100_000))
-  expect 0 < count_pictures(played(each(Play.all), link, 10s)) <= Stdout.write_unbuffered.calls.size
+  expect 0
+    < count_pictures(played(each(Start.all), link, 10s))
+    <= Stdout.write_unbuffered.calls.size
 }
 
 // It switches the slow rope at every tick, for as long as the bees allow. A log would cut it short.
@@ -240,7 +242,7 @@ test "the longest line is printed whole" {
   }
 
   Stdin.after(1s, "q")
-  _ = run_on_screen(edit game, "new/book")
+  _ = play(edit game, "new/book")
   expect Log.lines.size == 1 and Stderr.bytes == "{line}\n".bytes
 }
 
