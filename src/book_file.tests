@@ -9,6 +9,7 @@ import server/scenarios {
 }
 import ./main as program
 import ./pilot
+import /test/keyboard { ctrl_c, down, enter, escape, right }
 
 fn with_machine(scene: fn()) { scenarios.run(program.main, autostart: false, scene) }
 
@@ -52,7 +53,7 @@ test "a new best is saved as it's weighed, and is there after a kill" with scena
   with_machine(() => {
     game = open_game()
     expect screen(game).count("   -") == 6 and read_file("book") is none
-    press(game, "\r", "Space begins")
+    press(game, enter, "Space begins")
     play(game, "p125 b4")
     press(game, "", "New best!")
     expect read_file("book") == "1 5000 p125 b4\n"
@@ -75,7 +76,7 @@ fn deliver(game: HostProcess, start: Str, keys: Str) {
 test "only a new best is saved, so a tie leaves the first one" with scenarios {
   with_machine(() => {
     game = open_game()
-    deliver(game, "\r", "p125 b4")
+    deliver(game, enter, "p125 b4")
     for keys in ["b30 p125 b4", "p140 b4", "p112 b4", "p110 b6"] { deliver(game, "r", keys) }
     expect read_file("book") == "1 5000 p125 b4\n1 5000 p112 b4\n"
     expect screen(open_game()).contains("Best time         3.9 s")
@@ -86,12 +87,12 @@ test "a best that used the slow rope is saved like any other, and can be watched
     with scenarios {
   with_machine(() => {
     write_file("book", "1 4998 b30 p125 b4\n")
-    deliver(open_game(), "\r", "p100 s p43")
+    deliver(open_game(), enter, "p100 s p43")
     expect read_file("book") == "1 4998 b30 p125 b4\n1 5000 p100 s p43\n"
 
     later = open_game()
     expect screen(later).contains("Best time         4.8 s") and not screen(later).contains("bad")
-    press(later, "w{"\x1b[C".repeat(4)}", "Slow rope ON")
+    press(later, "w{right.repeat(4)}", "Slow rope ON")
   })
 }
 
@@ -118,7 +119,7 @@ test "bad lines stay in the file as they were" with scenarios {
       expect screen(game).contains(text)
     }
 
-    deliver(game, "\r", "p125 b4")
+    deliver(game, enter, "p125 b4")
     list = screen(open_game())
     expect list.contains("9.998 kg") and list.contains("5 bad lines skipped")
     expect read_file("book") == "{before}\n1 5000 p125 b4\n"
@@ -130,7 +131,7 @@ test "a byte order mark stays in the file" with scenarios {
     write_file("book", "\u{feff}1 4998 b30 p125 b4\n")
     game = open_game()
     expect screen(game).contains("Best time         5.3 s") and not screen(game).contains("bad")
-    deliver(game, "\r", "p125 b4")
+    deliver(game, enter, "p125 b4")
     expect read_file("book") == "\u{feff}1 4998 b30 p125 b4\n1 5000 p125 b4\n"
   })
 }
@@ -143,7 +144,7 @@ test "a book that's named by a link stays behind it, and keeps its permissions" 
       file_details.make_symlink("real", "link")
     })
 
-    deliver(open_game("link"), "\r", "p125 b4")
+    deliver(open_game("link"), enter, "p125 b4")
     expect read_file("real") == "1 4998 b30 p125 b4\n1 5000 p125 b4\n"
     on_disk(() => {
       expect file_details.link_target("link") == "real".bytes
@@ -155,11 +156,11 @@ test "a book that's named by a link stays behind it, and keeps its permissions" 
 test "two games on one book keep each other's bests" with scenarios {
   with_machine(() => {
     (first, second) = (open_game(), open_game())
-    deliver(first, "\r", "p125 b4")
-    deliver(second, "\r", "b30 p125 b4")
-    press(second, "\r", "The far ledge")
-    press(second, "\x1b", "Honey on a Long Rope")
-    deliver(second, "\x1b[B\r", "b18 p195 b26")
+    deliver(first, enter, "p125 b4")
+    deliver(second, enter, "b30 p125 b4")
+    press(second, enter, "The far ledge")
+    press(second, escape, "Honey on a Long Rope")
+    deliver(second, "{down}{enter}", "b18 p195 b26")
 
     list = screen(open_game())
     expect list.contains("Straight down     5.000") and list.contains("The needle's eye  4.998")
@@ -170,14 +171,14 @@ test "a best that can't be saved is kept, and the next weighing saves it" with s
   with_machine(() => {
     game = open_game()
     make_folder("book")
-    deliver(game, "\r", "p125 b4")
+    deliver(game, enter, "p125 b4")
     expect screen(game).contains("New best!") and screen(game).contains("Not saved")
     deliver(game, "r", "p140 b4")
     expect screen(game).contains("Not saved")
-    press(game, "\x1b", "Straight down     5.000")
+    press(game, escape, "Straight down     5.000")
 
     on_disk(() => io.remove("book"))
-    deliver(game, "\r", "b30 p125 b4")
+    deliver(game, enter, "b30 p125 b4")
     expect not screen(game).contains("Not saved") and read_file("book") == "1 5000 p125 b4\n"
   })
 }
@@ -187,9 +188,9 @@ test "play goes on if the disk is full" with scenarios {
     write_file("book", "1 4998 b30 p125 b4\n")
     game = open_game()
     main_host().set_disk_fault(:full)
-    deliver(game, "\r", "p125 b4")
+    deliver(game, enter, "p125 b4")
     expect screen(game).contains("Not saved") and read_file("book") == "1 4998 b30 p125 b4\n"
-    press(game, "\r", "The far ledge")
+    press(game, enter, "The far ledge")
   })
 }
 
@@ -206,9 +207,9 @@ test "the list says that a best isn't saved, and q saves it once its folder is t
     with scenarios {
   with_machine(() => {
     game = open_game("new/book")
-    deliver(game, "\r", "p125 b4")
+    deliver(game, enter, "p125 b4")
     expect screen(game).contains("Not saved")
-    press(game, "\x1b", "Straight down     5.000")
+    press(game, escape, "Straight down     5.000")
     expect screen(game).contains("Not saved")
 
     make_folder("new")
@@ -220,17 +221,17 @@ test "the list says that a best isn't saved, and q saves it once its folder is t
 
 test "a best that still can't be saved is printed below the reason, from any screen"
     with scenarios {
-  (key, exit_code) = each(("q", 1), ("\x03", 130))
+  (key, exit_code) = each(("q", 1), (ctrl_c, 130))
   (keys, sign) = each(
     ("", "New best!"),
-    ("\x1b", "Honey on a Long Rope"),
+    (escape, "Honey on a Long Rope"),
     ("w ", "Replay"),
-    ("\r\x1b[B", "m ↓ pay out"),
+    ("{enter}{down}", "m ↓ pay out"),
   )
 
   with_machine(() => {
     game = open_game("new/book")
-    deliver(game, "\r", "p125 b4")
+    deliver(game, enter, "p125 b4")
     press(game, keys, sign)
     game.type_text(key)
     expect game.wait_for_exit(1s) == exit_code
@@ -247,13 +248,13 @@ test "a best that a later weighing saved is in the book once, and quitting adds 
     write_file("new/book", before)
     game = open_game("new/book")
     on_disk(() => io.rename("new", "away"))
-    deliver(game, "\x1b[B\x1b[B\r", "b18 p195 b26")
+    deliver(game, "{down}{down}{enter}", "b18 p195 b26")
     expect screen(game).contains("4.998 kg") and screen(game).contains("Not saved")
 
     on_disk(() => io.rename("away", "new"))
     deliver(game, "r", "b18 p195 b26")
     expect not screen(game).contains("Not saved")
-    press(game, "\x1b", "The needle's eye  4.998")
+    press(game, escape, "The needle's eye  4.998")
     expect not screen(game).contains("Not saved")
     expect read_file("new/book") == "{before}3 4998 b18 p195 b26\n"
 
@@ -277,7 +278,7 @@ table Exit     | signal: unix.SignalKind? | exit_code: Int {
 fn leave(game: HostProcess, exit: Exit) {
   if exit.signal is some(signal) { return game.signal(signal) }
   if exit is :end_of_input { return game.close_input() }
-  game.type_text(if exit is :q { "q" } else { "\x03" })
+  game.type_text(if exit is :q { "q" } else { ctrl_c })
 }
 
 // Each of `bests` was added to the book once, or else printed once below the reason.
@@ -300,12 +301,12 @@ test "however I leave, and from any screen, every new best is in the book or pri
   (exit, is_mended) = (each(Exit.all), each(false, true))
 
   // These stay at the weighing, or go to the list, a replay or the next try.
-  keys = ["", "\x1b", "w ", "\r\x1b[B"][(Int(exit) + if is_mended { 2 } else { 0 }) % 4]
+  keys = ["", escape, "w ", "{enter}{down}"][(Int(exit) + if is_mended { 2 } else { 0 }) % 4]
   with_machine(() => {
     write_file("book", old_line)
     game = open_game()
     main_host().set_disk_fault(:full)
-    deliver(game, "\r", "p125 b4")
+    deliver(game, enter, "p125 b4")
     deliver(game, "r", "p112 b4")
     game.type_text(keys)
     _ = tasks.sleep(100ms)
@@ -330,7 +331,7 @@ test "leaving while a save waits for another game loses no best, and saves none 
   with_machine(() => {
     write_file("book", old_line)
     game = open_game()
-    press(game, "\r", "Space begins")
+    press(game, enter, "Space begins")
     _ = tasks.all(
       () => {
         play(game, "p125 b15")

@@ -9,6 +9,7 @@ import ./delivery { Delivery }
 import ./ink
 import ./pilot
 import ./scene
+import /test/keyboard { ctrl_c, ctrl_l, down, enter, right, up }
 
 with Env = FakeEnv { vars: Map.of_pairs([("HOME", "/home/ann")]) },
   Fs, Disk, FileInfo, FileControl = disk_with_home(),
@@ -28,7 +29,7 @@ fn disk_with_home() -> FakeDisk {
 test "q quits, and the terminal is put back" {
   // If the q were lost, the program would rightly keep running.
   run_as_written()
-  Stdin.after(1s, "\r")
+  Stdin.after(1s, enter)
   Stdin.after(2s, "q")
   expect main() == 0 and Terminal.mode is :normal
   expect Stdout.out.contains("Swing")
@@ -36,7 +37,7 @@ test "q quits, and the terminal is put back" {
 
 test "Ctrl-C isn't a success" {
   run_as_written()
-  Stdin.after(1s, "\x03")
+  Stdin.after(1s, ctrl_c)
   expect main() == 130
 }
 
@@ -54,8 +55,8 @@ test "it says so if there's no terminal" {
 
 test "a basket is delivered and weighed, in real time" {
   run_as_written()
-  Stdin.after(1s, "\r")
-  Stdin.after(2s, "\x1b[B")
+  Stdin.after(1s, enter)
+  Stdin.after(2s, down)
   Stdin.after(6s, " ")
   Stdin.after(9s, "q")
   expect main() == 0 and Stdout.out.contains("Not a drop lost!")
@@ -111,13 +112,13 @@ test "without color, the basket has a character of its own on every screen, and 
   if not has_color { Env.vars["NO_COLOR"] = "1" }
   Fs.files["/home/ann/.honey-book"] = copy "1 4601 p170 h30 b4\n".bytes
 
-  overhang = "\x1b[B\x1b[B\x1b[B\r"
+  overhang = "{down}{down}{down}{enter}"
   (first, second, reading) = each(
     ("", "", "Best time"),
     ("", overhang, "Space begins"),
-    ("{overhang}\x1b[B", "p", "4.624 kg"),
-    ("\r\x1b[B", " ", "Not a drop lost!"),
-    ("", "w{"\x1b[C".repeat(6)}", "Replay 6.0 s"),
+    ("{overhang}{down}", "p", "4.624 kg"),
+    ("{enter}{down}", " ", "Not a drop lost!"),
+    ("", "w{right.repeat(6)}", "Replay 6.0 s"),
   )
 
   Stdin.after(1s, first)
@@ -160,8 +161,8 @@ Link is Stdout {
 
 // Each way to start the clock from the list, on a cliff that has a best.
 table Start | keys: Str {
-  real_try  | "\r\x1b[B"
-  practice  | "w\r\x1b[B"
+  real_try  | "{enter}{down}"
+  practice  | "w{enter}{down}"
   replay    | "w "
 }
 
@@ -187,7 +188,7 @@ test "a stuck terminal holds up any play, whatever keys arrive, and it then goes
   (before, stall) = (Duration.from_ms(before_ms), Duration.from_ms(stall_ms))
 
   // None of these leaves the game paused. The last is Ctrl-L, which draws the whole screen again.
-  keys = ["\x1b[A", "\x1b[B", "  ", "p\x1b[B", "s", "g", "\x0c"]
+  keys = [up, down, "  ", "p{down}", "s", "g", ctrl_l]
   for (when, key) in presses.sorted() {
     Stdin.after(1s + before + stall * Int(when) / 256, keys[key % keys.size])
   }
@@ -200,7 +201,7 @@ test "a stuck terminal holds up any play, whatever keys arrive, and it then goes
 
 test "s and p count while the terminal is stuck, and find the basket where it was" {
   run_as_written()
-  Stdin.after(1s, "\r\x1b[B")
+  Stdin.after(1s, "{enter}{down}")
   Stdin.after(4s, "sp")
   link = Link(stuck_at: 2s, stuck_for: 3s)
   shown = last_screen(80, 24, 7s, link)
@@ -252,8 +253,11 @@ test "the longest line is printed whole" {
 fn signal_while_stuck(makes_folder: Bool) -> (Int?, List<u8>) {
   run_as_written()
   Env.arguments = ["--book", "new/book"]
-  for (time, keys) in [(1s, "\r\x1b[B"), (5s, " "), (6s, "r\x1b[B")] { Stdin.after(time, keys) }
-  Stdin.after(7500ms, each("s", "q", "\x03"))
+  for (time, keys) in [(1s, "{enter}{down}"), (5s, " "), (6s, "r{down}")] {
+    Stdin.after(time, keys)
+  }
+
+  Stdin.after(7500ms, each("s", "q", ctrl_c))
   Signals.after(8s, :term)
 
   link = Link(stuck_at: 6500ms, stuck_for: 5s)
@@ -321,7 +325,7 @@ Jammed is Stdout {
 test "a best is printed once even if the terminal can't be put back" {
   run_as_written()
   Env.arguments = ["--book", "new/book"]
-  for (time, keys) in [(1s, "\r\x1b[B"), (5s, " "), (6s, "\x03")] { Stdin.after(time, keys) }
+  for (time, keys) in [(1s, "{enter}{down}"), (5s, " "), (6s, ctrl_c)] { Stdin.after(time, keys) }
   with Stdout = Jammed {} { expect main() == 130 }
   expect Log.lines.size == 1 and Log.lines[0].contains("can't save the book")
   expect Stderr.bytes.utf8_lossy().lines().size == 1 and Book.read(Stderr.bytes).grams(0) == 5000

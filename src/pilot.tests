@@ -7,6 +7,7 @@ import ./rig { Action, Rig }
 import ./swing { Aim, Swing }
 import ./units
 import ./wind { Wind }
+import /test/keyboard { down, up }
 
 pub type Step =
   // Follow the cues, with about this much rope, until the swing reaches this far from the pivot.
@@ -165,7 +166,7 @@ pub fn play(cliff: Size, keys: Str) -> Delivery {
 
 // What a terminal sends for each rope key.
 pub table key_for(action: Action) -> Str {
-  :haul    => "\x1b[A"
+  :haul    => up
   :brake   => " "
-  :pay_out => "\x1b[B"
+  :pay_out => down
 }

@@ -4,13 +4,7 @@ import ./book_line
 import ./cliffs
 import ./ink
 import ./pilot { key_for }
-
-const escape = "\x1b"
-const enter = "\r"
-const up = "\x1b[A"
-const down = "\x1b[B"
-const right = "\x1b[C"
-const left = "\x1b[D"
+import /test/keyboard { down, enter, escape, left, right, up }
 
 type Player { game: Game, session: ui.Session }
 

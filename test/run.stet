@@ -8,6 +8,7 @@ import net
 import settings
 import tasks
 import extra/tui
+import ./keyboard { down, enter, escape, left, right, up }
 
 // Plays the program's output on `screen`, which is a terminal emulator, until that shows `text`.
 fn wait_for(terminal: net.Conn, edit screen: tui.Pane, text: Str) {
@@ -63,15 +64,15 @@ fn check_reading(screen: tui.Pane, name: Str, is_right: fn(F64) -> Bool) {
 fn check_stuck_terminal() {
   io.save(".honey-book", "1 4986 s p440\n")
   with_game((terminal, edit screen) => {
-    terminal.add("\r\x1b[B".bytes)
-    freeze(terminal, edit screen, "\x1b[B")
+    terminal.add("{enter}{down}".bytes)
+    freeze(terminal, edit screen, down)
     terminal.add("p".bytes)
     wait_for(terminal, edit screen, "Space resumes")
     check_reading(screen, "Rope ", meters => 4.0 < meters < 7.5)
     check_reading(screen, "Honey  ██████", kilograms => kilograms == 5.0)
     check_reading(screen, "Bees ", bees => bees == 0.0)
 
-    terminal.add("\x1b".bytes)
+    terminal.add(escape.bytes)
     wait_for(terminal, edit screen, "w watch")
     terminal.add("w ".bytes)
     freeze(terminal, edit screen, "")
@@ -83,11 +84,11 @@ fn check_stuck_terminal() {
 
 fn main() {
   with_game((terminal, edit screen) => {
-    terminal.add("\r".bytes)
+    terminal.add(enter.bytes)
     wait_for(terminal, edit screen, "4.0 m ■ brake")
-    terminal.add("\x1b[A".bytes)
+    terminal.add(up.bytes)
     wait_for(terminal, edit screen, "2.0 m ↑ haul")
-    terminal.add("s\x1b[B".bytes)
+    terminal.add("s{down}".bytes)
     wait_for(terminal, edit screen, "Slow rope ON")
     wait_for(terminal, edit screen, "Speed   0.5 m/s")
   })
@@ -100,9 +101,9 @@ fn main() {
   io.save(".honey-book", book)
   with_game((terminal, edit screen) => {
     wait_for(terminal, edit screen, "1 bad line skipped")
-    terminal.add("\x1b[Bw{"\x1b[C".repeat(210)}\x1b[D".bytes)
+    terminal.add("{down}w{right.repeat(210)}{left}".bytes)
     wait_for(terminal, edit screen, "Replay 202.0 s")
-    terminal.add("\r ".bytes)
+    terminal.add("{enter} ".bytes)
     wait_for(terminal, edit screen, "Best: 0.000 kg, 203.0 s")
   })
 
@@ -110,9 +111,9 @@ fn main() {
   switching = "2 0 {"{"p1 s ".repeat(13)}{"h1 s ".repeat(13)}".repeat(212)}{"p1 s ".repeat(7)}p1\n"
   io.save(".honey-book", switching.repeat(20))
   with_game((terminal, edit screen) => {
-    terminal.add("\x1b[Bw{"\x1b[C".repeat(190)}\x1b[D".bytes)
+    terminal.add("{down}w{right.repeat(190)}{left}".bytes)
     wait_for(terminal, edit screen, "Replay 183.0 s")
-    terminal.add("\r".bytes)
+    terminal.add(enter.bytes)
     wait_for(terminal, edit screen, "Practice")
     wait_for(terminal, edit screen, "Slow rope ON")
     terminal.add(" ".bytes)
