@@ -1,7 +1,7 @@
 import math { tau }
 import ./audit
 import ./delivery { Delivery }
-import ./pilot
+import ./pilot { hold, second }
 import ./rig { Action, Rig }
 import ./swing { Swing }
 
@@ -47,7 +47,7 @@ test "any keys on any cliff end with all the honey weighed" (
     }
   }
 
-  for _ in 0..110 * units.ticks_per_second { attempt.tick(:brake) }
+  hold(edit attempt, :brake, 110 * second)
   expect attempt.honey.delivered + attempt.honey.spilled() == 5000
 }
 

@@ -1,7 +1,7 @@
 import random
 import ./audit
 import ./cliffs
-import ./pilot
+import ./pilot { hold, second }
 import ./units
 
 fn gauges_for(delivery: Delivery, action: Action) -> Text {
@@ -15,7 +15,7 @@ fn gauges_for(delivery: Delivery, action: Action) -> Text {
 
 fn gauges_after(cliff: Size, action: Action, ticks: Int) -> Text {
   var delivery = Delivery(cliffs.all[cliff])
-  for _ in 0..ticks { delivery.tick(action) }
+  hold(edit delivery, action, ticks)
   gauges_for(delivery, action)
 }
 
@@ -75,11 +75,7 @@ test "a basket that's lying on rock gets no swing cues" {
 }
 
 test "a basket that's lying on rock gets no swing cues, even if its rope is taut" {
-  var delivery = Delivery(cliffs.all[3])
-  for tick in 0..5 * units.ticks_per_second {
-    delivery.tick(if tick < 60 { :pay_out } else { :brake })
-  }
-
+  delivery = pilot.play(3, "p60 b90")
   expect delivery.rig.velocity.length() == 0.0 and delivery.rig.slack() < 0.1
 
   shown = gauges_for(delivery, :brake)
@@ -94,11 +90,7 @@ fn words_for(delivery: Delivery) -> Text {
 }
 
 test "a slack rope gets the advice to haul on rock, and not in mid-air" {
-  var lying = Delivery(cliffs.all[3])
-  for tick in 0..5 * units.ticks_per_second {
-    lying.tick(if tick < 120 { :pay_out } else { :brake })
-  }
-
+  lying = pilot.play(3, "p120 b30")
   expect words_for(lying).ends_with("The rope is slack. Haul to lift the basket.")
   expect words_for(pilot.wild_swing(11.5))
     .ends_with("The rope is slack. The basket is flying free.")
@@ -168,7 +160,7 @@ test "what the panel says of rock and a slack rope is true in wild play, and off
 // Returns how far out the basket swings after 8 s of doing what the panel's `row` says, 0.2 s late.
 fn width_after_obeying(row: Str) -> F64 {
   var delivery = Delivery(cliffs.all[1]), keys = List.filled(6, Action.brake), width = 0.0
-  for _ in 0..3 * units.ticks_per_second { delivery.tick(:brake) }
+  hold(edit delivery, :brake, 3 * second)
   for tick in 0..8 * units.ticks_per_second {
     shown = gauges_for(delivery, :brake)
     keys.push(

@@ -14,6 +14,9 @@ pub const rows = 46
 // No place in such a dot is farther than this from its middle.
 pub const dot_radius = 0.09
 
+// How many more columns or rows a generated picture has than the smallest.
+pub type Extra = Int where 0 <= it <= 60
+
 pub const hat: Color = :rgb(230, 210, 140)
 pub const skin: Color = :rgb(215, 160, 120)
 pub const shirt: Color = :rgb(225, 75, 85)

@@ -5,9 +5,21 @@ import ./cliffs { Cliff }
 import ./delivery { Delivery }
 import ./rig { Action, Rig }
 import ./swing { Aim, Swing }
-import ./units
+import ./units { point }
 import ./wind { Wind }
 import /test/keyboard { down, up }
+
+// A second, in ticks.
+pub const second = units.ticks_per_second
+
+// A basket that has just been let go, this far from straight down.
+pub fn released(length: F64, degrees: F64) -> Rig {
+  Rig(point(degrees.to_radians().sin(), degrees.to_radians().cos()) * length)
+}
+
+pub fn hold(edit delivery: Delivery, action: Action, ticks: Int, is_slow: Bool = false) {
+  for _ in 0..ticks { delivery.tick(action, is_slow) }
+}
 
 pub type Step =
   // Follow the cues, with about this much rope, until the swing reaches this far from the pivot.
@@ -101,8 +113,8 @@ pub fn fly(cliff: Cliff, plan: [Step], reaction_ticks: Size) -> (Delivery, List<
 
 // A newcomer's keys, which brake for 1 s and then haul and pay out by turns, for 1 s each.
 pub fn wild_key(tick: Int) -> Action {
-  second = tick / units.ticks_per_second
-  if second == 0 { :brake } else if second % 2 == 1 { :haul } else { :pay_out }
+  seconds = tick / second
+  if seconds == 0 { :brake } else if seconds % 2 == 1 { :haul } else { :pay_out }
 }
 
 // Those keys on the needle's eye, where they take the basket over the top of the pole.

@@ -2,7 +2,7 @@ import math { tau }
 import random
 import ./audit
 import ./cliffs { Cliff }
-import ./pilot
+import ./pilot { released }
 import ./swing { Swing }
 import ./units { ticks_per_second }
 
@@ -10,12 +10,15 @@ import ./units { ticks_per_second }
 data Move { action: Action, ticks: Hold, is_slow: Bool }
 type Hold = Int where 1 <= it <= 45
 
-fn released(length: F64, degrees: F64) -> Rig {
-  Rig(point(degrees.to_radians().sin(), degrees.to_radians().cos()) * length)
-}
-
-fn Rig.hold(edit self, action: Action, ticks: Int, is_slow: Bool = false) {
-  for _ in 0..ticks { _ = @tick(action, 0.0, [], is_slow) }
+fn Rig.hold(
+  edit self,
+  action: Action,
+  ticks: Int,
+  is_slow: Bool = false,
+  wind: F64 = 0.0,
+  rocks: [Rock] = [],
+) {
+  for _ in 0..ticks { _ = @tick(action, wind, rocks, is_slow) }
 }
 
 fn Rig.angle(self) -> F64 { @position.x.atan2(@position.y) }
@@ -143,7 +146,7 @@ test "the rope goes from any speed to any other at 8 m/s², from the next tick o
 test "the slow rope makes no difference to a brake" (moves: [Move; 6], gust: i8) {
   var rig = released(6.0, 40.0)
   for move in moves {
-    for _ in 0..move.ticks { _ = rig.tick(move.action, 0.0, crags, move.is_slow) }
+    rig.hold(move.action, move.ticks, move.is_slow, rocks: crags)
     var slow = copy rig, fast = copy rig
     wind = F64(gust) / 8.0
     expect slow.tick(:brake, wind, crags, is_slow: true) == fast.tick(:brake, wind, crags)
@@ -154,7 +157,7 @@ test "the slow rope makes no difference to a brake" (moves: [Move; 6], gust: i8)
 test "wind pushes the basket the way that it blows" {
   var rig = released(5.0, 0.0)
   wind = each(-8.0, 8.0)
-  for _ in 0..ticks_per_second { _ = rig.tick(:brake, wind, []) }
+  rig.hold(:brake, ticks_per_second, wind: wind)
   expect rig.position.x * wind.sign() > 0.2
 }
 
@@ -347,7 +350,7 @@ test "every step passes the audit when wild play switches the slow rope on and o
 test "rock never gives energy to a braked basket" (moves: [Move; 6]) {
   var rig = released(6.0, 40.0)
   for move in moves {
-    for _ in 0..move.ticks { _ = rig.tick(move.action, 0.0, crags, move.is_slow) }
+    rig.hold(move.action, move.ticks, move.is_slow, rocks: crags)
   }
 
   _ = rig.blows(:brake, 1, crags)

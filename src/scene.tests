@@ -1,7 +1,7 @@
 import extra/tui { Frame }
 import ./cliffs
 import ./ink
-import ./pilot
+import ./pilot { hold, second }
 import ./rig { Action }
 
 fn drawn(delivery: Delivery) -> Frame {
@@ -31,7 +31,7 @@ test "wind is drawn whenever it blows, and only then" {
 test "the basket is drawn at the end of the rope, a row down for each meter" {
   var delivery = Delivery(cliffs.all[0])
   expect rows_with(delivery, palette.wicker) == [6]
-  for _ in 0..3 * units.ticks_per_second { delivery.tick(:pay_out) }
+  hold(edit delivery, :pay_out, 3 * second)
   expect rows_with(delivery, palette.wicker) == [12]
   expect rows_with(delivery, palette.rope).count(row => 3 <= row < 11) == 8
 }
@@ -39,24 +39,23 @@ test "the basket is drawn at the end of the rope, a row down for each meter" {
 test "bees gather around a basket that waits" {
   var delivery = Delivery(cliffs.all[0])
   expect drawn(delivery).text().count("*") == 1
-  for _ in 0..30 * units.ticks_per_second { delivery.tick(:brake) }
+  hold(edit delivery, :brake, 30 * second)
   expect drawn(delivery).text().count("*") >= 8
 }
 
 test "a bump throws drops of honey, which fall away" {
   var delivery = Delivery(cliffs.all[3])
   while delivery.bumps.is_empty() { delivery.tick(:pay_out) }
-  for _ in 0..10 { delivery.tick(:brake) }
+  hold(edit delivery, :brake, 10)
   expect drawn(delivery).text().contains("•")
-  for _ in 0..30 { delivery.tick(:brake) }
+  hold(edit delivery, :brake, 30)
   expect not drawn(delivery).text().contains("•")
 }
 
 test "a jerk throws drops too, but only a bump by rock leaves a stain" {
   expect drawn(pilot.wild_swing(12.0)).text().contains("•")
 
-  var struck = held(3, :pay_out, 120)
-  for _ in 0..120 { struck.tick(:haul) }
+  struck = pilot.play(3, "p120 h120")
   (delivery, is_stained) = each((struck, true), (pilot.wild_swing(14.0), false))
   wax = ink.places(seen(delivery), :pixel, palette.wax)
   expect ink.is_near_any(delivery.bumps[0].place, wax, 0.25) == is_stained
@@ -66,7 +65,7 @@ test "the forecast shows where a swing is going" {
   var delivery = Delivery(cliffs.all[2])
 
   // By now it's crossing the bottom. Near an end, the basket itself can hide the dots.
-  for _ in 0..165 { delivery.tick(:brake) }
+  hold(edit delivery, :brake, 165)
   expect not rows_with(delivery, palette.faint).is_empty()
 }
 
@@ -78,12 +77,6 @@ test "the gorge's wall reaches the edge of a very wide or tall picture" {
 }
 
 fn seen(delivery: Delivery) -> List<ink.Spot> { ink.of(of(delivery, ink.columns, ink.rows)) }
-
-fn held(cliff: Size, action: Action, ticks: Int) -> Delivery {
-  var delivery = Delivery(cliffs.all[cliff])
-  for _ in 0..ticks { delivery.tick(action) }
-  delivery
-}
 
 // The pilot's delivery, at every so many ticks.
 fn moments(cliff: Size, every_ticks: Int) -> List<Delivery> {
@@ -98,7 +91,7 @@ fn moments(cliff: Size, every_ticks: Int) -> List<Delivery> {
 }
 
 test "streaks drift with the wind, at its speed" {
-  var delivery = held(each(0..cliffs.count), :brake, each(35, 43, 51)), blown = 0.0
+  var delivery = pilot.play(each(0..cliffs.count), "b{each(35, 43, 51)}"), blown = 0.0
   before = ink.places(seen(delivery), :dot, palette.wind)
   for _ in 0..4 {
     blown += delivery.wind_speed() / 30.0
@@ -116,12 +109,12 @@ test "streaks drift with the wind, at its speed" {
 }
 
 test "streaks are longer in a faster wind" {
-  rising = ink.places(seen(held(1, :brake, 15)), :dot, palette.wind)
-  expect ink.places(seen(held(1, :brake, 45)), :dot, palette.wind).size > 2 * rising.size
+  rising = ink.places(seen(pilot.play(1, "b15")), :dot, palette.wind)
+  expect ink.places(seen(pilot.play(1, "b45")), :dot, palette.wind).size > 2 * rising.size
 }
 
 test "the helper's ring goes all the way around, 1.25 m from their hands" {
-  delivery = held(each(0..cliffs.count), :brake, 0)
+  delivery = Delivery(each(cliffs.all))
   hands = delivery.cliff.helper.hands()
   ring = ink.places(seen(delivery), :dot, palette.good)
   expect ring.all(place => (place - hands).length().is_near(1.25, ink.dot_radius))
@@ -132,7 +125,7 @@ test "the helper's ring goes all the way around, 1.25 m from their hands" {
 
 test "the ring is red while the basket is inside it and too fast" {
   (ticks, is_red) = each((100, false), (130, true))
-  spots = seen(held(0, :pay_out, ticks))
+  spots = seen(pilot.play(0, "p{ticks}"))
   expect ink.places(spots, :dot, palette.bad).is_empty() == not is_red
   expect ink.places(spots, :dot, palette.good).is_empty() == is_red
 }
@@ -231,7 +224,7 @@ test "in wild play the picture keeps its size, and always shows where the basket
 }
 
 test "the rock that's drawn is the rock that's there, and the helper stands on it" {
-  delivery = held(each(0..cliffs.count), :brake, 0)
+  delivery = Delivery(each(cliffs.all))
   spots = seen(delivery)
   stone = [palette.lit_rock, palette.grass] + palette.rock_layers[..]
   air = List.filled_by(ink.rows, row => palette.sky(F64(row) / F64(ink.rows))) + [palette.mountain]
@@ -263,15 +256,13 @@ test "the ghost is a hollow outline, around the place where it is" {
   expect ink.outline(seen(Delivery(cliffs.all[0]))).is_empty()
 }
 
-type Extra = Int where 0 <= it <= 60
-
 test "the ghost never covers my basket" (
   across: i8,
   down: i8,
-  extra_columns: Extra,
-  extra_rows: Extra,
+  extra_columns: ink.Extra,
+  extra_rows: ink.Extra,
 ) {
-  delivery = held(0, :pay_out, 60)
+  delivery = pilot.play(0, "p60")
   (columns, rows) = (51 + extra_columns, 21 + extra_rows)
   place = delivery.rig.position + point(F64(across), F64(down)) / 64.0
   (alone, haunted) =
@@ -290,12 +281,12 @@ test "a ghost that's out of the picture gets no arrow" {
 test "without color, the basket has a shape of its own, in the air, on rock and over the ghost" (
   cliff: cliffs.CliffNumber,
   keys: [(Action, u8); 4],
-  extra_columns: Extra,
-  extra_rows: Extra,
+  extra_columns: ink.Extra,
+  extra_rows: ink.Extra,
 ) {
   var delivery = Delivery(cliffs.all[cliff])
   for (action, ticks) in [(Action.pay_out, u8(100))] + keys[..] {
-    for _ in 0..ticks { delivery.tick(action) }
+    hold(edit delivery, action, ticks)
   }
 
   place = delivery.rig.position

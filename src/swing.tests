@@ -1,8 +1,5 @@
-import ./units { point, ticks_per_second }
-
-fn released(length: F64, degrees: F64) -> Rig {
-  Rig(point(degrees.to_radians().sin(), degrees.to_radians().cos()) * length)
-}
+import ./pilot { released }
+import ./units { ticks_per_second }
 
 test "a swing's size reads the same all the way across" {
   var basket = released(8.0, -20.0)

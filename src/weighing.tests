@@ -3,7 +3,7 @@ import ./cliffs
 import ./delivery { Waypoint }
 import ./helper { Facing, Helper }
 import ./ink
-import ./pilot
+import ./pilot { hold }
 
 // The first delivery, paid out until it thumps down on the helper's ledge and then hauled back.
 fn bumped() -> Delivery {
@@ -18,7 +18,7 @@ fn bumped() -> Delivery {
 // The first delivery, after a wait that lets the bees at it.
 fn delayed(seconds: Int) -> Delivery {
   var delivery = Delivery(cliffs.all[0])
-  for _ in 0..seconds * units.ticks_per_second { delivery.tick(:brake) }
+  hold(edit delivery, :brake, seconds * units.ticks_per_second)
   while delivery.status is :under_way {
     delivery.tick(if delivery.rig.length < 12.0 { :pay_out } else { :brake })
   }
@@ -181,14 +181,12 @@ fn check_sprites_are_whole(
   }
 }
 
-type Extra = Int where 0 <= it <= 60
-
 test "wherever a helper takes the basket, their hat and face show, and so does all of it" (
   across: i8,
   down: i8,
   facing: Facing,
-  extra_columns: Extra,
-  extra_rows: Extra,
+  extra_columns: ink.Extra,
+  extra_rows: ink.Extra,
 ) {
   // The basket comes to rest 10 m down, anywhere within their reach.
   offset = point(F64(across), F64(down)) / 100.0
