@@ -3,7 +3,7 @@
 import ./book
 import ./cliffs { CliffNumber }
 import ./delivery { Delivery }
-import ./rig { Action }
+import ./rig { Action, Grip }
 
 table letter(action: Action) -> Str {
   :haul    => "h"
@@ -13,10 +13,11 @@ table letter(action: Action) -> Str {
 
 pub fn write(cliff: CliffNumber, weighed: Delivery) -> Text {
   var line = "{cliff + 1} {weighed.honey.delivered}", is_slow = false
-  for held in weighed.path[1..].chunks_by(waypoint => (waypoint.action, waypoint.is_slow)) {
-    if held[0].is_slow != is_slow { line.add(" s") }
-    is_slow = held[0].is_slow
-    line.add(" {letter(held[0].action)}{held.size}")
+  for held in weighed.path[1..].chunks_by(waypoint => waypoint.grip) {
+    grip = held[0].grip
+    if grip.is_slow != is_slow { line.add(" s") }
+    is_slow = grip.is_slow
+    line.add(" {letter(grip.action)}{held.size}")
   }
 
   line
@@ -51,7 +52,7 @@ pub fn read(line: [u8]) -> (CliffNumber, Delivery)? {
     // However many ticks a line asks for, the bees end a delivery within a few minutes' worth.
     for _ in 0..ticks {
       if played.status is not :under_way { return none }
-      played.tick(action, is_slow)
+      played.tick(Grip { action, is_slow })
     }
   }
 

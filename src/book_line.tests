@@ -1,4 +1,4 @@
-import ./pilot
+import ./pilot { fast }
 
 test "a line has the cliff, the grams and each key with its ticks" {
   (cliff, keys, line) = each(
@@ -56,7 +56,7 @@ test "any delivery reads back from its line, exactly as it was played" (
   presses_s: Bool,
 ) {
   var weighed = pilot.play_wildly(cliffs.all[cliff], seed, _ => {}, presses_s)
-  while weighed.status is :under_way { weighed.tick(:brake) }
+  while weighed.status is :under_way { weighed.tick(fast(:brake)) }
   expect read(write(cliff, weighed)) == (cliff, weighed)
 }
 

@@ -1,7 +1,7 @@
 import math { tau }
 import ./audit
 import ./delivery { Delivery }
-import ./pilot { hold, second }
+import ./pilot { fast, hold, second }
 import ./rig { Action, Rig }
 import ./swing { Swing }
 
@@ -42,12 +42,12 @@ test "any keys on any cliff end with all the honey weighed" (
   var attempt = Delivery(all[choice % all.size])
   for (action, ticks) in moves {
     for _ in 0..ticks / 4 {
-      attempt.tick(action)
+      attempt.tick(fast(action))
       expect attempt.cliff.rocks.all(stone => stone.depth_at(attempt.rig.position) < 0.0)
     }
   }
 
-  hold(edit attempt, :brake, 110 * second)
+  hold(edit attempt, fast(:brake), 110 * second)
   expect attempt.honey.delivered + attempt.honey.spilled() == 5000
 }
 
@@ -63,7 +63,7 @@ test "wild play never takes the basket or the rope into a cliff" (
   for (move, length) in moves {
     for _ in 0..length {
       action = if move is :hold(held) { held } else { Swing.of(basket).cue(:grow) }
-      impact = basket.tick(action, cliff.wind.speed_at(units.to_seconds(ticks)), cliff.rocks)
+      impact = basket.tick(fast(action), cliff.wind.speed_at(units.to_seconds(ticks)), cliff.rocks)
       expect 0.0 <= impact < 100.0
       expect audit.is_clear_of(basket, cliff.rocks) and basket.slack() > -0.001
       expect 1.99 < basket.length < 20.01
@@ -80,8 +80,8 @@ test "the basket moves by the rope and the wind that's shown, whatever bees and 
   for (action, ticks) in moves {
     for _ in 0..ticks {
       if attempt.status is not :under_way { return }
-      _ = bare.tick(action, attempt.wind_speed(), attempt.cliff.rocks)
-      attempt.tick(action)
+      _ = bare.tick(fast(action), attempt.wind_speed(), attempt.cliff.rocks)
+      attempt.tick(fast(action))
       expect attempt.rig.position == bare.position
     }
   }

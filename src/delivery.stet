@@ -3,7 +3,7 @@ import ./bees { Swarm }
 import ./cliffs { Cliff }
 import ./helper { Verdict }
 import ./honey { Grams, Honey }
-import ./rig { Action, Rig }
+import ./rig { Grip, Rig }
 import ./units { Point, point }
 
 const start = point(0.0, 4.0)
@@ -17,7 +17,7 @@ const spill_rate = 100.0
 pub data Bump { place: Point, tick: Int, speed: F64, grams: Grams }
 
 // Where the basket was after a tick, and what the rope was doing.
-pub data Waypoint { place: Point, action: Action, is_slow: Bool }
+pub data Waypoint { place: Point, grip: Grip }
 
 pub type Status = under_way | accepted | emptied
 
@@ -26,7 +26,7 @@ pub type Delivery {
   pub readonly rig: Rig = Rig(start),
   pub readonly honey: Honey = Honey(),
   pub readonly bumps: List<Bump> = [],
-  pub readonly path: List<Waypoint> = [Waypoint { place: start, action: :brake, is_slow: false }],
+  pub readonly path: List<Waypoint> = [Waypoint { place: start, grip: rig.braked }],
   pub readonly swarm: Swarm = Swarm(),
   pub readonly ticks: Int = 0,
   pub readonly status: Status = :under_way,
@@ -60,11 +60,8 @@ pub fn Delivery.new(cliff: Cliff) -> Delivery { Delivery { cliff } }
 
 pub fn Delivery.seconds(self) -> F64 { units.to_seconds(@ticks) }
 
-// The key that the last tick was played with, or the brake before the first.
-pub fn Delivery.last_action(self) -> Action { @path[@ticks].action }
-
-// Whether the slow rope was on for the last tick. It's off before the first.
-pub fn Delivery.was_slow(self) -> Bool { @path[@ticks].is_slow }
+// The grip that the last tick was played with. Before the first, it's braked.
+pub fn Delivery.last_grip(self) -> Grip { @path[@ticks].grip }
 
 // The screen shows this value, and the next tick blows with it.
 pub fn Delivery.wind_speed(self) -> F64 { @cliff.wind.speed_at(@seconds()) }
@@ -73,9 +70,9 @@ pub fn Delivery.verdict(self) -> Verdict { @cliff.helper.judge(@rig.position, @r
 
 // What the physics makes of the next tick, given only the keys, the wind that's shown and the rock.
 // It returns the rig and its hardest blow.
-fn Delivery.physics(self, action: Action, is_slow: Bool) -> (Rig, F64) {
+fn Delivery.physics(self, grip: Grip) -> (Rig, F64) {
   var moved = @rig
-  blow = moved.tick(action, @wind_speed(), @cliff.rocks, is_slow)
+  blow = moved.tick(grip, @wind_speed(), @cliff.rocks)
   (moved, blow)
 }
 
@@ -85,10 +82,10 @@ spec fn is_spill(grams: Int, speed: F64, carried: Int) -> Bool {
     and grams == min(due, carried)
 }
 
-pub fn Delivery.tick(edit self, action: Action, is_slow: Bool = false) {
+pub fn Delivery.tick(edit self, grip: Grip) {
   spec was = old self
   spec is_running = was.status is :under_way
-  spec physics = was.physics(action, is_slow)
+  spec physics = was.physics(grip)
 
   // Nothing but the physics moves the basket.
   claim if is_running { identical(@rig, physics.0) and @ticks == was.ticks + 1 }
@@ -118,7 +115,7 @@ pub fn Delivery.tick(edit self, action: Action, is_slow: Bool = false) {
 
   // The path keeps each place, key and setting of the slow rope, and its past never changes.
   claim if is_running {
-    identical(@path, was.path + [Waypoint { place: @rig.position, action, is_slow }])
+    identical(@path, was.path + [Waypoint { place: @rig.position, grip }])
   }
 
   // The helper never lets a basket go by that they could take, and an empty one ends the delivery.
@@ -136,8 +133,8 @@ pub fn Delivery.tick(edit self, action: Action, is_slow: Bool = false) {
   if @status is not :under_way { return }
   wind = @wind_speed()
   @ticks += 1
-  impact = @rig.tick(action, wind, @cliff.rocks, is_slow)
-  @path.push(Waypoint { place: @rig.position, action, is_slow })
+  impact = @rig.tick(grip, wind, @cliff.rocks)
+  @path.push(Waypoint { place: @rig.position, grip })
   if impact > gentle_speed {
     grams = @honey.spill_by_bump(grams_spilled_at(impact))
     @bumps.push(Bump { place: @rig.position, tick: @ticks, speed: impact, grams })
@@ -155,9 +152,9 @@ pub fn Delivery.tick(edit self, action: Action, is_slow: Bool = false) {
 }
 
 // For claims, which can't call a function that edits.
-pub fn Delivery.after(self, action: Action, is_slow: Bool) -> Delivery {
+pub fn Delivery.after(self, grip: Grip) -> Delivery {
   var next = copy self
-  next.tick(action, is_slow)
+  next.tick(grip)
   next
 }
 
@@ -168,9 +165,7 @@ pub spec fn played(cliff: Cliff, path: [Waypoint]) -> Delivery? {
   last = try path.last()
   if path.size == 1 { return Delivery(cliff) }
   before = try played(cliff, path[..path.size - 1])
-  if before.status is :under_way and before.after(last.action, last.is_slow) returns next {
-    return next
-  }
+  if before.status is :under_way and before.after(last.grip) returns next { return next }
 
   none
 }

@@ -1,6 +1,7 @@
 import ./cliffs
 import ./helper { Helper }
-import ./pilot { hold, second }
+import ./pilot { fast, hold, second, slow }
+import ./rig { Action }
 import ./rock { Rock }
 import ./units { ticks_per_second }
 import ./wind { Wind }
@@ -20,34 +21,34 @@ fn with_floor_at(depth: F64) -> Cliff {
 
 test "a basket that's braked within reach is delivered whole" {
   var delivery = Delivery(open_air)
-  hold(edit delivery, :pay_out, 3 * second)
+  hold(edit delivery, fast(:pay_out), 3 * second)
   expect delivery.verdict() is :too_fast and delivery.status is :under_way
-  hold(edit delivery, :brake, second)
+  hold(edit delivery, fast(:brake), second)
   expect delivery.status is :accepted and delivery.honey.delivered == 5000
 }
 
 test "a basket that's paid out past the helper isn't taken" {
   var delivery = Delivery(open_air)
-  hold(edit delivery, :pay_out, 4 * second)
-  hold(edit delivery, :brake, second)
+  hold(edit delivery, fast(:pay_out), 4 * second)
+  hold(edit delivery, fast(:brake), second)
   expect delivery.verdict() is :too_far and delivery.honey.delivered == 0
 }
 
 test "a basket that's paid out slowly is taken as it comes within reach, with no brake" {
   var delivery = Delivery(open_air)
-  hold(edit delivery, :pay_out, 10 * second, is_slow: true)
+  hold(edit delivery, slow(:pay_out), 10 * second)
   expect delivery.status is :accepted and delivery.rig.position.y.is_near(8.75, 0.02)
 }
 
 test "a basket that the slow rope sets straight down on rock spills nothing" {
   var delivery = Delivery(with_floor_at(8.5))
-  hold(edit delivery, :pay_out, 12 * second, is_slow: true)
+  hold(edit delivery, slow(:pay_out), 12 * second)
   expect delivery.rig.position.y.is_near(8.48, 1e-6) and delivery.bumps.is_empty()
 }
 
 test "a basket that's dropped at the helper's feet is delivered short" {
   var delivery = Delivery(with_floor_at(11.0))
-  hold(edit delivery, :pay_out, 4 * second)
+  hold(edit delivery, fast(:pay_out), 4 * second)
   expect delivery.status is :accepted and delivery.bumps.size == 1
   expect delivery.honey.delivered == 4600 and delivery.honey.spilled() == 400
 }
@@ -56,7 +57,7 @@ test "a blow of just under 0.5 m/s spills nothing, and one of just over does" {
   // The rope gathers speed at 8 m/s², and the basket stops 2 cm short of the floor.
   (speed, grams) = each((0.45, 0), (0.55, 30), (1.0, 100), (1.4, 196))
   var delivery = Delivery(with_floor_at(4.02 + speed * speed / 16.0))
-  hold(edit delivery, :pay_out, second)
+  hold(edit delivery, fast(:pay_out), second)
   expect delivery.bumps.size == min(grams, 1)
   expect (delivery.honey.spilled() - grams).abs() <= grams / 10
 }
@@ -64,8 +65,8 @@ test "a blow of just under 0.5 m/s spills nothing, and one of just over does" {
 test "enough bumps empty the basket" {
   var delivery = Delivery(with_floor_at(5.0))
   for _ in 0..13 {
-    hold(edit delivery, :pay_out, second)
-    hold(edit delivery, :haul, second)
+    hold(edit delivery, fast(:pay_out), second)
+    hold(edit delivery, fast(:haul), second)
   }
 
   expect delivery.status is :emptied and delivery.honey.spilled() == 5000
@@ -74,10 +75,10 @@ test "enough bumps empty the basket" {
 
 test "waiting draws bees four times as fast as working the rope" {
   var waiting = Delivery(open_air), working = Delivery(open_air)
-  hold(edit waiting, :brake, 16 * second)
+  hold(edit waiting, fast(:brake), 16 * second)
   for _ in 0..8 {
-    hold(edit working, :pay_out, second)
-    hold(edit working, :haul, second)
+    hold(edit working, fast(:pay_out), second)
+    hold(edit working, fast(:haul), second)
   }
 
   expect waiting.swarm.count() == 8 and waiting.honey.spilled_by_bees == 128
@@ -86,42 +87,42 @@ test "waiting draws bees four times as fast as working the rope" {
 
 test "to the bees, a slow rope is a moving rope" {
   var delivery = Delivery(open_air)
-  hold(edit delivery, :pay_out, 8 * second, is_slow: true)
-  hold(edit delivery, :haul, 8 * second, is_slow: true)
+  hold(edit delivery, slow(:pay_out), 8 * second)
+  hold(edit delivery, slow(:haul), 8 * second)
   expect delivery.swarm.count() == 2 and delivery.honey.spilled_by_bees == 20
 }
 
 test "bees empty a basket that's left hanging, whichever key was pressed last" {
   var delivery = Delivery(open_air)
-  hold(edit delivery, each(Action.all), 110 * second)
+  hold(edit delivery, fast(each(Action.all)), 110 * second)
   expect delivery.status is :emptied and delivery.honey.spilled_by_bees == 5000
 }
 
 test "a haul that has stalled counts as waiting" {
   // These keys snag the basket under the needle's eye.
   var delivery = Delivery(cliffs.all[2])
-  hold(edit delivery, :brake, 3 * second)
-  hold(edit delivery, :pay_out, 5 * second)
-  hold(edit delivery, :brake, 3 * second)
-  hold(edit delivery, :haul, 5 * second)
+  hold(edit delivery, fast(:brake), 3 * second)
+  hold(edit delivery, fast(:pay_out), 5 * second)
+  hold(edit delivery, fast(:brake), 3 * second)
+  hold(edit delivery, fast(:haul), 5 * second)
 
   snagged = copy delivery
-  hold(edit delivery, :haul, 8 * second, is_slow: each(false, true))
+  hold(edit delivery, each(fast(:haul), slow(:haul)), 8 * second)
   expect delivery.status is :under_way and delivery.rig.length.is_near(snagged.rig.length, 1e-6)
   expect delivery.swarm.count() == snagged.swarm.count() + 4
 
-  hold(edit delivery, :pay_out, second)
+  hold(edit delivery, fast(:pay_out), second)
   expect delivery.rig.position.y > snagged.rig.position.y + 1.0
 }
 
 test "a basket that's whipped into a lip by a haul spills honey" {
   // These keys swing it under the needle's eye, and then haul it up to the eye's left corner.
   var delivery = Delivery(cliffs.all[2]), fastest = 0.0
-  hold(edit delivery, :haul, 5 * second)
-  hold(edit delivery, :pay_out, 15 * second)
+  hold(edit delivery, fast(:haul), 5 * second)
+  hold(edit delivery, fast(:pay_out), 15 * second)
   while delivery.rig.position.y > 12.5 {
     fastest = max(fastest, delivery.rig.velocity.length())
-    delivery.tick(:haul)
+    delivery.tick(fast(:haul))
   }
 
   // All the speed that it has left is the rope's.
@@ -148,12 +149,12 @@ test "each hard jerk of the wild swing is one bump, and the third empties the ba
 
 test "hauling a slack rope taut lifts a basket off rock without a bump" {
   var delivery = Delivery(cliffs.all[3])
-  hold(edit delivery, :pay_out, 4 * second)
-  hold(edit delivery, :brake, second)
+  hold(edit delivery, fast(:pay_out), 4 * second)
+  hold(edit delivery, fast(:brake), second)
   expect delivery.bumps.map(bump => bump.grams) == [376]
   expect delivery.rig.slack().is_near(1.0, 0.01)
 
-  hold(edit delivery, :haul, 4 * second)
+  hold(edit delivery, fast(:haul), 4 * second)
   expect delivery.bumps.size == 1 and delivery.rig.position.y < 4.0
 }
 

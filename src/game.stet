@@ -4,7 +4,7 @@ import ./book_line
 import ./cliffs { CliffNumber }
 import ./delivery { Delivery }
 import ./replay { Replay }
-import ./rig { Action }
+import ./rig { Action, Grip }
 import ./units { Point }
 
 // A delivery begins paused, so that there's time to look at the cliff.
@@ -14,10 +14,8 @@ pub type Game {
   pub readonly stage: Stage = :choosing,
   pub readonly cliff: CliffNumber = 0,
   pub readonly delivery: Delivery = Delivery(cliffs.all[0]),
-  // A terminal doesn't say when a key is released, so an action lasts until the next one.
-  pub readonly action: Action = :brake,
-  // Whether the slow rope is on. That lasts through any rope key, and through a pause.
-  pub readonly is_slow: Bool = false,
+  // A terminal doesn't say when a key is released, so a grip lasts until a key changes it.
+  pub readonly grip: Grip = rig.braked,
   pub readonly book: Book,
   // Whether the basket on the scale has just become its cliff's best.
   is_new_best: Bool = false,
@@ -56,7 +54,7 @@ pub type Game {
 
   // Nothing turns the slow rope on but s, or the start of a practice.
   claim every method except [toggle_slow, take_over, retry, practice_from] {
-    if @is_slow { old @is_slow }
+    if @grip.is_slow { old @grip.is_slow }
   }
 
 spec fn is_unfinished_try(moment: Delivery, cliff: CliffNumber) -> Bool {
@@ -76,15 +74,15 @@ pub fn Game.unbeaten(self) -> Frozen<Delivery>? {
 fn Game.set_up(edit self, cliff: CliffNumber, stage: Stage) {
   proved require stage is :choosing | :paused
 
-  (@stage, @cliff, @delivery, @action) = (stage, cliff, Delivery(cliffs.all[cliff]), :brake)
-  (@is_slow, @replay, @practice) = (false, none, none)
+  (@stage, @cliff, @delivery, @grip) = (stage, cliff, Delivery(cliffs.all[cliff]), rig.braked)
+  (@replay, @practice) = (none, none)
 }
 
 fn Game.practice_from(edit self, take moment: Frozen<Delivery>) {
   proved require is_unfinished_try(moment.value, @cliff)
 
-  (@stage, @delivery, @action) = (:paused, moment.value, moment.last_action())
-  (@is_slow, @replay, @practice) = (moment.was_slow(), none, moment)
+  (@stage, @delivery, @grip) = (:paused, moment.value, moment.last_grip())
+  (@replay, @practice) = (none, moment)
 }
 
 // Moves through the list of cliffs, and wraps around at its ends.
@@ -93,7 +91,7 @@ pub fn Game.choose(edit self, step: Int) {
 }
 
 pub fn Game.start(edit self) {
-  claim not @is_slow
+  claim not @grip.is_slow
 
   @set_up(@cliff, :paused)
 }
@@ -101,9 +99,9 @@ pub fn Game.start(edit self) {
 pub fn Game.retry(edit self) {
   claim identical(@practice, old @practice) and @stage is :paused
   claim if @practice is some(moment) {
-    identical(@delivery, moment.value) and @is_slow == moment.was_slow()
+    identical(@delivery, moment.value) and @grip == moment.last_grip()
   } else {
-    @delivery.ticks == 0 and not @is_slow
+    @delivery.ticks == 0 and not @grip.is_slow
   }
 
   if @practice is some(moment) { @practice_from(moment) } else { @start() }
@@ -111,31 +109,34 @@ pub fn Game.retry(edit self) {
 
 // Goes on to the next cliff, or after the last to the list with its total.
 pub fn Game.move_on(edit self) {
-  claim not @is_slow
+  claim not @grip.is_slow
 
   if CliffNumber.of(@cliff + 1) is some(next) { @set_up(next, :paused) } else { @choose(1) }
 }
 
 pub fn Game.act(edit self, action: Action) {
   // A rope key is kept for the ticks to come, and moves nothing by itself.
-  claim @action == action and identical(@delivery, old @delivery) and not @stage is :paused
-  claim @is_slow == old @is_slow
+  claim @grip.action == action and identical(@delivery, old @delivery) and not @stage is :paused
+  claim @grip.is_slow == old @grip.is_slow
 
-  @action = action
+  @grip.action = action
   if @stage is :paused { @stage = :lowering }
 }
 
 pub fn Game.toggle_slow(edit self) {
   // It moves nothing by itself, and doesn't start the clock.
-  claim identical(self, Game { ..old self, is_slow: not old @is_slow })
+  claim identical(self, Game {
+    ..old self,
+    grip: Grip { ..old @grip, is_slow: not old @grip.is_slow },
+  })
 
-  @is_slow = not @is_slow
+  @grip.is_slow = not @grip.is_slow
 }
 
 pub fn Game.pause(edit self) {
   // A pause stops the basket where it is.
   claim identical(@delivery, old @delivery) and not @stage is :lowering
-  claim @is_slow == old @is_slow
+  claim @grip.is_slow == old @grip.is_slow
 
   if @stage is :lowering { @stage = :paused }
 }
@@ -163,24 +164,22 @@ pub fn Game.tick(edit self) {
 
   // The basket moves only while it's being lowered, and then by one tick of the last key.
   claim if was_lowering {
-    @delivery.ticks == (old @delivery).ticks + 1 and @delivery.path.last()?.action == old @action
+    @delivery.ticks == (old @delivery).ticks + 1 and @delivery.path.last()?.grip == old @grip
   } else {
     identical(@delivery, old @delivery) and not @stage is :lowering
   }
 
   // That tick depends on the basket and the keys alone, so a ghost has no part in it.
-  claim if was_lowering {
-    identical(@delivery, (old @delivery).after(old @action, old @is_slow))
-  }
+  claim if was_lowering { identical(@delivery, (old @delivery).after(old @grip)) }
 
   // Time passing never switches the slow rope.
-  claim @is_slow == old @is_slow
+  claim @grip.is_slow == old @grip.is_slow
 
   if edit @replay is some(replay) { return replay.tick() }
   match @stage {
     :choosing | :paused => {}
     :lowering => {
-      @delivery.tick(@action, @is_slow)
+      @delivery.tick(@grip)
       if @delivery.status is not :under_way {
         @is_new_best = @practice is none and @book.enter(@cliff, @delivery)
         if @is_new_best { @unsaved.add("{book_line.write(@cliff, @delivery)}\n") }
@@ -225,7 +224,7 @@ pub fn Game.take_over(edit self) {
   claim if old @replay is some(replay) and replay.shown.ticks < replay.whole.ticks {
     @stage is :paused
       and identical(@delivery, replay.shown)
-      and @is_slow == replay.shown.was_slow()
+      and @grip == replay.shown.last_grip()
       and @practice is some(moment)
       and identical(moment.value, replay.shown)
   } else {

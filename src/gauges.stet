@@ -5,7 +5,7 @@ import ./delivery { Delivery }
 import ./helper
 import ./honey
 import ./palette
-import ./rig { Action }
+import ./rig { Action, Grip }
 import ./swing { Swing }
 
 // A swing that's smaller than this, in degrees, can't be seen, so it gets no cues.
@@ -45,7 +45,7 @@ fn reading(name: Str, value: Str, color: Color = palette.rope) {
   ui.styled_text(runs, wraps: false)
 }
 
-pub fn show(delivery: Delivery, action: Action, is_slow: Bool) {
+pub fn show(delivery: Delivery, grip: Grip) {
   ui.column(() => {
     // On a replay's last tick the helper has the basket, with its honey still in it.
     carried = delivery.honey.carried + delivery.honey.delivered
@@ -62,13 +62,13 @@ pub fn show(delivery: Delivery, action: Action, is_slow: Bool) {
     reading("Wind", wind_text(delivery), palette.wind)
     reading(
       "Rope",
-      "{delivery.rig.length.to_fixed(1).pad_start(4)} m {action_label(action)}",
-      action_color(action),
+      "{delivery.rig.length.to_fixed(1).pad_start(4)} m {action_label(grip.action)}",
+      action_color(grip.action),
     )
     reading(
       "Slow rope ",
-      if is_slow { "ON" } else { "off" },
-      if is_slow { palette.good } else { palette.faint },
+      if grip.is_slow { "ON" } else { "off" },
+      if grip.is_slow { palette.good } else { palette.faint },
     )
     speed_reading(delivery)
   })

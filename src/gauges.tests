@@ -1,21 +1,19 @@
 import random
 import ./audit
 import ./cliffs
-import ./pilot { hold, second }
+import ./pilot { fast, hold, second }
 import ./units
 
 fn gauges_for(delivery: Delivery, action: Action) -> Text {
   var session = ui.Session.new((23, 12))
   session
-    .render((edit provider) => with ui.View = edit provider {
-      show(delivery, action, is_slow: false)
-    })
+    .render((edit provider) => with ui.View = edit provider { show(delivery, fast(action)) })
     .text()
 }
 
 fn gauges_after(cliff: Size, action: Action, ticks: Int) -> Text {
   var delivery = Delivery(cliffs.all[cliff])
-  hold(edit delivery, action, ticks)
+  hold(edit delivery, fast(action), ticks)
   gauges_for(delivery, action)
 }
 
@@ -120,7 +118,7 @@ test "the panel gives cues for a basket that hangs free, and no swing for one th
     // Paying out comes twice as often, so that the basket gets down to the rock.
     action = Action.all.get(rng.below(4)) else :pay_out
     for _ in 0..=rng.below(90) {
-      delivery.tick(action)
+      delivery.tick(fast(action))
       if delivery.ticks % 10 == 0 { check_swing_reading(delivery) }
     }
   }
@@ -152,7 +150,7 @@ test "what the panel says of rock and a slack rope is true in wild play, and off
   var held: Action? = none
   while delivery.status is :under_way and delivery.seconds() < 45.0 {
     if rng.below(60) == 0 { held = Action.all.get(rng.below(5)) }
-    delivery.tick(held else Swing.of(delivery.rig).cue(:grow))
+    delivery.tick(fast(held else Swing.of(delivery.rig).cue(:grow)))
     if delivery.ticks % 5 == 0 { check_notice(delivery) }
   }
 }
@@ -160,7 +158,7 @@ test "what the panel says of rock and a slack rope is true in wild play, and off
 // Returns how far out the basket swings after 8 s of doing what the panel's `row` says, 0.2 s late.
 fn width_after_obeying(row: Str) -> F64 {
   var delivery = Delivery(cliffs.all[1]), keys = List.filled(6, Action.brake), width = 0.0
-  hold(edit delivery, :brake, 3 * second)
+  hold(edit delivery, fast(:brake), 3 * second)
   for tick in 0..8 * units.ticks_per_second {
     shown = gauges_for(delivery, :brake)
     keys.push(
@@ -172,12 +170,12 @@ fn width_after_obeying(row: Str) -> F64 {
         :brake
       }
     )
-    delivery.tick(keys[tick])
+    delivery.tick(fast(keys[tick]))
   }
 
   // The next gust comes at 16 s.
   while delivery.seconds() < 16.0 {
-    delivery.tick(:brake)
+    delivery.tick(fast(:brake))
     width = max(width, delivery.rig.position.x.abs())
   }
 
@@ -222,15 +220,18 @@ test "the wind, rope and speed readings are true all the way down" {
       expect number_beside("Speed", shown)?.is_near(delivery.rig.velocity.length(), 0.051) == true
     }
 
-    delivery.tick(action)
+    delivery.tick(fast(action))
   }
 }
 
 test "at the end of a swing, the marker is at that end of its track, beside the angle" {
   side = each(-1.0, 1.0)
   var delivery = Delivery(cliffs.all[1])
-  while delivery.seconds() < 3.0 or delivery.rig.velocity.x * side < 0.1 { delivery.tick(:brake) }
-  while delivery.rig.velocity.x * side > 0.0 { delivery.tick(:brake) }
+  while delivery.seconds() < 3.0 or delivery.rig.velocity.x * side < 0.1 {
+    delivery.tick(fast(:brake))
+  }
+
+  while delivery.rig.velocity.x * side > 0.0 { delivery.tick(fast(:brake)) }
 
   shown = gauges_for(delivery, :brake)
   track = if side < 0.0 { "●━━───────────────━━━" } else { "━━━───────────────━━●" }

@@ -214,7 +214,7 @@ test "s and p count while the terminal is stuck, and find the basket where it wa
 fn count_pictures(whole: Delivery) -> Int {
   var again = Delivery(whole.cliff), pictures = List<Text>()
   for waypoint in whole.path[1..] {
-    again.tick(waypoint.action, waypoint.is_slow)
+    again.tick(waypoint.grip)
     pictures.push(ink.frame_of(scene.of(again, 55, 23)).text())
   }
 

@@ -3,7 +3,7 @@
 import random
 import ./cliffs { Cliff }
 import ./delivery { Delivery }
-import ./rig { Action, Rig }
+import ./rig { Action, Grip, Rig }
 import ./swing { Aim, Swing }
 import ./units { point }
 import ./wind { Wind }
@@ -17,8 +17,13 @@ pub fn released(length: F64, degrees: F64) -> Rig {
   Rig(point(degrees.to_radians().sin(), degrees.to_radians().cos()) * length)
 }
 
-pub fn hold(edit delivery: Delivery, action: Action, ticks: Int, is_slow: Bool = false) {
-  for _ in 0..ticks { delivery.tick(action, is_slow) }
+// A rope key with the slow rope off, and with it on.
+pub fn fast(action: Action) -> Grip { Grip { action, is_slow: false } }
+
+pub fn slow(action: Action) -> Grip { Grip { action, is_slow: true } }
+
+pub fn hold(edit delivery: Delivery, grip: Grip, ticks: Int) {
+  for _ in 0..ticks { delivery.tick(grip) }
 }
 
 pub type Step =
@@ -104,7 +109,7 @@ pub fn fly(cliff: Cliff, plan: [Step], reaction_ticks: Size) -> (Delivery, List<
     while plan.get(done) is some(step) and action_for(step, delivery) is none { done += 1 }
     next = if done < plan.size { action_for(plan[done], delivery) } else { none }
     actions.push(next else :brake)
-    delivery.tick(actions[delivery.ticks])
+    delivery.tick(fast(actions[delivery.ticks]))
   }
 
   actions.truncate(delivery.ticks)
@@ -121,7 +126,7 @@ pub fn wild_key(tick: Int) -> Action {
 pub fn wild_swing(seconds: F64) -> Delivery {
   var delivery = Delivery(cliffs.all[2])
   while delivery.status is :under_way and delivery.seconds() < seconds {
-    delivery.tick(wild_key(delivery.ticks))
+    delivery.tick(fast(wild_key(delivery.ticks)))
   }
 
   delivery
@@ -140,7 +145,7 @@ pub fn play_wildly(
   while delivery.status is :under_way and delivery.seconds() < 45.0 {
     if rng.below(30) == 0 { held = Action.all.get(rng.below(8)) }
     if presses_s and rng.below(60) == 0 { is_slow = not is_slow }
-    delivery.tick(held else Swing.of(delivery.rig).cue(:grow), is_slow)
+    delivery.tick(Grip { action: held else Swing.of(delivery.rig).cue(:grow), is_slow })
     after_tick(delivery)
   }
 
@@ -169,7 +174,7 @@ pub fn play(cliff: Size, keys: Str) -> Delivery {
     if key == "s" {
       is_slow = not is_slow
     } else {
-      for action in actions_of(key) { delivery.tick(action, is_slow) }
+      for action in actions_of(key) { delivery.tick(Grip { action, is_slow }) }
     }
   }
 

@@ -50,8 +50,7 @@ fn Replay.go_to(edit self, moment: Int) {
     invariant delivery.is_earned(@shown) and (@shown.status is :under_way or tick == @whole.ticks)
     invariant identical(delivery.played(@whole.cliff, @whole.path[..tick + 1]), some(@shown))
 
-    next = @whole.path[tick + 1]
-    @shown.tick(next.action, next.is_slow)
+    @shown.tick(@whole.path[tick + 1].grip)
     proof if tick + 1 < @whole.ticks {
       delivery.passes_through(@whole.cliff, @whole.path, tick + 2)
     }

@@ -15,18 +15,24 @@ pub table Action | speed: F64 | slow_speed: F64 {
   pay_out        | 2.0        | slow_rope
 }
 
-fn Action.rope_speed(self, is_slow: Bool) -> F64 {
+// The player's hold on the rope: the rope key that's in force, and whether the slow rope is on.
+pub data Grip { action: Action, is_slow: Bool }
+
+// Every basket starts this way.
+pub const braked = Grip { action: :brake, is_slow: false }
+
+fn Grip.rope_speed(self) -> F64 {
   // Hauling and paying out ask for 2 m/s, or for just under 0.5 m/s while the slow rope is on.
-  spec pace = if self is :haul { -result } else { result }
-  claim if self is :brake {
+  spec pace = if @action is :haul { -result } else { result }
+  claim if @action is :brake {
     pace == 0.0
-  } else if is_slow {
+  } else if @is_slow {
     0.499999 < pace < 0.5
   } else {
     pace == 2.0
   }
 
-  if is_slow { @slow_speed } else { @speed }
+  if @is_slow { @action.slow_speed } else { @action.speed }
 }
 
 pub const gravity = 9.8
@@ -87,8 +93,8 @@ pub fn Rig.is_rope_still(self) -> Bool { @run_speed.abs() < 0.1 }
 
 // `wind` is the air's speed to the right. Returns the speed of the tick's hardest blow, from
 // rock or the rope, which is 0 if there was none.
-pub fn Rig.tick(edit self, action: Action, wind: F64, rocks: [Rock], is_slow: Bool = false) -> F64 {
-  speed = action.rope_speed(is_slow)
+pub fn Rig.tick(edit self, grip: Grip, wind: F64, rocks: [Rock]) -> F64 {
+  speed = grip.rope_speed()
   var impact = 0.0
   for _ in 0..steps_per_tick { impact = max(impact, @step(speed, wind, rocks)) }
   impact

@@ -2,23 +2,16 @@ import math { tau }
 import random
 import ./audit
 import ./cliffs { Cliff }
-import ./pilot { released }
+import ./pilot { fast, released, slow }
 import ./swing { Swing }
 import ./units { ticks_per_second }
 
 // A key that's left in force for up to a second and a half.
-data Move { action: Action, ticks: Hold, is_slow: Bool }
+data Move { grip: Grip, ticks: Hold }
 type Hold = Int where 1 <= it <= 45
 
-fn Rig.hold(
-  edit self,
-  action: Action,
-  ticks: Int,
-  is_slow: Bool = false,
-  wind: F64 = 0.0,
-  rocks: [Rock] = [],
-) {
-  for _ in 0..ticks { _ = @tick(action, wind, rocks, is_slow) }
+fn Rig.hold(edit self, grip: Grip, ticks: Int, wind: F64 = 0.0, rocks: [Rock] = []) {
+  for _ in 0..ticks { _ = @tick(grip, wind, rocks) }
 }
 
 fn Rig.angle(self) -> F64 { @position.x.atan2(@position.y) }
@@ -30,7 +23,7 @@ fn Rig.energy(self) -> F64 { @velocity.length_squared() / 2.0 - gravity * @posit
 fn widest_degrees(take rig: Rig) -> F64 {
   var widest = 0.0
   for _ in 0..10 * ticks_per_second {
-    rig.hold(:brake, 1)
+    rig.hold(fast(:brake), 1)
     widest = max(widest, rig.angle().abs())
   }
 
@@ -45,7 +38,7 @@ fn Rig.is_at_bottom(self) -> Bool {
 
 fn after_timing(take rig: Rig, at_bottom: Action, at_ends: Action) -> Rig {
   for _ in 0..10 * ticks_per_second {
-    rig.hold(if rig.is_at_bottom() { at_bottom } else { at_ends }, 1)
+    rig.hold(fast(if rig.is_at_bottom() { at_bottom } else { at_ends }), 1)
   }
 
   rig
@@ -65,7 +58,7 @@ test "a small swing has a pendulum's period" {
   length = each(3.0, 9.8, 18.0)
   var rig = released(length, 3.0), ticks = 0
   while rig.position.x > 0.0 {
-    rig.hold(:brake, 1)
+    rig.hold(fast(:brake), 1)
     ticks += 1
   }
 
@@ -80,7 +73,7 @@ test "the swing follows the equation of a pendulum of changing length" (moves: [
   for move in moves {
     for _ in 0..min(move.ticks, 15) {
       before = rig.length
-      _ = rig.tick(move.action, wind, [], move.is_slow)
+      _ = rig.tick(move.grip, wind, [])
       for slice in 0..50 {
         length = before + (rig.length - before) * (F64(slice) + 0.5) / 50.0
         air_across = wind * angle.cos() - momentum / length
@@ -98,7 +91,7 @@ test "the swing follows the equation of a pendulum of changing length" (moves: [
 test "no keys start a swing in a basket that hangs still in still air" (moves: List<Move>) {
   var rig = released(5.0, 0.0)
   for move in moves {
-    rig.hold(move.action, move.ticks, move.is_slow)
+    rig.hold(move.grip, move.ticks)
     expect rig.position.x == 0.0
   }
 }
@@ -107,7 +100,7 @@ test "a braked basket never gains energy, even from a slack rope" {
   var rig = released(each(2.0, 7.0, 20.0), each(5.0, 60.0, 130.0))
   start = rig.energy()
   for _ in 0..20 * ticks_per_second {
-    rig.hold(:brake, 1)
+    rig.hold(fast(:brake), 1)
     expect rig.energy() <= start
   }
 }
@@ -115,29 +108,29 @@ test "a braked basket never gains energy, even from a slack rope" {
 test "the rope stops at both of its ends" {
   (is_slow, seconds) = each((false, 15), (true, 40))
   var rig = released(5.0, 0.0)
-  rig.hold(:pay_out, seconds * ticks_per_second, is_slow)
+  rig.hold(Grip { action: :pay_out, is_slow }, seconds * ticks_per_second)
   expect rig.position.y.is_near(20.0, 0.001)
-  rig.hold(:haul, seconds * ticks_per_second, is_slow)
+  rig.hold(Grip { action: :haul, is_slow }, seconds * ticks_per_second)
   expect rig.position.y.is_near(2.0, 0.001)
 }
 
-// Each is a key, whether the slow rope is on, and the speed that the rope should reach.
+// Each is a grip, and the speed that the rope should reach.
 const rope_speeds = [
-  (Action.haul, false, -2.0),
-  (Action.haul, true, -0.5),
-  (Action.brake, false, 0.0),
-  (Action.brake, true, 0.0),
-  (Action.pay_out, true, 0.5),
-  (Action.pay_out, false, 2.0),
+  (fast(:haul), -2.0),
+  (slow(:haul), -0.5),
+  (fast(:brake), 0.0),
+  (slow(:brake), 0.0),
+  (slow(:pay_out), 0.5),
+  (fast(:pay_out), 2.0),
 ]
 
 test "the rope goes from any speed to any other at 8 m/s², from the next tick on" {
-  (first_action, was_slow, from) = each(rope_speeds)
-  (action, is_slow, to) = each(rope_speeds)
+  (first, from) = each(rope_speeds)
+  (grip, to) = each(rope_speeds)
   var rig = released(10.0, 0.0)
-  rig.hold(first_action, 10, was_slow)
+  rig.hold(first, 10)
   for tick in 1..=20 {
-    rig.hold(action, 1, is_slow)
+    rig.hold(grip, 1)
     most = 8.0 * units.to_seconds(tick)
     expect rig.velocity.y.is_near(from + (to - from).clamp(-most, most), 1e-6)
   }
@@ -146,34 +139,28 @@ test "the rope goes from any speed to any other at 8 m/s², from the next tick o
 test "the slow rope makes no difference to a brake" (moves: [Move; 6], gust: i8) {
   var rig = released(6.0, 40.0)
   for move in moves {
-    rig.hold(move.action, move.ticks, move.is_slow, rocks: crags)
-    var slow = copy rig, fast = copy rig
+    rig.hold(move.grip, move.ticks, rocks: crags)
+    var slowed = copy rig, usual = copy rig
     wind = F64(gust) / 8.0
-    expect slow.tick(:brake, wind, crags, is_slow: true) == fast.tick(:brake, wind, crags)
-    expect slow == fast
+    expect slowed.tick(slow(:brake), wind, crags) == usual.tick(fast(:brake), wind, crags)
+    expect slowed == usual
   }
 }
 
 test "wind pushes the basket the way that it blows" {
   var rig = released(5.0, 0.0)
   wind = each(-8.0, 8.0)
-  rig.hold(:brake, ticks_per_second, wind: wind)
+  rig.hold(fast(:brake), ticks_per_second, wind: wind)
   expect rig.position.x * wind.sign() > 0.2
 }
 
 const floor = Rock([(-9.0, 8.0), (9.0, 8.0), (9.0, 9.0), (-9.0, 9.0)])
 
 // Returns the speed of each blow that's more than a touch.
-fn Rig.blows(
-  edit self,
-  action: Action,
-  seconds: Int,
-  rocks: [Rock],
-  is_slow: Bool = false,
-) -> List<F64> {
+fn Rig.blows(edit self, grip: Grip, seconds: Int, rocks: [Rock]) -> List<F64> {
   var blows = List<F64>()
   for _ in 0..seconds * ticks_per_second {
-    impact = @tick(action, 0.0, rocks, is_slow)
+    impact = @tick(grip, 0.0, rocks)
     if impact > 0.1 { blows.push(impact) }
   }
 
@@ -182,17 +169,17 @@ fn Rig.blows(
 
 test "a basket that's paid out onto a ledge strikes it once, and lifts off again" {
   var rig = released(5.0, 0.0)
-  [blow] = rig.blows(:pay_out, 10, [floor]) else panic("there wasn't one blow")
+  [blow] = rig.blows(fast(:pay_out), 10, [floor]) else panic("there wasn't one blow")
   expect blow.is_near(2.0, 0.01)
   expect rig.position.y.is_near(7.98, 1e-6) and rig.slack().is_near(1.0, 0.01)
-  expect rig.blows(:haul, 2, [floor]).is_empty() and rig.position.y < 6.0
+  expect rig.blows(fast(:haul), 2, [floor]).is_empty() and rig.position.y < 6.0
 }
 
 test "a basket that the slow rope sets straight down meets a ledge at no more than 0.5 m/s" {
   depth = F64(each(5..20))
   ledge = Rock([(-9.0, depth), (9.0, depth), (0.0, depth + 1.0)])
   var rig = released(depth - 0.5, 0.0)
-  [blow] = rig.blows(:pay_out, 6, [ledge], is_slow: true) else panic("there wasn't one blow")
+  [blow] = rig.blows(slow(:pay_out), 6, [ledge]) else panic("there wasn't one blow")
   expect 0.4999 < blow <= 0.5
   expect rig.slack().is_near(1.0, 0.01) and rig.is_rope_still()
 }
@@ -200,7 +187,7 @@ test "a basket that the slow rope sets straight down meets a ledge at no more th
 test "a wall stops a swing, with a blow at the swing's speed" {
   wall = Rock([(-2.0, 1.0), (0.0, 1.0), (0.0, 9.0), (-2.0, 9.0)])
   var rig = released(5.0, 20.0)
-  blows = rig.blows(:brake, 5, [wall])
+  blows = rig.blows(fast(:brake), 5, [wall])
   expect blows[0].is_near((2.0 * 9.8 * 5.0 * (1.0 - 20.0.to_radians().cos())).sqrt(), 0.05)
   expect rig.position.x > 0.0 and rig.velocity.length() < 0.1
 }
@@ -210,16 +197,16 @@ test "a basket that skids into a wedge takes the blow from its second face" {
   rocks = each([floor, wall], [wall, floor])
   var rig = Rig { position: point(0.97, 7.98), velocity: point(3.0, 0.0), length: 9.0 }
   var audited = Audited { rig }
-  _ = audited.tick(:brake, 0.0, rocks)
+  _ = audited.tick(fast(:brake), 0.0, rocks)
 
-  [blow] = rig.blows(:brake, 1, rocks) else panic("there wasn't one blow")
+  [blow] = rig.blows(fast(:brake), 1, rocks) else panic("there wasn't one blow")
   expect blow.is_near(3.0, 0.05)
   expect (rig.position - point(0.98, 7.98)).length() < 1e-6 and rig.velocity.length() == 0.0
 }
 
 test "a basket doesn't bounce, and skids to a stop" {
   var rig = Rig { position: point(-2.0, 7.9), velocity: point(4.0, 2.0), length: 9.0 }
-  _ = rig.blows(:brake, 2, [floor])
+  _ = rig.blows(fast(:brake), 2, [floor])
   expect rig.position.y.is_near(7.98, 1e-6) and rig.velocity.length() == 0.0
 
   // It lands at 2.36 m/s after 0.15 m. Friction of 0.6 leaves it 2.58 m/s, which lasts for 0.57 m.
@@ -229,7 +216,7 @@ test "a basket doesn't bounce, and skids to a stop" {
 test "the brake holds a basket that hangs against a steep face" {
   slope = Rock([(-1.0, 2.0), (2.0, 9.0), (-1.0, 9.0)])
   var rig = released(6.0, 12.0)
-  _ = rig.blows(:brake, 30, [slope])
+  _ = rig.blows(fast(:brake), 30, [slope])
   expect rig.length == released(6.0, 12.0).length and rig.slack().abs() < 0.001
 }
 
@@ -244,11 +231,11 @@ const crags = [
 
 test "below an overhang the basket hangs from the lip, and can be hauled back over it" {
   var rig = released(8.0, 20.0)
-  _ = rig.blows(:brake, 1, [overhang])
+  _ = rig.blows(fast(:brake), 1, [overhang])
   expect rig.route.pivot() == point(1.0, 4.0)
   expect rig.free_length().is_near(8.0 - 17.0.sqrt(), 1e-9)
 
-  _ = rig.blows(:haul, 10, [overhang])
+  _ = rig.blows(fast(:haul), 10, [overhang])
   expect rig.route.pivot() == point(0.0, 0.0) and rig.length.is_near(2.0, 0.001)
 }
 
@@ -256,11 +243,11 @@ test "below an overhang the basket hangs from the lip, and can be hauled back ov
 type Audited { rig: Rig, is_held: Bool = false, lips: Int = 0, jerks: List<F64> = [] }
 
 // Returns the tick's hardest blow.
-fn Audited.tick(edit self, action: Action, wind: F64, rocks: [Rock], is_slow: Bool = false) -> F64 {
+fn Audited.tick(edit self, grip: Grip, wind: F64, rocks: [Rock]) -> F64 {
   var stepped = copy @rig, hardest = 0.0
   for _ in 0..steps_per_tick {
     before = copy stepped
-    blow = stepped.step(action.rope_speed(is_slow), wind, rocks)
+    blow = stepped.step(grip.rope_speed(), wind, rocks)
     step = audit.Step {
       before,
       after: stepped,
@@ -278,7 +265,7 @@ fn Audited.tick(edit self, action: Action, wind: F64, rocks: [Rock], is_slow: Bo
     if step.jerk() is some(jerk) { @jerks.push(jerk) }
   }
 
-  expect @rig.tick(action, wind, rocks, is_slow) == hardest
+  expect @rig.tick(grip, wind, rocks) == hardest
   expect @rig == stepped
   hardest
 }
@@ -286,9 +273,7 @@ fn Audited.tick(edit self, action: Action, wind: F64, rocks: [Rock], is_slow: Bo
 test "no keys or wind take the basket or the rope into rock" (moves: [(Move, i8); 12]) {
   var audited = Audited { rig: released(6.0, 40.0) }
   for (move, gust) in moves {
-    for _ in 0..move.ticks {
-      _ = audited.tick(move.action, F64(gust) / 8.0, crags, move.is_slow)
-    }
+    for _ in 0..move.ticks { _ = audited.tick(move.grip, F64(gust) / 8.0, crags) }
   }
 }
 
@@ -297,7 +282,7 @@ fn audit_play(cliff: Cliff, ticks: Int, action_at: fn(Int, Rig) -> Action) -> Au
   var audited = Audited { rig: released(4.0, 0.0) }
   for tick in 0..ticks {
     wind = cliff.wind.speed_at(units.to_seconds(tick))
-    _ = audited.tick(action_at(tick, audited.rig), wind, cliff.rocks)
+    _ = audited.tick(fast(action_at(tick, audited.rig)), wind, cliff.rocks)
   }
 
   audited
@@ -343,20 +328,22 @@ test "every step passes the audit when wild play switches the slow rope on and o
     if rng.below(75) == 0 { held = Action.all.get(rng.below(5)) }
     if rng.below(60) == 0 { is_slow = not is_slow }
     wind = cliff.wind.speed_at(units.to_seconds(tick))
-    _ = audited.tick(held else Swing.of(audited.rig).cue(:grow), wind, cliff.rocks, is_slow)
+    _ = audited.tick(
+      Grip { action: held else Swing.of(audited.rig).cue(:grow), is_slow },
+      wind,
+      cliff.rocks,
+    )
   }
 }
 
 test "rock never gives energy to a braked basket" (moves: [Move; 6]) {
   var rig = released(6.0, 40.0)
-  for move in moves {
-    rig.hold(move.action, move.ticks, move.is_slow, rocks: crags)
-  }
+  for move in moves { rig.hold(move.grip, move.ticks, rocks: crags) }
 
-  _ = rig.blows(:brake, 1, crags)
+  _ = rig.blows(fast(:brake), 1, crags)
   start = rig.energy()
   for _ in 0..4 * ticks_per_second {
-    _ = rig.tick(:brake, 0.0, crags)
+    _ = rig.tick(fast(:brake), 0.0, crags)
     expect rig.energy() <= start + gravity * stretch
   }
 }
@@ -383,7 +370,7 @@ test "a basket that's hauled straight up to a lip rides over it, and loses its s
   (index, lip) = each(hanging_lips)
   rocks = cliffs.all[index].rocks
   var audited = Audited { rig: hung_from(lip, rocks) }
-  for _ in 0..ticks_per_second { _ = audited.tick(:haul, 0.0, rocks) }
+  for _ in 0..ticks_per_second { _ = audited.tick(fast(:haul), 0.0, rocks) }
   rig = audited.rig
   expect audited.lips == 1 and rig.position.y < lip.y - 0.5
 
@@ -395,14 +382,14 @@ test "a basket that hangs still is hauled over a lip without a blow" {
   (index, lip) = each(hanging_lips)
   rocks = cliffs.all[index].rocks
   var rig = hung_from(lip, rocks)
-  expect rig.blows(:haul, 1, rocks).is_empty() and rig.position.y < lip.y
+  expect rig.blows(fast(:haul), 1, rocks).is_empty() and rig.position.y < lip.y
 }
 
 test "the slow rope hauls it over a lip too, once and without a blow" {
   (index, lip) = each(hanging_lips)
   rocks = cliffs.all[index].rocks
   var audited = Audited { rig: hung_from(lip, rocks) }
-  for _ in 0..5 * ticks_per_second { expect audited.tick(:haul, 0.0, rocks, is_slow: true) <= 0.5 }
+  for _ in 0..5 * ticks_per_second { expect audited.tick(slow(:haul), 0.0, rocks) <= 0.5 }
 
   expect audited.lips == 1 and audited.rig.position.y < lip.y - 1.0
 }
@@ -412,8 +399,7 @@ type Depth = Int where 0 <= it <= 20
 test "every step passes the audit as a basket whips around a lip" (
   speed: i8,
   depth: Depth,
-  action: Action,
-  is_slow: Bool,
+  grip: Grip,
 ) {
   (index, lip) = each(hanging_lips)
   rocks = cliffs.all[index].rocks
@@ -423,14 +409,14 @@ test "every step passes the audit as a basket whips around a lip" (
   rig.position.y -= 0.95 * F64(depth) / 20.0
   rig.length -= 0.95 * F64(depth) / 20.0
   rig.velocity = point(F64(speed) / 8.0, 0.0)
-  rig.reel_speed = action.rope_speed(is_slow)
+  rig.reel_speed = grip.rope_speed()
   var audited = Audited { rig }
-  for _ in 0..ticks_per_second / 2 { _ = audited.tick(action, 0.0, rocks, is_slow) }
+  for _ in 0..ticks_per_second / 2 { _ = audited.tick(grip, 0.0, rocks) }
 }
 
 // The slack is in quarters of a step's fall, so the snap comes at each part of each step of a tick.
 test "a snap is one blow, of the basket's speed less the rope's give and any paying out" {
-  (action, is_slow, speed) = each(rope_speeds)
+  (grip, speed) = each(rope_speeds)
   expected = 5.0 - max(speed, 0.0)
   lip = point(2.0, 8.0)
   rocks = cliffs.all[3].rocks
@@ -441,8 +427,7 @@ test "a snap is one blow, of the basket's speed less the rope's give and any pay
       rig.velocity = point(0.0, 7.0)
       rig.reel_speed = speed
       rig.length += (7.0 - speed) * step_time * F64(quarters) / 4.0
-      blows =
-        List.filled_by(4, _ => rig.tick(action, 0.0, rocks, is_slow)).filter(blow => blow > 0.0)
+      blows = List.filled_by(4, _ => rig.tick(grip, 0.0, rocks)).filter(blow => blow > 0.0)
       expect blows.size == 1 and expected <= blows[0] < expected + 0.4
     }
   }

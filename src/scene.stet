@@ -57,7 +57,7 @@ fn draw_wind(edit picture: Picture, delivery: Delivery) {
 fn draw_forecast(edit picture: Picture, delivery: Delivery) {
   var future = copy delivery
   for tick in 1..=forecast_ticks {
-    future.tick(:brake)
+    future.tick(rig.braked)
     if tick % 5 == 0 { picture.dot(future.rig.position, palette.faint) }
   }
 }

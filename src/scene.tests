@@ -1,7 +1,7 @@
 import extra/tui { Frame }
 import ./cliffs
 import ./ink
-import ./pilot { hold, second }
+import ./pilot { fast, hold, second }
 import ./rig { Action }
 
 fn drawn(delivery: Delivery) -> Frame {
@@ -24,14 +24,14 @@ test "wind is drawn whenever it blows, and only then" {
   var delivery = Delivery(each(cliffs.all))
   for _ in 0..4 * units.ticks_per_second {
     expect rows_with(delivery, palette.wind).is_empty() == (delivery.wind_speed() == 0.0)
-    delivery.tick(:brake)
+    delivery.tick(fast(:brake))
   }
 }
 
 test "the basket is drawn at the end of the rope, a row down for each meter" {
   var delivery = Delivery(cliffs.all[0])
   expect rows_with(delivery, palette.wicker) == [6]
-  hold(edit delivery, :pay_out, 3 * second)
+  hold(edit delivery, fast(:pay_out), 3 * second)
   expect rows_with(delivery, palette.wicker) == [12]
   expect rows_with(delivery, palette.rope).count(row => 3 <= row < 11) == 8
 }
@@ -39,16 +39,16 @@ test "the basket is drawn at the end of the rope, a row down for each meter" {
 test "bees gather around a basket that waits" {
   var delivery = Delivery(cliffs.all[0])
   expect drawn(delivery).text().count("*") == 1
-  hold(edit delivery, :brake, 30 * second)
+  hold(edit delivery, fast(:brake), 30 * second)
   expect drawn(delivery).text().count("*") >= 8
 }
 
 test "a bump throws drops of honey, which fall away" {
   var delivery = Delivery(cliffs.all[3])
-  while delivery.bumps.is_empty() { delivery.tick(:pay_out) }
-  hold(edit delivery, :brake, 10)
+  while delivery.bumps.is_empty() { delivery.tick(fast(:pay_out)) }
+  hold(edit delivery, fast(:brake), 10)
   expect drawn(delivery).text().contains("•")
-  hold(edit delivery, :brake, 30)
+  hold(edit delivery, fast(:brake), 30)
   expect not drawn(delivery).text().contains("•")
 }
 
@@ -65,7 +65,7 @@ test "the forecast shows where a swing is going" {
   var delivery = Delivery(cliffs.all[2])
 
   // By now it's crossing the bottom. Near an end, the basket itself can hide the dots.
-  hold(edit delivery, :brake, 165)
+  hold(edit delivery, fast(:brake), 165)
   expect not rows_with(delivery, palette.faint).is_empty()
 }
 
@@ -83,7 +83,7 @@ fn moments(cliff: Size, every_ticks: Int) -> List<Delivery> {
   (_, actions) = pilot.fly(cliffs.all[cliff], pilot.plans[cliff], reaction_ticks: 8)
   var delivery = Delivery(cliffs.all[cliff]), all = List<Delivery>()
   for action in actions {
-    delivery.tick(action)
+    delivery.tick(fast(action))
     if delivery.ticks % every_ticks == 0 { all.push(delivery) }
   }
 
@@ -95,7 +95,7 @@ test "streaks drift with the wind, at its speed" {
   before = ink.places(seen(delivery), :dot, palette.wind)
   for _ in 0..4 {
     blown += delivery.wind_speed() / 30.0
-    delivery.tick(:brake)
+    delivery.tick(fast(:brake))
   }
 
   // Find the sideways shift that lays the most dots of one picture on the other's.
@@ -135,7 +135,7 @@ test "the dots are where the basket would go in the next 1.5 s if the rope were 
   for delivery in moments(each(1, 4), 170) {
     var braked = copy delivery, ahead = List<Point>()
     for tick in 1..=45 {
-      braked.tick(:brake)
+      braked.tick(fast(:brake))
       if tick % 5 == 0 { ahead.push(braked.rig.position) }
     }
 
@@ -286,7 +286,7 @@ test "without color, the basket has a shape of its own, in the air, on rock and 
 ) {
   var delivery = Delivery(cliffs.all[cliff])
   for (action, ticks) in [(Action.pay_out, u8(100))] + keys[..] {
-    hold(edit delivery, action, ticks)
+    hold(edit delivery, fast(action), ticks)
   }
 
   place = delivery.rig.position

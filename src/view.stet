@@ -124,7 +124,7 @@ fn show_lowering(edit game: Game, has_color: Bool) {
     // The line of keys is full at the smallest size.
     hint: "s slow  g {if game.is_ghost_hidden { "show" } else { "hide" }} ghost",
     () => {
-      gauges.show(game.delivery, game.action, game.is_slow)
+      gauges.show(game.delivery, game.grip)
 
       // At the smallest size, there's no room for a gap above the prompt.
       ui.column(() => {
@@ -169,7 +169,7 @@ fn show_replay(edit game: Game, replay: Replay, has_color: Bool) {
     "Replay {gauges.time(shown)}",
     (columns, rows) => scene.of(shown, columns, rows, has_color: has_color),
     () => {
-      gauges.show(shown, shown.last_action(), shown.was_slow())
+      gauges.show(shown, shown.last_grip())
       ui.text(shown.cliff.advice)
       if not replay.is_playing {
         show_prompt(if replay.is_at_end() { "The end" } else { "Space plays" })

@@ -232,7 +232,7 @@ test "nothing moves before the first rope key, or during a pause" {
   player.press("p", 30)
   expect player.game.delivery.ticks == 10 and player.screen().contains("Space resumes")
   player.press(up, 5)
-  expect player.game.delivery.ticks == 15 and player.game.action is :haul
+  expect player.game.delivery.ticks == 15 and player.game.grip.action is :haul
 }
 
 test "the game waits while the terminal is too small" {

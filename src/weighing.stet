@@ -26,7 +26,7 @@ pub fn trace_picture(
   scenery.draw_cliff(edit picture, delivery.cliff)
   var previous = delivery.path[0].place
   for waypoint in delivery.path {
-    picture.line(previous, waypoint.place, gauges.action_color(waypoint.action))
+    picture.line(previous, waypoint.place, gauges.action_color(waypoint.grip.action))
     previous = waypoint.place
   }
 

@@ -3,13 +3,13 @@ import ./cliffs
 import ./delivery { Waypoint }
 import ./helper { Facing, Helper }
 import ./ink
-import ./pilot { hold }
+import ./pilot { fast, hold }
 
 // The first delivery, paid out until it thumps down on the helper's ledge and then hauled back.
 fn bumped() -> Delivery {
   var delivery = Delivery(cliffs.all[0])
   while delivery.status is :under_way {
-    delivery.tick(if delivery.bumps.is_empty() { :pay_out } else { :haul })
+    delivery.tick(fast(if delivery.bumps.is_empty() { :pay_out } else { :haul }))
   }
 
   delivery
@@ -18,9 +18,9 @@ fn bumped() -> Delivery {
 // The first delivery, after a wait that lets the bees at it.
 fn delayed(seconds: Int) -> Delivery {
   var delivery = Delivery(cliffs.all[0])
-  hold(edit delivery, :brake, seconds * units.ticks_per_second)
+  hold(edit delivery, fast(:brake), seconds * units.ticks_per_second)
   while delivery.status is :under_way {
-    delivery.tick(if delivery.rig.length < 12.0 { :pay_out } else { :brake })
+    delivery.tick(fast(if delivery.rig.length < 12.0 { :pay_out } else { :brake }))
   }
 
   delivery
@@ -194,7 +194,7 @@ test "wherever a helper takes the basket, their hat and face show, and so does a
   feet = point(-0.75 * facing.sign, 11.5) + within
   var delivery = Delivery(cliffs.Cliff { ..cliffs.all[0], helper: Helper { feet, facing } })
   while delivery.status is :under_way {
-    delivery.tick(if delivery.ticks < 90 { :pay_out } else { :brake })
+    delivery.tick(fast(if delivery.ticks < 90 { :pay_out } else { :brake }))
   }
 
   expect delivery.status is :accepted
@@ -215,7 +215,7 @@ test "the X of a jerk beside the helper's head doesn't hide it" {
   face = wild.bumps[0].place + point(F64(each(-1..=1)), F64(each(-1..=1))) / 2.0
   moved = Helper { feet: face + point(0.0, 1.75), facing: :right }
   var delivery = Delivery(cliffs.Cliff { ..wild.cliff, helper: moved })
-  for waypoint in wild.path[1..] { delivery.tick(waypoint.action) }
+  for waypoint in wild.path[1..] { delivery.tick(waypoint.grip) }
 
   expect delivery.bumps == wild.bumps
   check_sprites_are_whole(delivery, 55, 23, [ink.hat, ink.skin])
@@ -224,7 +224,7 @@ test "the X of a jerk beside the helper's head doesn't hide it" {
 // Whether `is_match` holds for any tick's move that was made with this action.
 fn any_move(path: [Waypoint], action: Action, is_match: fn(Point, Point) -> Bool) -> Bool {
   for index, waypoint in path {
-    if waypoint.action == action and is_match(path[max(index - 1, 0)].place, waypoint.place) {
+    if waypoint.grip.action == action and is_match(path[max(index - 1, 0)].place, waypoint.place) {
       return true
     }
   }
