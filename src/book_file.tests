@@ -37,15 +37,12 @@ fn open_game(book: Str = "book") -> HostProcess {
 
 // Plays keys that are written as in the book. Each is pressed halfway between two ticks.
 fn play(game: HostProcess, keys: Str) {
-  for index, key in keys.words().list() {
-    if key == "s" {
-      game.type_text(key)
-      continue
+  var lag = 1s / 60
+  for typing in pilot.presses_of(keys) {
+    game.type_text(typing.typed)
+    if typing.ticks > 0 {
+      _ = tasks.sleep(1s / 30 * typing.ticks + replace(edit lag, 0s))
     }
-
-    actions = pilot.actions_of(key)
-    game.type_text(pilot.key_for(actions[0]))
-    _ = tasks.sleep(1s / 30 * actions.size + if index == 0 { 1s / 60 } else { 0s })
   }
 }
 

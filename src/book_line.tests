@@ -89,5 +89,5 @@ test "a damaged line is good only if it still says what its keys do" (position: 
   keys = words[2..].join(" ")
   expect weighed == pilot.play(cliff, keys) and weighed.status is not :under_way
   expect words[1].to_int() == weighed.honey.delivered
-  expect pilot.actions_of(keys).size == weighed.ticks
+  expect pilot.presses_of(keys).sum(press => press.ticks) == weighed.ticks
 }

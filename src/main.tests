@@ -236,8 +236,8 @@ test "the longest line is printed whole" {
   line = "2 0 {"{"p1 s ".repeat(13)}{"h1 s ".repeat(13)}".repeat(212)}{"p1 s ".repeat(7)}p1"
   var game = Game()
   game.move_on()
-  for action in pilot.actions_of(line[4..].replace(" s", "")) {
-    game.act(action)
+  for waypoint in pilot.play(1, line[4..]).path[1..] {
+    game.act(waypoint.grip.action)
     game.tick()
     game.toggle_slow()
   }

@@ -159,25 +159,32 @@ fn gale(peak: F64) -> Cliff {
   Cliff { ..cliffs.all[0], rocks: [], wind: Wind { peak, period: 7.0 } }
 }
 
-// The action at each tick, for keys that are written as in the book, such as "p125 b4".
-pub fn actions_of(keys: Str) -> List<Action> {
-  keys.words().list().flat_map(key => {
-    action = Action.all.first_where(named => named.name[0] == key[0]) else panic("no such key")
-    List.filled(key[1..].to_int() else panic("it has no ticks"), action)
-  })
-}
+// What's typed for one key, the grip that it leaves, and how long that lasts. An s lasts no ticks.
+pub data Press { typed: Text, grip: Grip, ticks: Int }
 
-// Plays such keys on a cliff, until they run out or the delivery is over. They may include "s".
-pub fn play(cliff: Size, keys: Str) -> Delivery {
-  var delivery = Delivery(cliffs.all[cliff]), is_slow = false
+// Reads keys that are written as in the book, such as "p100 s p43". This is apart from book_line,
+// which it checks.
+pub fn presses_of(keys: Str) -> List<Press> {
+  var grip = fast(:brake), presses = List<Press>()
   for key in keys.words() {
     if key == "s" {
-      is_slow = not is_slow
+      grip.is_slow = not grip.is_slow
+      presses.push(Press { typed: key, grip, ticks: 0 })
     } else {
-      for action in actions_of(key) { delivery.tick(Grip { action, is_slow }) }
+      grip.action =
+        Action.all.first_where(named => named.name[0] == key[0]) else panic("no such key")
+      ticks = key[1..].to_int() else panic("it has no ticks")
+      presses.push(Press { typed: key_for(grip.action), grip, ticks })
     }
   }
 
+  presses
+}
+
+// Plays such keys on a cliff, until they run out or the delivery is over.
+pub fn play(cliff: Size, keys: Str) -> Delivery {
+  var delivery = Delivery(cliffs.all[cliff])
+  for press in presses_of(keys) { hold(edit delivery, press.grip, press.ticks) }
   delivery
 }
 

@@ -34,15 +34,9 @@ fn Player.deliver_first_basket(edit self) {
 // Plays keys that are written as in the book. Drawing every tick would make this slow, so the game
 // is ticked directly between keys.
 fn Player.play(edit self, keys: Str) {
-  for key in keys.words() {
-    if key == "s" {
-      @press(key)
-      continue
-    }
-
-    actions = pilot.actions_of(key)
-    @press(key_for(actions[0]))
-    for _ in actions {
+  for press in pilot.presses_of(keys) {
+    @press(press.typed)
+    for _ in 0..press.ticks {
       if @game.stage is :lowering { @game.tick() }
     }
   }
