@@ -1,4 +1,5 @@
 import ./pilot { fast }
+import ./wild
 
 test "a line has the cliff, the grams and each key with its ticks" {
   (cliff, keys, line) = each(
@@ -55,7 +56,7 @@ test "any delivery reads back from its line, exactly as it was played" (
   cliff: CliffNumber,
   presses_s: Bool,
 ) {
-  var weighed = pilot.play_wildly(cliffs.all[cliff], seed, _ => {}, presses_s)
+  var weighed = wild.play(cliffs.all[cliff], seed, wild.usual(presses_s), _ => {})
   while weighed.status is :under_way { weighed.tick(fast(:brake)) }
   expect read(write(cliff, weighed)) == (cliff, weighed)
 }

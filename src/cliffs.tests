@@ -3,7 +3,7 @@ import ./audit
 import ./delivery { Delivery }
 import ./pilot { fast, hold, second }
 import ./rig { Action, Rig }
-import ./swing { Swing }
+import ./wild
 
 test "every rock is convex, with its corners clockwise" {
   for stone in each(all).rocks {
@@ -51,18 +51,15 @@ test "any keys on any cliff end with all the honey weighed" (
   expect attempt.honey.delivered + attempt.honey.spilled() == 5000
 }
 
-// Random keys seldom build a swing, so a wild player also follows the cue to grow one.
-type WildMove = hold(Action) | pump
-
 test "wild play never takes the basket or the rope into a cliff" (
   choice: u8,
-  moves: [(WildMove, u8); 12],
+  moves: [(wild.Move, u8); 12],
 ) {
   cliff = all[choice % all.size]
   var basket = Rig(point(1.0, 4.0)), ticks = 0
   for (move, length) in moves {
     for _ in 0..length {
-      action = if move is :hold(held) { held } else { Swing.of(basket).cue(:grow) }
+      action = move.action(basket)
       impact = basket.tick(fast(action), cliff.wind.speed_at(units.to_seconds(ticks)), cliff.rocks)
       expect 0.0 <= impact < 100.0
       expect audit.is_clear_of(basket, cliff.rocks) and basket.slack() > -0.001

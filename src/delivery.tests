@@ -4,6 +4,7 @@ import ./pilot { fast, hold, second, slow }
 import ./rig { Action }
 import ./rock { Rock }
 import ./units { ticks_per_second }
+import ./wild
 import ./wind { Wind }
 
 // The helper's hands are 10 m straight below the anchor, and there's no wind.
@@ -161,7 +162,8 @@ test "hauling a slack rope taut lifts a basket off rock without a bump" {
 // This looks only at how the basket moves, and not at what stopped it.
 fn check_stops_in_wild_play(cliff: Size, seed: u64, presses_s: Bool = false) {
   var rigs: List<Rig> = [Delivery(cliffs.all[cliff]).rig]
-  delivery = pilot.play_wildly(cliffs.all[cliff], seed, so_far => rigs.push(so_far.rig), presses_s)
+  delivery =
+    wild.play(cliffs.all[cliff], seed, wild.usual(presses_s), so_far => rigs.push(so_far.rig))
 
   // A blow at the very end of a tick does most of its stopping in the next.
   for tick in 1..=delivery.ticks {

@@ -1,8 +1,8 @@
-import random
 import ./audit
 import ./cliffs
 import ./pilot { fast, hold, second }
 import ./units
+import ./wild { Habits }
 
 fn gauges_for(delivery: Delivery, action: Action) -> Text {
   var session = ui.Session.new((23, 12))
@@ -113,15 +113,12 @@ fn check_swing_reading(delivery: Delivery) {
 }
 
 test "the panel gives cues for a basket that hangs free, and no swing for one that doesn't" {
-  var delivery = Delivery(each(cliffs.all)), rng = random.new(u64(each(0..5)))
-  while delivery.status is :under_way and delivery.seconds() < 45.0 {
-    // Paying out comes twice as often, so that the basket gets down to the rock.
-    action = Action.all.get(rng.below(4)) else :pay_out
-    for _ in 0..=rng.below(90) {
-      delivery.tick(fast(action))
-      if delivery.ticks % 10 == 0 { check_swing_reading(delivery) }
-    }
-  }
+  // Paying out comes twice as often, so that the basket gets down to the rock.
+  moves = wild.keys_and_pumps(0) + [:hold(:pay_out)]
+  habits = Habits { pace: :in_turns(0, 90), moves }
+  _ = wild.play(each(cliffs.all), u64(each(0..5)), habits, seconds: 48.0, delivery => {
+    if delivery.ticks % 10 == 0 { check_swing_reading(delivery) }
+  })
 }
 
 // The audit's own geometry says where the rock is.
@@ -146,13 +143,10 @@ fn check_notice(delivery: Delivery) {
 }
 
 test "what the panel says of rock and a slack rope is true in wild play, and offers a way out" {
-  var delivery = Delivery(cliffs.all[each(0..cliffs.count)]), rng = random.new(u64(each(0..5)))
-  var held: Action? = none
-  while delivery.status is :under_way and delivery.seconds() < 45.0 {
-    if rng.below(60) == 0 { held = Action.all.get(rng.below(5)) }
-    delivery.tick(fast(held else Swing.of(delivery.rig).cue(:grow)))
+  habits = Habits { pace: :by_chance(60), moves: wild.keys_and_pumps(2) }
+  _ = wild.play(each(cliffs.all), u64(each(0..5)), habits, delivery => {
     if delivery.ticks % 5 == 0 { check_notice(delivery) }
-  }
+  })
 }
 
 // Returns how far out the basket swings after 8 s of doing what the panel's `row` says, 0.2 s late.

@@ -1,12 +1,10 @@
 // A stand-in for a player. It follows the screen's cues and a short plan, and is as slow to react
 // as a person.
-import random
 import ./cliffs { Cliff }
 import ./delivery { Delivery }
 import ./rig { Action, Grip, Rig }
 import ./swing { Aim, Swing }
 import ./units { point }
-import ./wind { Wind }
 import /test/keyboard { down, up }
 
 // A second, in ticks.
@@ -130,33 +128,6 @@ pub fn wild_swing(seconds: F64) -> Delivery {
   }
 
   delivery
-}
-
-// Up to 45 s of keys that are held for a second or so. Random keys seldom build a swing, so most of
-// the time it follows the cue to grow one. It calls `after_tick` as it goes. If `presses_s`, it
-// switches the slow rope every 2 s or so.
-pub fn play_wildly(
-  cliff: Cliff,
-  seed: u64,
-  after_tick: fn(Delivery),
-  presses_s: Bool = false,
-) -> Delivery {
-  var delivery = Delivery(cliff), rng = random.new(seed), held: Action? = none, is_slow = false
-  while delivery.status is :under_way and delivery.seconds() < 45.0 {
-    if rng.below(30) == 0 { held = Action.all.get(rng.below(8)) }
-    if presses_s and rng.below(60) == 0 { is_slow = not is_slow }
-    delivery.tick(Grip { action: held else Swing.of(delivery.rig).cue(:grow), is_slow })
-    after_tick(delivery)
-  }
-
-  delivery
-}
-
-// The real cliffs, and two with no rock and a gale, where a basket can get far out to either side.
-pub const wild_cliffs: List<Cliff> = cliffs.all[..] + [gale(-40.0), gale(40.0)]
-
-fn gale(peak: F64) -> Cliff {
-  Cliff { ..cliffs.all[0], rocks: [], wind: Wind { peak, period: 7.0 } }
 }
 
 // What's typed for one key, the grip that it leaves, and how long that lasts. An s lasts no ticks.

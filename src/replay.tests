@@ -1,5 +1,5 @@
 import ./cliffs { CliffNumber }
-import ./pilot
+import ./wild
 
 type Control = play_or_pause | skip(i8) | wait(u8)
 
@@ -11,7 +11,7 @@ test "however a moment is reached, it's the one that was played" (
   presses_s: Bool,
 ) {
   var moments: List<Delivery> = [Delivery(cliffs.all[cliff])]
-  whole = pilot.play_wildly(cliffs.all[cliff], seed, so_far => moments.push(so_far), presses_s)
+  whole = wild.play(cliffs.all[cliff], seed, wild.usual(presses_s), so_far => moments.push(so_far))
   var replay = Replay(Frozen.of(whole)), now = 0, is_playing = false
   for control in controls {
     match control {

@@ -1,10 +1,9 @@
 import math { tau }
-import random
 import ./audit
 import ./cliffs { Cliff }
 import ./pilot { fast, released, slow }
-import ./swing { Swing }
 import ./units { ticks_per_second }
+import ./wild { Habits }
 
 // A key that's left in force for up to a second and a half.
 data Move { grip: Grip, ticks: Hold }
@@ -278,18 +277,19 @@ test "no keys or wind take the basket or the rope into rock" (moves: [(Move, i8)
 }
 
 // Plays a real cliff from its start.
-fn audit_play(cliff: Cliff, ticks: Int, action_at: fn(Int, Rig) -> Action) -> Audited {
+fn audit_play(cliff: Cliff, ticks: Int, grip_at: fn(Int, Rig) -> Grip) -> Audited {
   var audited = Audited { rig: released(4.0, 0.0) }
   for tick in 0..ticks {
     wind = cliff.wind.speed_at(units.to_seconds(tick))
-    _ = audited.tick(fast(action_at(tick, audited.rig)), wind, cliff.rocks)
+    _ = audited.tick(grip_at(tick, audited.rig), wind, cliff.rocks)
   }
 
   audited
 }
 
 test "every step of the wild swing passes the audit, which finds its five jerks" {
-  audited = audit_play(cliffs.all[2], 25 * ticks_per_second, (tick, _) => pilot.wild_key(tick))
+  audited =
+    audit_play(cliffs.all[2], 25 * ticks_per_second, (tick, _) => fast(pilot.wild_key(tick)))
   jerks = audited.jerks.filter(jerk => jerk > 1.0)
   expect jerks.size == 5
   for index, speed in [1.15, 4.85, 1.32, 7.67, 9.03] { expect jerks[index].is_near(speed, 0.05) }
@@ -299,41 +299,23 @@ test "every step passes the audit, down each cliff and back up" {
   index = each(0..cliffs.count)
   (_, down) = pilot.fly(cliffs.all[index], pilot.plans[index], reaction_ticks: 8)
   ticks = down.size + 10 * ticks_per_second
-  _ = audit_play(cliffs.all[index], ticks, (tick, _) => down.get(tick) else :haul)
+  _ = audit_play(cliffs.all[index], ticks, (tick, _) => fast(down.get(tick) else :haul))
+}
+
+fn audit_wild_play(habits: Habits) {
+  cliff = each(cliffs.all)
+  var player = wild.Player(habits, u64(each(0..5)))
+  _ = audit_play(cliff, 45 * ticks_per_second, (_, rig) => player.next_grip(rig))
 }
 
 // Generated moves are mostly short and tame, so this player holds each key for up to 5 s, and
 // spends two moves in five growing the swing.
-fn audit_wild_play(cliff: Cliff, seed: u64) {
-  var rng = random.new(seed), held: Action? = none, until = 200
-  _ = audit_play(cliff, 45 * ticks_per_second, (tick, rig) => {
-    if tick == until {
-      held = Action.all.get(rng.below(5))
-      until += 1 + rng.below(150)
-    }
-
-    held else Swing.of(rig).cue(:grow)
-  })
-}
-
 test "every step of wild play passes the audit" {
-  audit_wild_play(each(cliffs.all), u64(each(0..5)))
+  audit_wild_play(Habits { pace: :in_turns(200, 150), moves: wild.keys_and_pumps(2) })
 }
 
 test "every step passes the audit when wild play switches the slow rope on and off" {
-  var audited = Audited { rig: released(4.0, 0.0) }, rng = random.new(u64(each(0..5)))
-  var held: Action? = none, is_slow = false
-  cliff = each(cliffs.all)
-  for tick in 0..45 * ticks_per_second {
-    if rng.below(75) == 0 { held = Action.all.get(rng.below(5)) }
-    if rng.below(60) == 0 { is_slow = not is_slow }
-    wind = cliff.wind.speed_at(units.to_seconds(tick))
-    _ = audited.tick(
-      Grip { action: held else Swing.of(audited.rig).cue(:grow), is_slow },
-      wind,
-      cliff.rocks,
-    )
-  }
+  audit_wild_play(Habits { pace: :by_chance(75), moves: wild.keys_and_pumps(2), presses_s: true })
 }
 
 test "rock never gives energy to a braked basket" (moves: [Move; 6]) {

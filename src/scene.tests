@@ -3,6 +3,7 @@ import ./cliffs
 import ./ink
 import ./pilot { fast, hold, second }
 import ./rig { Action }
+import ./wild
 
 fn drawn(delivery: Delivery) -> Frame {
   var frame = Frame.new((56, 23))
@@ -209,8 +210,8 @@ fn check_basket_is_found(delivery: Delivery, columns: Size, rows: Size) {
 test "in wild play the picture keeps its size, and always shows where the basket is" {
   (columns, rows) = each((51, 21), (55, 23), (90, 21), (51, 40))
   var outermost = point(0.0, 0.0)
-  for seed, cliff in pilot.wild_cliffs {
-    _ = pilot.play_wildly(cliff, u64(seed), delivery => {
+  for seed, cliff in wild.all_cliffs {
+    _ = wild.play(cliff, u64(seed), delivery => {
       place = delivery.rig.position
       is_far_out = place.y < -2.0 or place.x.abs() > 13.0
       if delivery.ticks % (if is_far_out { 4 } else { 150 }) == 0 {

@@ -4,6 +4,7 @@ import ./delivery { Waypoint }
 import ./helper { Facing, Helper }
 import ./ink
 import ./pilot { fast, hold }
+import ./wild
 
 // The first delivery, paid out until it thumps down on the helper's ledge and then hauled back.
 fn bumped() -> Delivery {
@@ -151,13 +152,13 @@ fn check_all_is_shown(delivery: Delivery, columns: Size, rows: Size) -> Bool {
 test "the weighing shows all of a wild path, and its picture changes only if it has to" {
   (columns, rows) = each((51, 21), (55, 23), (90, 21), (51, 26))
   var fitted = 0
-  for seed, cliff in pilot.wild_cliffs {
-    delivery = pilot.play_wildly(cliff, u64(seed), _ => {})
+  for seed, cliff in wild.all_cliffs {
+    delivery = wild.play(cliff, u64(seed), _ => {})
     if check_all_is_shown(delivery, columns, rows) { fitted += 1 }
   }
 
   _ = check_all_is_shown(pilot.wild_swing(30.0), columns, rows)
-  expect 0 < fitted < pilot.wild_cliffs.size
+  expect 0 < fitted < wild.all_cliffs.size
 }
 
 // The weighing has as many pixels of these colors as the helper and the basket have when they're
@@ -211,13 +212,13 @@ test "wherever a helper takes the basket, their hat and face show, and so does a
 
 test "the X of a jerk beside the helper's head doesn't hide it" {
   // This replays a wild delivery, with the helper's face at its one jerk or half a meter from it.
-  wild = pilot.play_wildly(cliffs.all[1], 19, _ => {})
-  face = wild.bumps[0].place + point(F64(each(-1..=1)), F64(each(-1..=1))) / 2.0
+  jerked = wild.play(cliffs.all[1], 19, _ => {})
+  face = jerked.bumps[0].place + point(F64(each(-1..=1)), F64(each(-1..=1))) / 2.0
   moved = Helper { feet: face + point(0.0, 1.75), facing: :right }
-  var delivery = Delivery(cliffs.Cliff { ..wild.cliff, helper: moved })
-  for waypoint in wild.path[1..] { delivery.tick(waypoint.grip) }
+  var delivery = Delivery(cliffs.Cliff { ..jerked.cliff, helper: moved })
+  for waypoint in jerked.path[1..] { delivery.tick(waypoint.grip) }
 
-  expect delivery.bumps == wild.bumps
+  expect delivery.bumps == jerked.bumps
   check_sprites_are_whole(delivery, 55, 23, [ink.hat, ink.skin])
 }
 
@@ -293,8 +294,8 @@ test "without color, the basket has a shape of its own, however its delivery end
 
   // This one lies empty on the overhang, among so many Xs that they cover it.
   var endings: List<Delivery> = [pilot.play(3, "b80 p80 h40 p70 h20 p3100"), bumped(), delayed(0)]
-  for seed, cliff in pilot.wild_cliffs {
-    endings.push(pilot.play_wildly(cliff, u64(seed), _ => {}))
+  for seed, cliff in wild.all_cliffs {
+    endings.push(wild.play(cliff, u64(seed), _ => {}))
   }
 
   for delivery in endings {
