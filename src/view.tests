@@ -1,51 +1,9 @@
-// A Session runs the view with no terminal.
-import ./book { Book }
 import ./book_line
 import ./cliffs
 import ./ink
 import ./pilot { key_for }
+import ./player { Player }
 import /test/keyboard { down, enter, escape, left, right, up }
-
-type Player { game: Game, session: ui.Session }
-
-fn Player.new(book: Str = "") -> Player {
-  Player { game: Game(Book.read(book)), session: ui.Session.new((80, 24)) }
-}
-
-fn Player.screen(edit self) -> Text {
-  @session.render((edit provider) => with ui.View = edit provider { show(edit @game) }).text()
-}
-
-// Types the keys, and then lets that many ticks pass.
-fn Player.press(edit self, keys: Str, ticks: Int = 0) {
-  @session.send_keys(keys)
-  _ = @screen()
-  for _ in 0..ticks {
-    @session.advance(tick_time)
-    _ = @screen()
-  }
-}
-
-fn Player.deliver_first_basket(edit self) {
-  @press(down, 125)
-  @press(" ", 10)
-}
-
-// Plays keys that are written as in the book. Drawing every tick would make this slow, so the game
-// is ticked directly between keys.
-fn Player.play(edit self, keys: Str) {
-  for press in pilot.presses_of(keys) {
-    @press(press.typed)
-    for _ in 0..press.ticks {
-      if @game.stage is :lowering { @game.tick() }
-    }
-  }
-}
-
-fn Player.shows(edit self, texts: [Str]) -> Bool {
-  screen = @screen()
-  texts.all(text => screen.contains(text))
-}
 
 test "each rope key lasts until the next" {
   var player = Player()
@@ -77,10 +35,7 @@ test "the list of cliffs wraps around, and Enter starts the one that's chosen" {
 test "the list highlights the cliff that's chosen, and no other" {
   var player = Player()
   player.press(down + down)
-  frame = player.session.render((edit provider) => with ui.View = edit provider {
-    show(edit player.game)
-  })
-
+  frame = player.frame()
   rows = frame.runs()
   lit = rows[..23].flat_map(runs => runs.filter(run => run.style.reverse))
   expect lit.size == 1 and lit[0].text.starts_with("The needle's eye")
@@ -241,8 +196,7 @@ test "the game waits while the terminal is too small" {
 }
 
 test "nothing is cut short at the smallest size" {
-  var player = Player()
-  player.session.resize((least_columns, least_rows))
+  var player = Player.smallest()
   player.press(down.repeat(each(0..cliffs.count)))
   expect not player.screen().contains("…")
   player.press(enter)
@@ -260,17 +214,6 @@ test "any keys can be pressed, on a screen of any size" (columns: u8, rows: u8, 
     for _ in 0..choice { player.game.tick() }
     expect player.game.delivery.cliff.name == cliffs.all[player.game.cliff].name
   }
-}
-
-// Whether the screen has this picture on its left.
-fn Player.sees(edit self, picture: Picture) -> Bool {
-  screen = @screen()
-  lines = screen.lines()
-  for row, line in ink.frame_of(picture).text().lines() {
-    if not lines[row].starts_with(line) { return false }
-  }
-
-  true
 }
 
 test "the screen shows the basket on its way, and then its trace beside a needle that comes to rest" {
@@ -291,12 +234,6 @@ test "the screen shows the basket on its way, and then its trace beside a needle
   expect player.screen() == settled
 }
 
-// What the picture on a screen of 80 by 24 shows, if it has the framing that it has during play.
-fn Player.spots(edit self) -> List<ink.Spot> {
-  frame = @session.render((edit provider) => with ui.View = edit provider { show(edit @game) })
-  ink.in_frame(frame, scene.of(@game.delivery, 55, 23)).filter(spot => spot.place.x < 14.0)
-}
-
 test "a clean delivery is weighed with the rock where it was, and the face and the basket in view" {
   var player = Player()
   player.press(enter)
@@ -312,23 +249,6 @@ test "a clean delivery is weighed with the rock where it was, and the face and t
   for color in [ink.hat, ink.skin, palette.wicker, palette.honey] {
     expect ink.places(weighed, :pixel, color).size == ink.places(in_play, :pixel, color).size
   }
-}
-
-// Plays the wild swing by its keys, until this time or the weighing.
-fn Player.swing_wildly(edit self, seconds: F64) {
-  @press(down + down + enter)
-  while @game.stage is not :weighing(_) and @game.delivery.seconds() < seconds {
-    tick = @game.delivery.ticks
-    if tick % units.ticks_per_second == 0 { @press(key_for(pilot.wild_key(tick))) }
-    @game.tick()
-  }
-}
-
-// The rows of the screen, without the panel and the line of keys.
-fn Player.picture(edit self, columns: Size) -> List<List<Char>> {
-  screen = @screen()
-  lines = screen.lines()
-  lines[..lines.size - 1].map(line => copy line.char_list().first_items(columns - panel_columns))
 }
 
 test "an arrow on the top row points up at a basket that has flown out of the picture" {
@@ -395,8 +315,7 @@ test "the list gives the best time of the cliff that's chosen" {
 }
 
 test "the weighing's legend has every key, and the bump" {
-  var player = Player()
-  player.session.resize((least_columns, least_rows))
+  var player = Player.smallest()
   player.press(enter)
   player.play("p125 b4")
   expect player.shows(["⠒⠒ ↑ haul", "⠒⠒ ■ brake", "⠒⠒ ↓ pay out", "X bump"])
@@ -404,15 +323,13 @@ test "the weighing's legend has every key, and the bump" {
 
 test "the list counts the book's bad lines, and has room to at the smallest size" {
   (count, notice) = each((0, ""), (1, "1 bad line skipped"), (5, "5 bad lines skipped"))
-  var player = Player("1 4998 b30 p125 b4\n" + "1 5000 p125 b3\n".repeat(count))
-  player.session.resize((least_columns, least_rows))
+  var player = Player.smallest("1 4998 b30 p125 b4\n" + "1 5000 p125 b3\n".repeat(count))
   expect player.shows(["Straight down     4.998", "Best time         5.3 s", notice])
   expect player.shows(["skipped"]) == (count > 0) and not player.shows(["…"])
 }
 
 test "the weighing has room to say that a best wasn't saved, until it has been" {
-  var player = Player()
-  player.session.resize((least_columns, least_rows))
+  var player = Player.smallest()
   player.press(enter)
   player.play("p125 b4")
   expect player.game.is_save_due
@@ -423,8 +340,7 @@ test "the weighing has room to say that a best wasn't saved, until it has been" 
 }
 
 test "the list says so on every cliff while any best is unsaved, and has room to" {
-  var player = Player("bad\n".repeat(100_000))
-  player.session.resize((least_columns, least_rows))
+  var player = Player.smallest("bad\n".repeat(100_000))
   player.press(enter)
   player.play("p125 b4")
   player.game.note_save(did_work: false)
@@ -494,13 +410,6 @@ test "the wild swing can be watched from its weighing, which is the same afterwa
   // A best of nothing has no ghost.
   player.press("r" + down, 30)
   expect ink.outline(player.spots()).is_empty() and player.game.ghost() is none
-}
-
-// The picture and the readings, with their colors. The rest of the panel is left out.
-fn Player.picture_and_readings(edit self) -> List<ink.Spot> {
-  frame = @session.render((edit provider) => with ui.View = edit provider { show(edit @game) })
-  whole = Picture(80, 23, units.point(0.0, 0.0), units.point(80.0, 46.0))
-  ink.in_frame(frame, whole).filter(spot => spot.place.x < 55.0 or 4.0 < spot.place.y < 28.0)
 }
 
 test "a replay of a try that isn't the best looks as it did in play, both forward and back" {
@@ -596,8 +505,7 @@ test "a practice can be watched, and is still a practice afterward, unless it's 
 }
 
 test "a practice's weighing tries again to save a best from before it" {
-  var player = Player()
-  player.session.resize((least_columns, least_rows))
+  var player = Player.smallest()
   player.press(enter)
   player.play("p170 h30 b4")
   player.game.note_save(did_work: false)
@@ -606,12 +514,6 @@ test "a practice's weighing tries again to save a best from before it" {
   player.press(" ", 4)
   expect player.game.is_save_due and player.game.unsaved == "{bumpy_book}\n"
   expect player.shows(["Practice", "Best: 4.601 kg", "Not saved"]) and not player.shows(["…"])
-}
-
-// Whether the ghost is this far below the pole's tip, and is drawn there.
-fn Player.has_ghost_at(edit self, depth: F64) -> Bool {
-  place = @game.ghost() else return false
-  place.y.is_near(depth, 0.005) and ink.is_near_any(place, ink.outline(@spots()), 0.6)
 }
 
 test "the ghost is where the best was at the same tick, and stays where that ended" {
@@ -663,30 +565,11 @@ test "a practice has the ghost, and a replay and a cliff with no best have none"
   expect ink.outline(player.spots()).is_empty()
 }
 
-// The keys come from the view, so one that's added later needs a hint too.
-fn Player.check_fit_and_hints(edit self) {
-  screen = @screen()
-  expect not screen.contains("…")
-  for event in @session.active_events() {
-    :key(key, _) = event else continue
-    name = match key {
-      :tab => continue  // The library always listens for it, to move a focus that isn't used here.
-      :char(' ') => "space"
-      :char(letter) => "{letter}"
-      else => "{key}".trim_prefix(":")
-    }
-
-    hints = screen.lines().last_items(2).join("\n")
-    expect hints.contains("\n{name} ") or hints.contains(" {name} ")
-  }
-}
-
 test "at the smallest size every screen fits, with a hint for each key" {
   // Bees take 100 s to empty a basket, which is as wide as a time gets.
   cliff = each(0..cliffs.count)
   emptied = pilot.play(cliff, "b9999")
-  var player = Player("{cliff + 1} 0 b{emptied.ticks}\n" + "bad\n".repeat(100_000))
-  player.session.resize((least_columns, least_rows))
+  var player = Player.smallest("{cliff + 1} 0 b{emptied.ticks}\n" + "bad\n".repeat(100_000))
   for keys in [down.repeat(cliff), "w", right, enter, "g", "s"] {
     player.press(keys)
     player.check_fit_and_hints()
@@ -702,8 +585,7 @@ test "at the smallest size every screen fits, with a hint for each key" {
 
 // A player who has started a try on the first cliff, at the smallest size.
 fn ready_player() -> Player {
-  var player = Player("1 5000 p112 b4")
-  player.session.resize((least_columns, least_rows))
+  var player = Player.smallest("1 5000 p112 b4")
   player.press(enter)
   player
 }
@@ -747,14 +629,6 @@ test "the slow rope stays on through braking and a pause, where s switches it an
   expect player.shows(["Slow rope off", "Space resumes"]) and player.game.delivery.ticks == 90
   player.press("s" + down, 30)
   expect player.shows(["Slow rope ON", "5.5 m ↓ pay out"])
-}
-
-// The trace is the only line below the pole, and the basket covers its last meter or two.
-fn Player.check_trace_is_paying_out(edit self) {
-  @session.resize((80, 24))
-  dots = @spots().filter(spot => spot.kind is :dot and spot.place.y > 1.0)
-  expect dots.all(dot => dot.color == gauges.action_color(:pay_out))
-  expect dots.any(dot => dot.place.y < 4.5) and dots.any(dot => dot.place.y > 9.0)
 }
 
 test "the slow rope can take a basket all the way, at the cost of a bee" {
@@ -818,21 +692,9 @@ test "a replay shows the slow rope as it was, and a practice begins and is retri
   expect player.screen() == taken_over
 }
 
-// The panel at the smallest size, however its words are wrapped.
-fn Player.panel_words(edit self) -> Text {
-  screen = @screen()
-  rows = screen.lines().map(line => {
-    Text.from_chars(line.pad_end(least_columns).char_list().last_items(panel_columns))
-  })
-
-  panel = rows.join(" ")
-  panel.words().list().join(" ")
-}
-
 test "at the smallest size, the slow rope's row leaves room for all of each cliff's advice" {
   cliff = each(0..cliffs.count)
-  var player = Player()
-  player.session.resize((least_columns, least_rows))
+  var player = Player.smallest()
   player.press(down.repeat(cliff) + enter + "s")
   words = player.panel_words()
   expect words.contains("{cliffs.all[cliff].advice} ↑, ↓ or Space begins")
@@ -840,8 +702,7 @@ test "at the smallest size, the slow rope's row leaves room for all of each clif
 }
 
 test "a snagged basket gets the advice to pay out, which frees it" {
-  var player = Player()
-  player.session.resize((least_columns, least_rows))
+  var player = Player.smallest()
   player.press(down + down + enter)
   player.play("h267 p218 h175")
   for key in ["", "p"] {
