@@ -43,7 +43,8 @@ test "the list counts the book's bad lines, and has room to at the smallest size
   (count, notice) = each((0, ""), (1, "1 bad line skipped"), (5, "5 bad lines skipped"))
   var player = Player.smallest("1 4998 b30 p125 b4\n" + "1 5000 p125 b3\n".repeat(count))
   expect player.shows(["Straight down     4.998", "Best time         5.3 s", notice])
-  expect player.shows(["skipped"]) == (count > 0) and not player.shows(["…"])
+  expect player.shows(["skipped"]) == (count > 0)
+  player.check_fit_and_hints()
 }
 
 test "the list says so on every cliff while any best is unsaved, and has room to" {
@@ -53,7 +54,8 @@ test "the list says so on every cliff while any best is unsaved, and has room to
   player.game.note_save(did_work: false)
   for key in [escape] + List.filled(cliffs.count, down) {
     player.press(key)
-    expect player.shows(["Not saved", "skipped"]) and not player.shows(["…"])
+    expect player.shows(["Not saved", "skipped"])
+    player.check_fit_and_hints()
   }
 
   player.game.note_save(did_work: true)

@@ -178,5 +178,6 @@ test "a practice's weighing tries again to save a best from before it" {
   expect not player.game.is_save_due
   player.press(" ", 4)
   expect player.game.is_save_due and player.game.unsaved == "{bumpy_book}\n"
-  expect player.shows(["Practice", "Best: 4.601 kg", "Not saved"]) and not player.shows(["…"])
+  expect player.shows(["Practice", "Best: 4.601 kg", "Not saved"])
+  player.check_fit_and_hints()
 }

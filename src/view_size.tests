@@ -16,18 +16,25 @@ test "the game waits while the terminal is too small" {
   expect player.game.delivery.ticks == 15
 }
 
-test "nothing is cut short at the smallest size" {
+test "at the smallest size each screen of a first try fits, with its hints and all its advice" {
+  cliff = each(0..cliffs.count)
   var player = Player.smallest()
-  player.press(down.repeat(each(0..cliffs.count)))
-  expect not player.screen().contains("…")
-  player.press(enter)
-  expect not player.screen().contains("…") and player.screen().contains("q quit")
-  player.press(down)
-  while player.game.stage is :lowering { player.game.tick() }
-  expect not player.screen().contains("…")
+  for keys in [down.repeat(cliff), enter, "s"] {
+    player.press(keys)
+    player.check_fit_and_hints()
+  }
+
+  words = player.panel_words()
+  expect words.contains("{cliffs.all[cliff].advice} ↑, ↓ or Space begins")
+  expect words.contains("Slow rope ON") and words.contains("s slow g hide ghost")
+  expect player.shows(["q quit"])
+
+  player.play("s p9999")
+  expect player.game.stage is :weighing(_)
+  player.check_fit_and_hints()
 }
 
-test "at the smallest size every screen fits, with a hint for each key" {
+test "at the smallest size each screen of a replay and a practice fits, with its hints" {
   // Bees take 100 s to empty a basket, which is as wide as a time gets.
   cliff = each(0..cliffs.count)
   emptied = pilot.play(cliff, "b9999")
@@ -43,13 +50,4 @@ test "at the smallest size every screen fits, with a hint for each key" {
   player.press("w" + right.repeat(110))
   player.check_fit_and_hints()
   expect player.shows(["The end"])
-}
-
-test "at the smallest size, the slow rope's row leaves room for all of each cliff's advice" {
-  cliff = each(0..cliffs.count)
-  var player = Player.smallest()
-  player.press(down.repeat(cliff) + enter + "s")
-  words = player.panel_words()
-  expect words.contains("{cliffs.all[cliff].advice} ↑, ↓ or Space begins")
-  expect words.contains("Slow rope ON") and words.contains("s slow g hide ghost")
 }

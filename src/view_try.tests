@@ -76,7 +76,8 @@ test "a snagged basket gets the advice to pay out, which frees it" {
   player.play("h267 p218 h175")
   for key in ["", "p"] {
     player.press(key)
-    expect player.shows(["4.352 kg", "12.6 m"]) and not player.shows(["…"])
+    expect player.shows(["4.352 kg", "12.6 m"])
+    player.check_fit_and_hints()
     expect player.panel_words().contains("The basket is against rock. If it's snagged, pay out.")
   }
 

@@ -115,7 +115,8 @@ test "the weighing has room to say that a best wasn't saved, until it has been" 
   player.play("p125 b4")
   expect player.game.is_save_due
   player.game.note_save(did_work: false)
-  expect player.shows(["New best!", "Not saved", "X bump"]) and not player.shows(["…"])
+  expect player.shows(["New best!", "Not saved", "X bump"])
+  player.check_fit_and_hints()
   player.game.note_save(did_work: true)
   expect not player.shows(["Not saved"])
 }
