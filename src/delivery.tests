@@ -186,11 +186,13 @@ test "in wild play every hard stop is a bump, and no bump comes without a jolt" 
   check_stops_in_wild_play(each(0..cliffs.count), seed)
 }
 
-test "that holds with the slow rope too" (seed: u64) {
+test "with the slow rope too, every hard stop is a bump, and no bump comes without a jolt" (
+  seed: u64,
+) {
   check_stops_in_wild_play(each(0..cliffs.count), seed, presses_s: true)
 }
 
-test "that holds when rock stops the basket and a haul takes it on in the same tick" {
+test "a bump has a jolt even if rock stops the basket and a haul takes it on in the same tick" {
   check_stops_in_wild_play(5, 3287790883446483645)
 }
 
