@@ -1,50 +1,10 @@
-// These tests run whole games on a simulated machine, where they share a disk and can be killed.
+// These tests run whole games on a simulated machine, or else a program that only saves.
 import file_details
 import sim
 import tasks
-import unix
-import extra/tui
-import server/scenarios {
-  HostProcess, becomes_true, main_host, read_file, start_command, write_file,
-}
-import ./main as program
-import ./pilot
-import /test/keyboard { ctrl_c, down, enter, escape, right }
-
-fn with_machine(scene: fn()) { scenarios.run(program.main, autostart: false, scene) }
-
-// Works on the machine's files, as another program would.
-fn on_disk(work: fn() fails io.Error) {
-  main_host().run_function(() => work() catch e { panic("{e}") })
-}
-
-fn screen(game: HostProcess) -> Text {
-  var pane = tui.Pane.new(80, 24, 0)
-  _ = pane.push(game.terminal_output().bytes)
-  pane.frame(0).text()
-}
-
-fn press(game: HostProcess, keys: Str, expected: Str) {
-  game.type_text(keys)
-  expect becomes_true(1s, () => screen(game).contains(expected))
-}
-
-fn open_game(book: Str = "book") -> HostProcess {
-  game = start_command("--book {book}", has_terminal: true)
-  press(game, "", "Honey on a Long Rope")
-  game
-}
-
-// Plays keys that are written as in the book. Each is pressed halfway between two ticks.
-fn play(game: HostProcess, keys: Str) {
-  var lag = 1s / 60
-  for typing in pilot.presses_of(keys) {
-    game.type_text(typing.typed)
-    if typing.ticks > 0 {
-      _ = tasks.sleep(1s / 30 * typing.ticks + replace(edit lag, 0s))
-    }
-  }
-}
+import server/scenarios { main_host, read_file, start_command, write_file }
+import ./machine { deliver, make_folder, on_disk, open_game, play, press, screen, with_machine }
+import /test/keyboard { down, enter, escape, right }
 
 test "a new best is saved as it's weighed, and is there after a kill" with scenarios {
   with_machine(() => {
@@ -61,13 +21,6 @@ test "a new best is saved as it's weighed, and is there after a kill" with scena
     expect list.contains("Straight down     5.000") and list.contains("Best time         4.3 s")
     expect list.contains("Delivered      5.000 kg")
   })
-}
-
-// Starts a try by these keys, plays it, and waits for its weighing.
-fn deliver(game: HostProcess, start: Str, keys: Str) {
-  press(game, start, "Space begins")
-  play(game, keys)
-  press(game, "", "Its path")
 }
 
 test "only a new best is saved, so a tie leaves the first one" with scenarios {
@@ -188,155 +141,6 @@ test "play goes on if the disk is full" with scenarios {
     deliver(game, enter, "p125 b4")
     expect screen(game).contains("Not saved") and read_file("book") == "1 4998 b30 p125 b4\n"
     press(game, enter, "The far ledge")
-  })
-}
-
-// What the game printed after it had put the terminal back.
-fn parting_lines(game: HostProcess) -> List<Text> {
-  output = game.terminal_output()
-  (_, after) = output.cut_text("\x1b[?1049l")
-  (after else panic("it kept the screen")).lines().map(line => "{line}")
-}
-
-fn make_folder(name: Path) { on_disk(() => io.make_folders(name)) }
-
-test "the list says that a best isn't saved, and q saves it once its folder is there"
-    with scenarios {
-  with_machine(() => {
-    game = open_game("new/book")
-    deliver(game, enter, "p125 b4")
-    expect screen(game).contains("Not saved")
-    press(game, escape, "Straight down     5.000")
-    expect screen(game).contains("Not saved")
-
-    make_folder("new")
-    game.type_text("q")
-    expect game.wait_for_exit(1s) == 0 and parting_lines(game).is_empty()
-    expect read_file("new/book") == "1 5000 p125 b4\n"
-  })
-}
-
-test "a best that still can't be saved is printed below the reason, from any screen"
-    with scenarios {
-  (key, exit_code) = each(("q", 1), (ctrl_c, 130))
-  (keys, sign) = each(
-    ("", "New best!"),
-    (escape, "Honey on a Long Rope"),
-    ("w ", "Replay"),
-    ("{enter}{down}", "m ↓ pay out"),
-  )
-
-  with_machine(() => {
-    game = open_game("new/book")
-    deliver(game, enter, "p125 b4")
-    press(game, keys, sign)
-    game.type_text(key)
-    expect game.wait_for_exit(1s) == exit_code
-    [reason, line] = parting_lines(game) else panic("there weren't two lines")
-    expect reason.contains("no such file or folder") and line == "1 5000 p125 b4"
-  })
-}
-
-test "a best that a later weighing saved is in the book once, and quitting adds nothing"
-    with scenarios {
-  before = "1 5000 p125 b4\n".repeat(300)
-  with_machine(() => {
-    make_folder("new")
-    write_file("new/book", before)
-    game = open_game("new/book")
-    on_disk(() => io.rename("new", "away"))
-    deliver(game, "{down}{down}{enter}", "b18 p195 b26")
-    expect screen(game).contains("4.998 kg") and screen(game).contains("Not saved")
-
-    on_disk(() => io.rename("away", "new"))
-    deliver(game, "r", "b18 p195 b26")
-    expect not screen(game).contains("Not saved")
-    press(game, escape, "The needle's eye  4.998")
-    expect not screen(game).contains("Not saved")
-    expect read_file("new/book") == "{before}3 4998 b18 p195 b26\n"
-
-    game.type_text("q")
-    expect game.wait_for_exit(1s) == 0 and parting_lines(game).is_empty()
-    expect read_file("new/book") == "{before}3 4998 b18 p195 b26\n"
-  })
-}
-
-// Every way to leave that the game gets to hear of. A closed terminal also sends SIGHUP.
-table Exit     | signal: unix.SignalKind? | exit_code: Int {
-  q            | none                     | 0
-  ctrl_c       | none                     | 130
-  end_of_input | none                     | 130
-  sigterm      | :term                    | 143
-  sigint       | :int                     | 130
-  sighup       | :hup                     | 129
-  sigquit      | :quit                    | 131
-}
-
-fn leave(game: HostProcess, exit: Exit) {
-  if exit.signal is some(signal) { return game.signal(signal) }
-  if exit is :end_of_input { return game.close_input() }
-  game.type_text(if exit is :q { "q" } else { ctrl_c })
-}
-
-// Each of `bests` was added to the book once, or else printed once below the reason.
-fn check_parting(game: HostProcess, exit: Exit, bests: [Str], can_save: Bool) {
-  expect game.wait_for_exit(5s) == if exit is :q and not can_save { 1 } else { exit.exit_code }
-  (book, printed) = (read_file("book") else "", parting_lines(game))
-  if can_save {
-    expect book == "{old_line}{bests.join("\n")}\n" and printed.is_empty()
-  } else {
-    expect book == old_line and printed[1..].join("\n") == bests.join("\n")
-    expect printed[0].starts_with("honey: can't save the book: ")
-  }
-}
-
-const old_line = "3 4998 b18 p195 b26\n"
-
-test "however I leave, and from any screen, every new best is in the book or printed"
-    with scenarios {
-  set_time_limit(120s)
-  (exit, is_mended) = (each(Exit.all), each(false, true))
-
-  // These stay at the weighing, or go to the list, a replay or the next try.
-  keys = ["", escape, "w ", "{enter}{down}"][(Int(exit) + if is_mended { 2 } else { 0 }) % 4]
-  with_machine(() => {
-    write_file("book", old_line)
-    game = open_game()
-    main_host().set_disk_fault(:full)
-    deliver(game, enter, "p125 b4")
-    deliver(game, "r", "p112 b4")
-    game.type_text(keys)
-    _ = tasks.sleep(100ms)
-
-    if is_mended { main_host().set_disk_fault(:ok) }
-    leave(game, exit)
-    check_parting(game, exit, ["1 5000 p125 b4", "1 5000 p112 b4"], can_save: is_mended)
-  })
-}
-
-// Another game is in the middle of its own save for this long.
-fn hold_book(time: Duration) {
-  on_disk(() => io.update("book", _ => {
-    _ = tasks.sleep(time)
-    copy old_line.bytes
-  }))
-}
-
-test "leaving while a save waits for another game loses no best, and saves none twice"
-    with scenarios {
-  (exit, is_let_go) = (each(Exit.all), each(false, true))
-  with_machine(() => {
-    write_file("book", old_line)
-    game = open_game()
-    press(game, enter, "Space begins")
-    _ = tasks.all(
-      () => {
-        play(game, "p125 b15")
-        leave(game, exit)
-        check_parting(game, exit, ["1 5000 p125 b4"], can_save: is_let_go)
-      },
-      () => hold_book(if is_let_go { 5500ms } else { 1m }),
-    )
   })
 }
 

@@ -1,52 +1,12 @@
-// These tests run the real main on a fake terminal. Time is simulated, so waiting takes no time.
-import sockets { FakeSignals }
-import system { FakeDisk, FakeEnv, FakeLog, FakeStdin, FakeStdout }
-import tasks
-import unix { FakeStderr, FakeTerminal }
+// These tests run the real main on a fake terminal. Those of leaving are in leaving.tests.
 import extra/tui
 import ./book { Book }
 import ./delivery { Delivery }
 import ./ink
-import ./pilot
 import ./scene
-import /test/keyboard { ctrl_c, ctrl_l, down, enter, right, up }
+import /test/keyboard { ctrl_l, down, enter, right, up }
 
-with Env = FakeEnv { vars: Map.of_pairs([("HOME", "/home/ann")]) },
-  Fs, Disk, FileInfo, FileControl = disk_with_home(),
-  Log = FakeLog.new(),
-  Signals = FakeSignals.new(),
-  Stderr = FakeStderr.new(),
-  Stdin = FakeStdin { input: [], stays_open: true },
-  Stdout, Console = FakeStdout.new(),
-  Terminal = FakeTerminal.new()
-
-fn disk_with_home() -> FakeDisk {
-  var disk = FakeDisk.new()
-  disk.files["/home/ann/.profile"] = []
-  disk
-}
-
-test "q quits, and the terminal is put back" {
-  // If the q were lost, the program would rightly keep running.
-  run_as_written()
-  Stdin.after(1s, enter)
-  Stdin.after(2s, "q")
-  expect main() == 0 and Terminal.mode is :normal
-  expect Stdout.out.contains("Swing")
-}
-
-test "Ctrl-C isn't a success" {
-  run_as_written()
-  Stdin.after(1s, ctrl_c)
-  expect main() == 130
-}
-
-test "the terminal is put back after SIGTERM" {
-  run_as_written()  // If the signal were lost, the program would rightly keep running.
-  Signals.after(1s, :term)
-  _ = main()
-  expect Terminal.mode is :normal and Signals.exit_signal == :term
-}
+with main
 
 test "it says so if there's no terminal" {
   Terminal.attached = false
@@ -129,36 +89,6 @@ test "without color, the basket has a character of its own on every screen, and 
   expect picture.all(ink.is_taken) == has_color
 }
 
-// The way to a terminal that's stuck for a while, or slow. Like a real write that has begun, one
-// that's waiting here can't be canceled.
-type Link {
-  opened: MonotonicTime,
-  stuck_at: Duration,
-  stuck_for: Duration,
-  time_per_byte: Duration,
-}
-
-fn Link.new(
-  stuck_at: Duration = 0s,
-  stuck_for: Duration = 0s,
-  time_per_byte: Duration = 0s,
-) -> Link {
-  Link { opened: Clock.monotonic(), stuck_at, stuck_for, time_per_byte }
-}
-
-Link is Stdout {
-  forward write, flush
-
-  fn write_unbuffered(self, data: [u8], more_ms: Int) -> Stdout.write_unbuffered {
-    since = Clock.monotonic() - @opened - @stuck_at
-    wait = if 0s <= since < @stuck_for { @stuck_for - since } else { @time_per_byte * data.size }
-    tasks.uncanceled(forever, () => {
-      if wait > 0s { _ = tasks.sleep(wait) }
-      Stdout.write_unbuffered(data, more_ms)
-    })
-  }
-}
-
 // Each way to start the clock from the list, on a cliff that has a best.
 table Start | keys: Str {
   real_try  | "{enter}{down}"
@@ -228,105 +158,4 @@ test "a slow terminal slows any play down, and is given every picture" {
   expect 0
     < count_pictures(played(each(Start.all), link, 10s))
     <= Stdout.write_unbuffered.calls.size
-}
-
-// It switches the slow rope at every tick, for as long as the bees allow. A log would cut it short.
-test "the longest line is printed whole" {
-  run_as_written()
-  line = "2 0 {"{"p1 s ".repeat(13)}{"h1 s ".repeat(13)}".repeat(212)}{"p1 s ".repeat(7)}p1"
-  var game = Game()
-  game.move_on()
-  for waypoint in pilot.play(1, line[4..]).path[1..] {
-    game.act(waypoint.grip.action)
-    game.tick()
-    game.toggle_slow()
-  }
-
-  Stdin.after(1s, "q")
-  _ = play(edit game, "new/book")
-  expect Log.lines.size == 1 and Stderr.bytes == "{line}\n".bytes
-}
-
-// Delivers a best whose folder is missing. The terminal then sticks for 5 s, and meanwhile the
-// player tries a key and then SIGTERM. Returns the book's best and what has been printed, just
-// before the terminal comes back.
-fn signal_while_stuck(makes_folder: Bool) -> (Int?, List<u8>) {
-  run_as_written()
-  Env.arguments = ["--book", "new/book"]
-  for (time, keys) in [(1s, "{enter}{down}"), (5s, " "), (6s, "r{down}")] {
-    Stdin.after(time, keys)
-  }
-
-  Stdin.after(7500ms, each("s", "q", ctrl_c))
-  Signals.after(8s, :term)
-
-  link = Link(stuck_at: 6500ms, stuck_for: 5s)
-  (_, seen) = tasks.all(
-    () => with Stdout = link { main() },
-    () => {
-      _ = tasks.sleep(7s)
-      if makes_folder {
-        io.make_folders("new") catch e { panic("{e}") }
-      }
-
-      _ = tasks.sleep(4s)
-      saved = book_file.read("new/book") catch e { panic("{e}") }
-      (saved.grams(0), Stderr.bytes)
-    },
-  )
-
-  seen
-}
-
-// A signal ends the game 5 s later, whatever it's doing, so this can't wait for the terminal.
-test "a signal saves an unsaved best at once, and a stuck terminal is put back when it can be" {
-  expect signal_while_stuck(makes_folder: true).0 == 5000
-  expect Terminal.mode is :normal and Signals.exit_signal == :term
-  expect Log.lines.is_empty() and Stderr.bytes.is_empty()
-}
-
-// Says whether standard error is the terminal.
-type Errors { is_on_terminal: Bool }
-
-Errors is Terminal {
-  forward size, set_exit_sequence, redirect_output, restore_output, set_input_mode
-
-  fn is_terminal(self, of: unix.Stream) -> Bool { of is not :error or @is_on_terminal }
-}
-
-test "a best is printed once, without waiting for a stuck terminal if it's going elsewhere" {
-  is_on_terminal = each(false, true)
-  (_, printed) = with Terminal = Errors { is_on_terminal } {
-    signal_while_stuck(makes_folder: false)
-  }
-
-  expect printed.is_empty() == is_on_terminal
-  expect Log.lines.size == 1 and Stderr.bytes.utf8_lossy().lines().size == 1
-  expect Book.read(Stderr.bytes).grams(0) == 5000
-}
-
-// A terminal that the game can take over, but can't put back.
-type Jammed {}
-
-Jammed is Stdout {
-  forward write
-
-  fn flush(self) -> Stdout.flush { :failed(:other) }
-
-  fn write_unbuffered(self, data: [u8], more_ms: Int) -> Stdout.write_unbuffered {
-    if data.contains("\x1b[?1049l") {
-      :failed(:other)
-    } else {
-      Stdout.write_unbuffered(data, more_ms)
-    }
-  }
-}
-
-test "a best is printed once even if the terminal can't be put back" {
-  run_as_written()
-  Env.arguments = ["--book", "new/book"]
-  for (time, keys) in [(1s, "{enter}{down}"), (5s, " "), (6s, ctrl_c)] { Stdin.after(time, keys) }
-  with Stdout = Jammed {} { expect main() == 130 }
-  expect Log.lines.size == 1 and Log.lines[0].contains("can't save the book")
-  expect Stderr.bytes.utf8_lossy().lines().size == 1 and Book.read(Stderr.bytes).grams(0) == 5000
 }
