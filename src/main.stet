@@ -7,6 +7,7 @@ import screen_io { ScreenIo }
 import terminal
 import unix
 import extra/term_ui as ui
+import ./basket
 import ./book_file
 import ./game { Game }
 import ./leaving { Bests }
@@ -28,9 +29,9 @@ const time_to_stop = 5s
 type Outcome = left(ui.Ending, unix.SignalKind?) | no_terminal(reason: LogLine)
 
 fn run_view(edit game: Game, book: Path) -> ui.Ending {
-  has_color = ScreenIo.palette() is not :plain | :no_color
+  look: basket.Look = if ScreenIo.palette() is :plain | :no_color { :letters } else { :pixels }
   ui.run(edit game, (edit draft, edit provider) => with ui.View = edit provider {
-    view.show(edit draft, has_color, is_terminal_behind: not Outbox.is_empty())
+    view.show(edit draft, look, is_terminal_behind: not Outbox.is_empty())
 
     // The view runs once more before it's painted, so the weighing shows how this went.
     if draft.is_save_due {

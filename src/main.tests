@@ -145,7 +145,7 @@ fn count_pictures(whole: Delivery) -> Int {
   var again = Delivery(whole.cliff), pictures = List<Text>()
   for waypoint in whole.path[1..] {
     again.tick(waypoint.grip)
-    pictures.push(ink.frame_of(scene.of(again, 55, 23)).text())
+    pictures.push(ink.frame_of(scene.of(again, 55, 23, :pixels)).text())
   }
 
   pictures.dedup()

@@ -29,7 +29,9 @@ pub fn Player.smallest(book: Str = "") -> Player {
 }
 
 pub fn Player.frame(edit self) -> Frame {
-  @session.render((edit provider) => with ui.View = edit provider { view.show(edit @game) })
+  @session.render((edit provider) => with ui.View = edit provider {
+    view.show(edit @game, :pixels, is_terminal_behind: false)
+  })
 }
 
 pub fn Player.screen(edit self) -> Text { @frame().text() }
@@ -107,7 +109,7 @@ pub fn Player.sees(edit self, picture: Picture) -> Bool {
 // What the picture on a screen of 80 by 24 shows, if it has the framing that it has during play.
 pub fn Player.spots(edit self) -> List<ink.Spot> {
   frame = @frame()
-  ink.in_frame(frame, scene.of(@game.delivery, 55, 23)).filter(spot => spot.place.x < 14.0)
+  ink.in_frame(frame, scene.of(@game.delivery, 55, 23, :pixels)).filter(spot => spot.place.x < 14.0)
 }
 
 // The picture and the readings, with their colors. The rest of the panel is left out.

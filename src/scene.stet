@@ -1,9 +1,8 @@
 // The picture of a delivery that's under way.
 import math { tau }
-import extra/tui { Color }
+import ./basket
 import ./delivery { Delivery }
 import ./helper
-import ./honey { Honey }
 import ./palette
 import ./picture { Picture }
 import ./rig { Rig }
@@ -20,8 +19,8 @@ pub fn of(
   delivery: Delivery,
   columns: Size,
   rows: Size,
+  look: basket.Look,
   ghost: Point? = none,
-  has_color: Bool = true,
 ) -> Picture {
   var picture = scenery.sky(columns, rows)
   draw_wind(edit picture, delivery)
@@ -29,11 +28,11 @@ pub fn of(
   draw_reach(edit picture, delivery)
   scenery.draw_cliff(edit picture, delivery.cliff)
   scenery.draw_helper(edit picture, delivery.cliff.helper)
-  if ghost is some(place) { draw_ghost(edit picture, place) }
+  if ghost is some(place) { basket.draw_ghost(edit picture, place) }
   draw_spills(edit picture, delivery)
   draw_bees(edit picture, delivery)
   draw_rope(edit picture, delivery.rig)
-  draw_basket(edit picture, delivery.rig.position, delivery.honey, has_color)
+  basket.draw(edit picture, delivery.rig.position, delivery.honey, look)
   picture.point_out(delivery.rig.position, palette.honey)
   picture
 }
@@ -110,43 +109,18 @@ fn draw_reach(edit picture: Picture, delivery: Delivery) {
 }
 
 // Slack shows as a wave in the rope below the pivot.
-fn draw_rope(edit picture: Picture, basket: Rig) {
-  points = basket.route.points()
+fn draw_rope(edit picture: Picture, hanging: Rig) {
+  points = hanging.route.points()
   for index in 1..points.size { picture.line(points[index - 1], points[index], palette.rope) }
 
-  pivot = basket.route.pivot()
-  sideways = (basket.position - pivot).perpendicular().normalize_or_zero()
+  pivot = hanging.route.pivot()
+  sideways = (hanging.position - pivot).perpendicular().normalize_or_zero()
   var previous = pivot
   for piece in 1..=16 {
     along = F64(piece) / 16.0
-    next = pivot.mix(basket.position, along)
-      + sideways * (basket.slack() * along * (along * 1.5 * tau).sin())
+    next = pivot.mix(hanging.position, along)
+      + sideways * (hanging.slack() * along * (along * 1.5 * tau).sin())
     picture.line(previous, next, palette.rope)
     previous = next
-  }
-}
-
-// The heap of comb shrinks as honey is spilled.
-pub fn basket_art(load: Honey) -> [Str; 2] {
-  thirds = ((load.carried + load.delivered) * 3).ceil_div(honey.full_load)
-  [["...", ".h.", "hh.", "hhh"][thirds], "www"]
-}
-
-// Without color, its pixels would look just like rock.
-pub fn draw_basket(edit picture: Picture, place: Point, load: Honey, has_color: Bool = true) {
-  scenery.draw_sprite(edit picture, basket_art(load), place, :right, in_letters: not has_color)
-}
-
-// The outline of a full basket. Nothing else is drawn with these lines, so it needs no color.
-fn draw_ghost(edit picture: Picture, place: Point) {
-  patch = scenery.sprite_patch(picture, basket_art(Honey()), place, :right)
-  bottom = patch.bottom.floor_div(2)
-  for row in patch.top.floor_div(2)..=bottom {
-    picture.letter_in(patch.left, row, if row == bottom { '╰' } else { '│' }, palette.ghost)
-    picture.letter_in(patch.right, row, if row == bottom { '╯' } else { '│' }, palette.ghost)
-  }
-
-  for column in patch.left + 1..patch.right {
-    picture.letter_in(column, bottom, '─', palette.ghost)
   }
 }

@@ -1,5 +1,6 @@
-import extra/tui { Frame }
+import extra/tui { Color, Frame }
 import ./cliffs
+import ./honey { Honey }
 import ./ink
 import ./pilot { fast, hold, second }
 import ./rig { Action }
@@ -7,7 +8,7 @@ import ./wild
 
 fn drawn(delivery: Delivery) -> Frame {
   var frame = Frame.new((56, 23))
-  of(delivery, 56, 23).draw(edit frame)
+  of(delivery, 56, 23, :pixels).draw(edit frame)
   frame
 }
 
@@ -73,11 +74,13 @@ test "the forecast shows where a swing is going" {
 test "the gorge's wall reaches the edge of a very wide or tall picture" {
   (columns, rows) = each((300, 21), (51, 80))
   var frame = Frame.new((columns, rows))
-  of(Delivery(cliffs.all[0]), columns, rows).draw(edit frame)
+  of(Delivery(cliffs.all[0]), columns, rows, :pixels).draw(edit frame)
   expect frame.text().lines().all(line => line.starts_with("█") or line.starts_with("▀"))
 }
 
-fn seen(delivery: Delivery) -> List<ink.Spot> { ink.of(of(delivery, ink.columns, ink.rows)) }
+fn seen(delivery: Delivery) -> List<ink.Spot> {
+  ink.of(of(delivery, ink.columns, ink.rows, :pixels))
+}
 
 // The pilot's delivery, at every so many ticks.
 fn moments(cliff: Size, every_ticks: Int) -> List<Delivery> {
@@ -183,8 +186,9 @@ test "the basket is drawn where it is" {
 
 // The basket is drawn where it is, or else one arrow on the edge points straight at it.
 fn check_basket_is_found(delivery: Delivery, columns: Size, rows: Size) {
-  picture = of(delivery, columns, rows)
-  expect picture.place_of(0, 0) == of(Delivery(delivery.cliff), columns, rows).place_of(0, 0)
+  picture = of(delivery, columns, rows, :pixels)
+  expect picture.place_of(0, 0)
+    == of(Delivery(delivery.cliff), columns, rows, :pixels).place_of(0, 0)
 
   spots = ink.of(picture)
   place = delivery.rig.position
@@ -242,13 +246,13 @@ test "the heap of comb shrinks as honey is spilled" {
   (spilled, lumps) = each((0, 3), (2000, 2), (4999, 1), (5000, 0))
   var picture = Picture(8, 4, point(0.0, 0.0), point(4.0, 4.0)), load = Honey()
   _ = load.spill_by_bump(spilled)
-  draw_basket(edit picture, point(2.0, 2.0), load)
+  basket.draw(edit picture, point(2.0, 2.0), load, :pixels)
   expect ink.places(ink.of(picture), :pixel, palette.honey).size == lumps
 }
 
 test "the ghost is a hollow outline, around the place where it is" {
   place = point(5.1, 8.3)
-  spots = ink.of(of(Delivery(cliffs.all[0]), ink.columns, ink.rows, place))
+  spots = ink.of(of(Delivery(cliffs.all[0]), ink.columns, ink.rows, :pixels, place))
   outline = ink.outline(spots)
   expect outline.size == spots.count(spot => spot.color == palette.ghost)
   expect outline.all(edge => (edge - place).length() < 1.3)
@@ -266,8 +270,10 @@ test "the ghost never covers my basket" (
   delivery = pilot.play(0, "p60")
   (columns, rows) = (51 + extra_columns, 21 + extra_rows)
   place = delivery.rig.position + point(F64(across), F64(down)) / 64.0
-  (alone, haunted) =
-    (ink.of(of(delivery, columns, rows)), ink.of(of(delivery, columns, rows, place)))
+  (alone, haunted) = (
+    ink.of(of(delivery, columns, rows, :pixels)),
+    ink.of(of(delivery, columns, rows, :pixels, place)),
+  )
   for color in [palette.wicker, palette.honey] {
     expect ink.places(haunted, :pixel, color) == ink.places(alone, :pixel, color)
   }
@@ -276,7 +282,7 @@ test "the ghost never covers my basket" (
 test "a ghost that's out of the picture gets no arrow" {
   delivery = Delivery(cliffs.all[0])
   place = each(point(0.0, -3.5), point(-20.0, 5.0), point(20.0, 25.0))
-  expect ink.of(of(delivery, 55, 23, place)) == ink.of(of(delivery, 55, 23))
+  expect ink.of(of(delivery, 55, 23, :pixels, place)) == ink.of(of(delivery, 55, 23, :pixels))
 }
 
 test "without color, the basket has a shape of its own, in the air, on rock and over the ghost" (
@@ -291,6 +297,6 @@ test "without color, the basket has a shape of its own, in the air, on rock and 
   }
 
   place = delivery.rig.position
-  picture = of(delivery, 51 + extra_columns, 21 + extra_rows, ghost: place, has_color: false)
+  picture = of(delivery, 51 + extra_columns, 21 + extra_rows, :letters, ghost: place)
   if ink.covers(picture, place) { ink.check_basket_shape(picture, place) }
 }

@@ -32,10 +32,6 @@ table sprite_color(letter: u8) -> Color? {
   else => none
 }
 
-// Without color, the basket is drawn with these, and nothing else is.
-pub const wicker_letter = '#'
-const honey_letter = 'o'
-
 // A blank picture of the whole gorge. If any of `places` would be outside it, it takes in more.
 fn framing(columns: Size, rows: Size, places: [Point]) -> Picture {
   var low = point(-14.0, -2.5), high = point(14.0, 20.5)
@@ -139,28 +135,20 @@ pub fn sprite_patch(picture: Picture, art: [Str], base: Point, facing: Facing) -
   }
 }
 
-// Sprites are written facing right. The basket's can be drawn in letters, which fill whole cells.
-pub fn draw_sprite(
-  edit picture: Picture,
-  art: [Str],
-  base: Point,
-  facing: Facing,
-  in_letters: Bool = false,
-) {
+fn draw_sprite(edit picture: Picture, art: [Str], base: Point, facing: Facing) {
   patch = sprite_patch(picture, art, base, facing)
+  each_pixel(art, patch, facing, (x, y, color) => picture.paint(x, y, color))
+}
+
+// Stretches a sprite over the patch, and visits each pixel that it colors, from the top down.
+// Sprites are written facing right.
+pub fn each_pixel(art: [Str], patch: Patch, facing: Facing, visit: fn(Int, Int, Color)) {
   (width, height) = (patch.right - patch.left + 1, patch.bottom - patch.top + 1)
   for y in 0..height {
     row = art[(2 * y + 1) * art.size / (2 * height)]
     for x in 0..width {
-      material = row[(2 * x + 1) * row.size / (2 * width)]
-      color = sprite_color(material) else continue
-      column = if facing is :right { patch.left + x } else { patch.right - x }
-      if in_letters {
-        letter = if material == 'w' { wicker_letter } else { honey_letter }
-        picture.letter_in(column, (patch.top + y).floor_div(2), letter, color)
-      } else {
-        picture.paint(column, patch.top + y, color)
-      }
+      color = sprite_color(row[(2 * x + 1) * row.size / (2 * width)]) else continue
+      visit(if facing is :right { patch.left + x } else { patch.right - x }, patch.top + y, color)
     }
   }
 }

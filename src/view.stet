@@ -1,6 +1,7 @@
 // What the screen shows, and what each key does.
 import extra/term_ui as ui
 import extra/tui { Color, Style }
+import ./basket
 import ./book
 import ./game { Game }
 import ./gauges
@@ -19,13 +20,13 @@ const panel_columns = 25
 const panel_style = Style { color: palette.rope, background: palette.panel }
 
 // This runs again after every key or timer, so it changes the game only inside a handler.
-pub fn show(edit game: Game, has_color: Bool = true, is_terminal_behind: Bool = false) {
+pub fn show(edit game: Game, look: basket.Look, is_terminal_behind: Bool) {
   // No key, on any screen, erases a best or makes it worse.
   claim book.is_no_worse(old game.book, game.book)
 
   ui.with_size((columns, rows) => {
     if columns >= least_columns and rows >= least_rows {
-      show_game(edit game, has_color, is_terminal_behind)
+      show_game(edit game, look, is_terminal_behind)
     } else {
       // The clock doesn't run here, so the game waits while it can't be seen.
       ui.text("Make the terminal at least {least_columns} by {least_rows}.")
@@ -36,22 +37,31 @@ pub fn show(edit game: Game, has_color: Bool = true, is_terminal_behind: Bool = 
   })
 }
 
-fn show_game(edit game: Game, has_color: Bool, is_terminal_behind: Bool) {
-  if game.replay is some(replay) {
-    show_replay(edit game, replay, has_color)
-  } else {
-    show_stage(edit game, has_color)
-  }
+// Every screen has a picture on the left, and a panel beside it.
+fn show_game(edit game: Game, look: basket.Look, is_terminal_behind: Bool) {
+  ui.row(height: :fill, () => {
+    ui.canvas((edit frame) => picture_of(game, frame.columns, frame.rows, look).draw(edit frame))
+    if game.replay is some(replay) { show_replay(edit game, replay) } else { show_stage(edit game) }
+  })
 
   // A beat that comes before the terminal has taken the last picture is dropped, and never made up.
   if is_moving(game) and ui.every("tick", tick_time) and not is_terminal_behind { game.tick() }
 }
 
-fn show_stage(edit game: Game, has_color: Bool) {
+fn picture_of(game: Game, columns: Size, rows: Size, look: basket.Look) -> Picture {
+  if game.replay is some(replay) { return scene.of(replay.shown, columns, rows, look) }
   match game.stage {
-    :choosing => show_choosing(edit game, has_color)
-    :paused | :lowering => show_lowering(edit game, has_color)
-    :weighing(ticks) => show_weighing(edit game, ticks, has_color)
+    :choosing => scene.of(game.delivery, columns, rows, look)
+    :paused | :lowering => scene.of(game.delivery, columns, rows, look, game.ghost())
+    :weighing(_) => weighing.trace_picture(game.delivery, columns, rows, look)
+  }
+}
+
+fn show_stage(edit game: Game) {
+  match game.stage {
+    :choosing => show_choosing(edit game)
+    :paused | :lowering => show_lowering(edit game)
+    :weighing(ticks) => show_weighing(edit game, ticks)
   }
 
   if game.stage is not :choosing {
@@ -70,23 +80,18 @@ fn is_moving(game: Game) -> Bool {
   }
 }
 
-// Every screen has a picture on the left, and a panel beside it.
-fn layout(
+fn show_panel(
   title: Str,
   subtitle: Str,
-  picture: fn(Size, Size) -> Picture,
   subtitle_color: Color = palette.wind,
   hint: Str = "",
-  panel: fn(),
+  body: fn(),
 ) {
-  ui.row(height: :fill, () => {
-    ui.canvas((edit frame) => picture(frame.columns, frame.rows).draw(edit frame))
-    ui.column(width: :fixed(panel_columns), padding: (1, 0), style: panel_style, () => {
-      ui.label(title, style: Style { color: palette.honey, bold: true })
-      ui.label(subtitle, style: Style { color: subtitle_color, bold: true })
-      ui.column(height: :fill, gap: 1, panel)
-      if not hint.is_empty() { ui.label(hint) }
-    })
+  ui.column(width: :fixed(panel_columns), padding: (1, 0), style: panel_style, () => {
+    ui.label(title, style: Style { color: palette.honey, bold: true })
+    ui.label(subtitle, style: Style { color: subtitle_color, bold: true })
+    ui.column(height: :fill, gap: 1, body)
+    if not hint.is_empty() { ui.label(hint) }
   })
 }
 
@@ -98,12 +103,11 @@ fn show_prompt(prompt: Str) {
   ui.label(prompt, style: Style { color: palette.honey, reverse: true }, align: :center)
 }
 
-fn show_choosing(edit game: Game, has_color: Bool) {
-  layout(
+fn show_choosing(edit game: Game) {
+  show_panel(
     "Honey on a Long Rope",
     // At the smallest size, the count of bad lines may have taken every other row.
     if game.unsaved.is_empty() { "" } else { "Not saved" },
-    (columns, rows) => scene.of(game.delivery, columns, rows, has_color: has_color),
     subtitle_color: palette.bad,
     () => tally.show(game),
   )
@@ -116,11 +120,10 @@ fn show_choosing(edit game: Game, has_color: Bool) {
   }
 }
 
-fn show_lowering(edit game: Game, has_color: Bool) {
-  layout(
+fn show_lowering(edit game: Game) {
+  show_panel(
     game.delivery.cliff.name,
     subtitle_of(game),
-    (columns, rows) => scene.of(game.delivery, columns, rows, game.ghost(), has_color),
     // The line of keys is full at the smallest size.
     hint: "s slow  g {if game.is_ghost_hidden { "show" } else { "hide" }} ghost",
     () => {
@@ -145,11 +148,10 @@ fn show_lowering(edit game: Game, has_color: Bool) {
   if ui.is_pressed(:char('g')) { game.toggle_ghost() }
 }
 
-fn show_weighing(edit game: Game, ticks: Int, has_color: Bool) {
-  layout(
+fn show_weighing(edit game: Game, ticks: Int) {
+  show_panel(
     game.delivery.cliff.name,
     subtitle_of(game),
-    (columns, rows) => weighing.trace_picture(game.delivery, columns, rows, has_color),
     () => weighing.show(
       game.delivery,
       units.to_seconds(ticks),
@@ -162,20 +164,15 @@ fn show_weighing(edit game: Game, ticks: Int, has_color: Bool) {
   if ui.is_pressed(:char('w'), help: "watch") { game.watch() }
 }
 
-fn show_replay(edit game: Game, replay: Replay, has_color: Bool) {
+fn show_replay(edit game: Game, replay: Replay) {
   shown = replay.shown
-  layout(
-    shown.cliff.name,
-    "Replay {gauges.time(shown)}",
-    (columns, rows) => scene.of(shown, columns, rows, has_color: has_color),
-    () => {
-      gauges.show(shown, shown.last_grip())
-      ui.text(shown.cliff.advice)
-      if not replay.is_playing {
-        show_prompt(if replay.is_at_end() { "The end" } else { "Space plays" })
-      }
-    },
-  )
+  show_panel(shown.cliff.name, "Replay {gauges.time(shown)}", () => {
+    gauges.show(shown, shown.last_grip())
+    ui.text(shown.cliff.advice)
+    if not replay.is_playing {
+      show_prompt(if replay.is_at_end() { "The end" } else { "Space plays" })
+    }
+  })
 
   if ui.is_pressed(:char(' '), help: "play/pause") { game.play_or_pause_replay() }
   if ui.is_pressed(:left, help: "-1 s") { game.skip_in_replay(-units.ticks_per_second) }

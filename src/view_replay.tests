@@ -112,7 +112,7 @@ test "a practice is weighed from the top and never becomes a best, and r returns
 
   player.press(" ", 4)
   expect player.shows(["Practice", "Delivered      5.000 kg", "in 4.1 s", "Best: 4.601 kg, 6.8 s"])
-  expect player.sees(weighing.trace_picture(pilot.play(0, "p120 b4"), 55, 23))
+  expect player.sees(weighing.trace_picture(pilot.play(0, "p120 b4"), 55, 23, :pixels))
   expect player.game.unsaved.is_empty() and not player.game.is_save_due
 
   player.press("r", 10)

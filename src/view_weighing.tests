@@ -33,7 +33,7 @@ test "the wild swing is weighed at nothing, after three bumps" {
   expect player.screen().contains("by 3 bumps")
   expect player.screen().contains("Delivered      0.000 kg")
   expect player.screen().contains("Spilled        5.000 kg")
-  expect player.sees(weighing.trace_picture(player.game.delivery, columns - 25, rows - 1))
+  expect player.sees(weighing.trace_picture(player.game.delivery, columns - 25, rows - 1, :pixels))
 }
 
 test "a weighing's remark changes at 4.750 kg and at 3.500 kg" {
@@ -70,11 +70,11 @@ test "a weighing says that it's a new best, or else gives the best's weight and 
 test "the screen shows the basket on its way, and then its trace beside a needle that comes to rest" {
   var player = Player()
   player.press(enter + down, 45)
-  expect player.sees(scene.of(player.game.delivery, 55, 23))
+  expect player.sees(scene.of(player.game.delivery, 55, 23, :pixels))
 
   player.press("", 80)
   player.press(" ", 10)
-  expect player.sees(weighing.trace_picture(player.game.delivery, 55, 23))
+  expect player.sees(weighing.trace_picture(player.game.delivery, 55, 23, :pixels))
 
   // Its clock stops after 2 s, and more time wouldn't have moved the needle.
   swinging = player.screen()

@@ -2,13 +2,13 @@
 import math { pi }
 import extra/term_ui as ui
 import extra/tui { Color, Run, Style }
+import ./basket
 import ./delivery { Delivery }
 import ./gauges { kilograms }
 import ./honey { Honey }
 import ./palette
 import ./picture { Picture }
 import ./rig { Action }
-import ./scene
 import ./scenery
 import ./units { Point, point }
 
@@ -16,12 +16,7 @@ import ./units { Point, point }
 pub const settling_seconds = 2.0
 
 // The path takes its color from what the rope was doing, so a player can check their timing.
-pub fn trace_picture(
-  delivery: Delivery,
-  columns: Size,
-  rows: Size,
-  has_color: Bool = true,
-) -> Picture {
+pub fn trace_picture(delivery: Delivery, columns: Size, rows: Size, look: basket.Look) -> Picture {
   var picture = scenery.sky(columns, rows, delivery.path.map(waypoint => waypoint.place))
   scenery.draw_cliff(edit picture, delivery.cliff)
   var previous = delivery.path[0].place
@@ -31,18 +26,12 @@ pub fn trace_picture(
   }
 
   place = delivery.rig.position
-  pixels = scenery.sprite_patch(picture, scene.basket_art(delivery.honey), place, :right)
-  basket = if has_color { pixels } else { pixels.whole_cells() }
   marks = delivery.bumps.map(bump => picture.letter_patch(bump.place))
-  scenery.draw_helper(edit picture, delivery.cliff.helper, in_front: marks + [basket])
-  scene.draw_basket(edit picture, place, delivery.honey, has_color)
+  in_front = marks + [basket.patch(picture, place, look)]
+  scenery.draw_helper(edit picture, delivery.cliff.helper, in_front)
+  basket.draw(edit picture, place, delivery.honey, look)
   for bump in delivery.bumps { picture.letter(bump.place, 'X', palette.bad) }
-
-  // Bumps side by side can cover all of the basket.
-  if not has_color and not picture.shows(scenery.wicker_letter) {
-    picture.letter(place, scenery.wicker_letter, palette.wicker)
-  }
-
+  basket.keep_in_sight(edit picture, place, look)
   picture
 }
 

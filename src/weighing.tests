@@ -4,6 +4,7 @@ import ./delivery { Waypoint }
 import ./helper { Facing, Helper }
 import ./ink
 import ./pilot { fast, hold }
+import ./scene
 import ./wild
 
 // The first delivery, paid out until it thumps down on the helper's ledge and then hauled back.
@@ -53,13 +54,13 @@ test "the weights on the screen add up to the load" {
 }
 
 test "the trace marks a bump" {
-  expect ink.frame_of(trace_picture(bumped(), 55, 23)).text().count("X") == 1
+  expect ink.frame_of(trace_picture(bumped(), 55, 23, :pixels)).text().count("X") == 1
 }
 
 test "the trace crosses every row that the basket did, in the color of its last pass" {
   (straight, _) = pilot.fly(cliffs.all[0], pilot.plans[0], reaction_ticks: 8)
   (delivery, action) = each((straight, Action.pay_out), (bumped(), Action.haul))
-  rows = ink.frame_of(trace_picture(delivery, 55, 23)).runs()
+  rows = ink.frame_of(trace_picture(delivery, 55, 23, :pixels)).runs()
   for row in 7..13 {
     expect rows[row].any(run => run.style.color == gauges.action_color(action))
   }
@@ -75,7 +76,7 @@ test "the trace follows the basket's whole path, in the color of each key, and g
   index = each(0..cliffs.count)
   (delivery, _) = pilot.fly(cliffs.all[index], pilot.plans[index], reaction_ticks: 8)
   path = delivery.path
-  spots = ink.of(trace_picture(delivery, ink.columns, ink.rows))
+  spots = ink.of(trace_picture(delivery, ink.columns, ink.rows, :pixels))
   var trace = List<Point>()
   for action in Action.all {
     dots = ink.places(spots, :dot, gauges.action_color(action)).filter(dot => dot.y > 0.125)
@@ -107,7 +108,7 @@ fn trace_dots(spots: [ink.Spot]) -> List<Point> {
 // These are the pictures on screens of 76 by 22 and 80 by 24.
 test "the wild swing's weighing shows the top of its loop, and the helper" {
   (columns, rows) = each((51, 21), (55, 23))
-  spots = ink.of(trace_picture(pilot.wild_swing(30.0), columns, rows))
+  spots = ink.of(trace_picture(pilot.wild_swing(30.0), columns, rows, :pixels))
   expect ink.is_near_any(point(-0.3, -3.5), trace_dots(spots), 0.3)
   expect ink.is_near_any(point(-1.0, 17.75), ink.places(spots, :pixel, :rgb(200, 195, 205)), 0.9)
 
@@ -120,7 +121,7 @@ test "the wild swing's weighing shows the top of its loop, and the helper" {
 // Every place on the path has the trace, an X or one of the two sprites in its cell, and the helper
 // is in view. Returns whether all that would have fit in the picture that was seen during play.
 fn check_all_is_shown(delivery: Delivery, columns: Size, rows: Size) -> Bool {
-  picture = trace_picture(delivery, columns, rows)
+  picture = trace_picture(delivery, columns, rows, :pixels)
   spots = ink.of(picture)
   pixel = 1.0 / picture.scale
   marks = ink.places(spots, :letter('X'), palette.bad)
@@ -135,7 +136,7 @@ fn check_all_is_shown(delivery: Delivery, columns: Size, rows: Size) -> Bool {
   expect delivery.bumps.all(bump => ink.is_near_any(bump.place, marks, 1.2 * pixel))
   expect ink.covers(picture, delivery.cliff.helper.feet)
 
-  in_play = scene.of(delivery, columns, rows)
+  in_play = scene.of(delivery, columns, rows, :pixels)
   did_fit = delivery.path.all(waypoint => ink.covers(in_play, waypoint.place))
   if did_fit {
     expect picture.scale == in_play.scale and picture.place_of(0, 0) == in_play.place_of(0, 0)
@@ -168,14 +169,14 @@ fn check_sprites_are_whole(
   columns: Size,
   rows: Size,
   colors: [Color],
-  has_color: Bool = true,
+  look: basket.Look,
 ) {
-  picture = trace_picture(delivery, columns, rows, has_color)
+  picture = trace_picture(delivery, columns, rows, look)
   spots = ink.of(picture).filter(spot => spot.place.x > -3.4 or spot.place.y > 5.0)
 
   var apart = Picture(60, 30, point(0.0, 0.0), point(60.0, 60.0) / picture.scale)
   scenery.draw_helper(edit apart, Helper { feet: point(2.0, 4.0), facing: :right })
-  scene.draw_basket(edit apart, point(6.0, 4.0), delivery.honey)
+  basket.draw(edit apart, point(6.0, 4.0), delivery.honey, :pixels)
   whole = ink.of(apart)
   for color in colors {
     expect ink.places(spots, :pixel, color).size == ink.places(whole, :pixel, color).size
@@ -200,14 +201,8 @@ test "wherever a helper takes the basket, their hat and face show, and so does a
 
   expect delivery.status is :accepted
   colors = [ink.hat, ink.skin, palette.wicker, palette.honey]
-  check_sprites_are_whole(delivery, 51 + extra_columns, 21 + extra_rows, colors)
-  check_sprites_are_whole(
-    delivery,
-    51 + extra_columns,
-    21 + extra_rows,
-    colors[..2],
-    has_color: false,
-  )
+  check_sprites_are_whole(delivery, 51 + extra_columns, 21 + extra_rows, colors, :pixels)
+  check_sprites_are_whole(delivery, 51 + extra_columns, 21 + extra_rows, colors[..2], :letters)
 }
 
 test "the X of a jerk beside the helper's head doesn't hide it" {
@@ -219,7 +214,7 @@ test "the X of a jerk beside the helper's head doesn't hide it" {
   for waypoint in jerked.path[1..] { delivery.tick(waypoint.grip) }
 
   expect delivery.bumps == jerked.bumps
-  check_sprites_are_whole(delivery, 55, 23, [ink.hat, ink.skin])
+  check_sprites_are_whole(delivery, 55, 23, [ink.hat, ink.skin], :pixels)
 }
 
 // Whether `is_match` holds for any tick's move that was made with this action.
@@ -239,7 +234,7 @@ test "each key has a color of its own" {
 
 test "a bump is marked where it happened" {
   delivery = bumped()
-  spots = ink.of(trace_picture(delivery, ink.columns, ink.rows))
+  spots = ink.of(trace_picture(delivery, ink.columns, ink.rows, :pixels))
   [mark] = ink.places(spots, :letter('X'), palette.bad) else panic("there wasn't one mark")
   expect (mark - delivery.bumps[0].place).length() < 0.3
 }
@@ -299,7 +294,7 @@ test "without color, the basket has a shape of its own, however its delivery end
   }
 
   for delivery in endings {
-    picture = trace_picture(delivery, columns, rows, has_color: false)
+    picture = trace_picture(delivery, columns, rows, :letters)
     ink.check_basket_shape(picture, delivery.rig.position)
   }
 }
