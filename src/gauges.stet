@@ -7,6 +7,7 @@ import ./honey
 import ./palette
 import ./rig { Action, Grip }
 import ./swing { Swing }
+import ./weights { kilograms }
 
 // A swing that's smaller than this, in degrees, can't be seen, so it gets no cues.
 const smallest_swing = 0.5
@@ -31,8 +32,6 @@ pub table action_color(action: Action) -> Color {
   :brake   => palette.rope
   :pay_out => :rgb(90, 225, 235)
 }
-
-pub fn kilograms(grams: Int) -> Text { "{grams / 1000}.{(grams % 1000).zero_pad(3)} kg" }
 
 pub fn time(delivery: Delivery) -> Text { "{delivery.seconds().to_fixed(1)} s" }
 

@@ -17,11 +17,6 @@ fn gauges_after(cliff: Size, action: Action, ticks: Int) -> Text {
   gauges_for(delivery, action)
 }
 
-test kilograms {
-  0    => "0.000 kg"
-  4050 => "4.050 kg"
-}
-
 test "a fresh basket is full, and has no swing to work with" {
   shown = gauges_after(0, :brake, 0)
   expect shown.contains("██████ 5.000 kg") and shown.contains("To grow wait for wind")

@@ -6,7 +6,7 @@ import ./game { Game }
 import ./gauges
 import ./honey
 import ./palette
-import ./weighing
+import ./weights
 
 const story = "Send honeycomb down to your helpers. You can only haul, pay out and brake. Bumps spill honey, and waiting draws bees."
 
@@ -16,11 +16,7 @@ pub fn show(game: Game) {
   )
   ui.column(() => {
     for index, cliff in cliffs.all {
-      weight = if game.book.grams(index) is some(grams) {
-        gauges.kilograms(grams).trim_suffix(" kg")
-      } else {
-        "-"
-      }
+      weight = if game.book.grams(index) is some(grams) { weights.figure(grams) } else { "-" }
 
       style = Style { reverse: index == game.cliff }
       ui.label("{cliff.name.pad_end(18)}{weight.pad_start(5)}", style: style)
@@ -34,8 +30,8 @@ pub fn show(game: Game) {
   })
 
   ui.column(() => {
-    weighing.weight("Delivered", game.book.total(), palette.honey)
-    weighing.weight("out of", cliffs.count * honey.full_load, palette.faint)
+    weights.show_row("Delivered", game.book.total(), palette.honey)
+    weights.show_row("out of", cliffs.count * honey.full_load, palette.faint)
     if game.book.bad_lines > 0 {
       ui.text("{game.book.bad_lines.with_noun("bad line", "bad lines")} skipped", style: Style {
         color: palette.bad,

@@ -2,6 +2,7 @@
 import ./cliffs
 import ./pilot { key_for }
 import ./player { Player }
+import ./weights
 import /test/keyboard { down, enter, escape, left, right, up }
 
 // A game with an empty basket weighed on the last cliff, and a clean one on three others.
@@ -83,12 +84,12 @@ test "a whole day can be played by its keys, and ends with the total" {
       player.game.tick()
     }
 
-    expect player.screen().contains("Delivered      {gauges.kilograms(landed.honey.delivered)}")
+    expect player.screen().contains("Delivered      {weights.kilograms(landed.honey.delivered)}")
     total += landed.honey.delivered
     player.press(enter)
   }
 
-  expect player.screen().contains("Delivered     {gauges.kilograms(total)}")
+  expect player.screen().contains("Delivered     {weights.kilograms(total)}")
   expect player.screen().contains("Every helper has")
 }
 

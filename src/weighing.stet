@@ -1,16 +1,17 @@
 // The end of a delivery: a trace of the basket's path, and beside it the scale.
 import math { pi }
 import extra/term_ui as ui
-import extra/tui { Color, Run, Style }
+import extra/tui { Run, Style }
 import ./basket
 import ./delivery { Delivery }
-import ./gauges { kilograms }
+import ./gauges
 import ./honey { Honey }
 import ./palette
 import ./picture { Picture }
 import ./rig { Action }
 import ./scenery
 import ./units { Point, point }
+import ./weights { kilograms }
 
 // After this long, the scale's needle has stopped.
 pub const settling_seconds = 2.0
@@ -56,19 +57,19 @@ pub fn show(delivery: Delivery, seconds: F64, unbeaten: Frozen<Delivery>?, is_sa
   })
 
   ui.column(() => {
-    weight("Delivered", load.delivered, palette.honey)
-    weight("Spilled", load.spilled(), palette.rope)
-    weight(
+    weights.show_row("Delivered", load.delivered, palette.honey)
+    weights.show_row("Spilled", load.spilled(), palette.rope)
+    weights.show_row(
       " by {delivery.bumps.size.with_noun("bump", "bumps")}",
       load.spilled_by_bumps,
       palette.faint,
     )
-    weight(
+    weights.show_row(
       " by {delivery.swarm.count().with_noun("bee", "bees")}",
       load.spilled_by_bees,
       palette.faint,
     )
-    weight("Load", honey.full_load, palette.rope)
+    weights.show_row("Load", honey.full_load, palette.rope)
   })
 
   ui.column(() => {
@@ -86,10 +87,6 @@ fn legend(action: Action) -> Run {
     text: "⠒⠒ {gauges.action_label(action)}".pad_end(13),
     style: Style { color: gauges.action_color(action) },
   }
-}
-
-pub fn weight(name: Str, grams: Int, color: Color) {
-  ui.label("{name.pad_end(14)}{kilograms(grams).pad_start(9)}", style: Style { color })
 }
 
 fn remark(load: Honey) -> Str {

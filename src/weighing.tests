@@ -1,4 +1,4 @@
-import extra/tui { Frame }
+import extra/tui { Color, Frame }
 import ./cliffs
 import ./delivery { Waypoint }
 import ./helper { Facing, Helper }
