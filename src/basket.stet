@@ -14,7 +14,7 @@ const honey_letter = 'o'
 
 // The heap of comb shrinks as honey is spilled.
 fn art(load: Honey) -> [Str; 2] {
-  thirds = ((load.carried + load.delivered) * 3).ceil_div(honey.full_load)
+  thirds = (load.in_basket() * 3).ceil_div(honey.full_load)
   [["...", ".h.", "hh.", "hhh"][thirds], "www"]
 }
 

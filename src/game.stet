@@ -90,6 +90,9 @@ pub fn Game.choose(edit self, step: Int) {
   @set_up((@cliff + step).floor_mod(cliffs.count), :choosing)
 }
 
+// The cliff that was being played stays chosen.
+pub fn Game.go_to_list(edit self) { @set_up(@cliff, :choosing) }
+
 pub fn Game.start(edit self) {
   claim not @grip.is_slow
 

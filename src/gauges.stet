@@ -46,11 +46,10 @@ fn reading(name: Str, value: Str, color: Color = palette.rope) {
 
 pub fn show(delivery: Delivery, grip: Grip) {
   ui.column(() => {
-    // On a replay's last tick the helper has the basket, with its honey still in it.
-    carried = delivery.honey.carried + delivery.honey.delivered
+    grams = delivery.honey.in_basket()
     reading(
       "Honey",
-      "{"█".repeat((carried * 6).ceil_div(honey.full_load)).pad_end(6, '.')} {kilograms(carried)}",
+      "{"█".repeat((grams * 6).ceil_div(honey.full_load)).pad_end(6, '.')} {kilograms(grams)}",
       palette.honey,
     )
     reading(

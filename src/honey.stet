@@ -17,6 +17,10 @@ pub fn Honey.new() -> Honey { Honey {} }
 
 pub fn Honey.spilled(self) -> Int { @spilled_by_bumps + @spilled_by_bees }
 
+// Honey that's delivered is still in the basket, which the helper then has. The weighing and a
+// replay's last tick both show that.
+pub fn Honey.in_basket(self) -> Int { @carried + @delivered }
+
 // Returns how much was lost, which is less than `grams` if the basket runs out.
 pub fn Honey.spill_by_bump(edit self, grams: Size) -> Grams {
   lost = min(grams, @carried)

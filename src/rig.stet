@@ -47,7 +47,7 @@ const friction = 0.6
 // The gatherer stops paying out when the basket has come to rest and this much rope hangs loose.
 const most_slack = 1.0
 
-// The rope gives this much before it slips in the gatherer's hands.
+// The rope stretches by this many meters before it slips in the gatherer's hands.
 const stretch = 0.0005
 
 // The rope's give takes this much of a jerk, in meters a second.

@@ -37,8 +37,14 @@ pub fn of(
   picture
 }
 
-// A number from 0 to 1. Successive indexes are spread evenly, with no pattern that the eye sees.
-fn scatter(index: Int, stride: F64) -> F64 { (F64(index) * stride).floor_mod(1.0) }
+// The steps of the R2 sequence: one over the plastic number, and one over its square.
+const scatter_stride = point(0.7549, 0.5698)
+
+// A place in a square from 0 to 1. Successive indexes are spread evenly, with no pattern that the
+// eye sees.
+fn scatter(index: Int) -> Point {
+  (scatter_stride * F64(index)).map(part => part.floor_mod(1.0))
+}
 
 // Streaks move with the air, and are longer when it's faster.
 fn draw_wind(edit picture: Picture, delivery: Delivery) {
@@ -46,8 +52,9 @@ fn draw_wind(edit picture: Picture, delivery: Delivery) {
   if speed == 0.0 { return }
   drift = delivery.cliff.wind.drift_at(delivery.seconds())
   for streak in 0..26 {
-    x = (scatter(streak, 0.7549) * 30.0 + drift).floor_mod(30.0) - 15.0
-    head = point(x, scatter(streak, 0.5698) * 22.0 - 2.0)
+    spot = scatter(streak)
+    x = (spot.x * 30.0 + drift).floor_mod(30.0) - 15.0
+    head = point(x, spot.y * 22.0 - 2.0)
     picture.line(head - point(speed * 0.15, 0.0), head, palette.wind)
   }
 }
@@ -71,7 +78,8 @@ fn draw_spills(edit picture: Picture, delivery: Delivery) {
     age = units.to_seconds(delivery.ticks - bump.tick)
     if age > splash_seconds { continue }
     for drop in 0..3 + bump.grams / 60 {
-      thrown = point(scatter(drop, 0.7549) * 6.0 - 3.0, scatter(drop, 0.5698) * -5.0)
+      spot = scatter(drop)
+      thrown = point(spot.x * 6.0 - 3.0, spot.y * -5.0)
       picture.letter(bump.place + thrown * age + fall(age), '•', palette.honey)
     }
   }
@@ -94,8 +102,9 @@ fn draw_bees(edit picture: Picture, delivery: Delivery) {
   for bee in 0..=delivery.swarm.count() {
     is_on_its_way = bee == delivery.swarm.count()
     along = if is_on_its_way { delivery.swarm.approach() } else { 1.0 }
-    turn = delivery.seconds() * (2.0 + 2.0 * scatter(bee, 0.5698)) + F64(bee)
-    circling = point(turn.cos(), (turn * 1.3).sin()) * (1.3 + scatter(bee, 0.7549))
+    spot = scatter(bee)
+    turn = delivery.seconds() * (2.0 + 2.0 * spot.y) + F64(bee)
+    circling = point(turn.cos(), (turn * 1.3).sin()) * (1.3 + spot.x)
     picture.letter(scenery.hive.mix(delivery.rig.position, along) + circling, '*', palette.bee)
   }
 }

@@ -66,7 +66,7 @@ fn show_stage(edit game: Game) {
 
   if game.stage is not :choosing {
     if ui.is_pressed(:char('r'), help: "retry") { game.retry() }
-    if ui.is_pressed(:escape, help: "cliffs") { game.choose(0) }
+    if ui.is_pressed(:escape, help: "cliffs") { game.go_to_list() }
   }
 }
 
