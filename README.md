@@ -1,18 +1,29 @@
 # Honey on a Long Rope
-A terminal game. You're a honey gatherer high on a cliff, and you have to get six 5 kg baskets down
-to helpers on the ledges below. All you control is the length of the rope.
+This is a terminal game about timing a swing. You're a honey gatherer high on a cliff, and you have
+to get six 5 kg baskets down to helpers on the ledges below. All you control is the length of the
+rope, so you pump up a swing to get around an overhang, and calm it to land. Bumps and bees spill
+honey, and the aim is to deliver as much of it as you can.
+
+## Your first delivery
+You need the Stet toolchain, and a terminal of at least 76 by 22 that shows Unicode. The game looks
+best in full color. Build it and start it from this folder:
 
     stet build
-    tmp/main [--book FILE]
+    tmp/main
 
-It needs a terminal of at least 76 by 22 that shows Unicode, and looks best in full color.
-Without color, as with `NO_COLOR=1`, the basket is drawn as `###`, with any honey above it as `ooo`.
-The trace at a weighing still needs color to tell its three keys apart.
+1. Press Enter to start the first cliff, Straight down.
+2. Tap ↓ to pay out rope. You don't have to hold it, since a rope key lasts until you press another.
+3. After about 4 s, when the panel shows some 12 m of rope, the basket is inside the ring around the
+   helper's hands. Press Space to brake, and the helper takes it.
+4. The basket is weighed. Press Enter for the next cliff, r to try this one again, or q to quit.
 
-If the terminal stops taking output, at most half a second more is played, and a try, practice or
-replay goes on from there when the terminal does. So a slow terminal slows the game down. But the game
-can't know what a link, such as SSH or the system's own buffer, has accepted and not yet shown. It
-plays on unseen until that's full, which can take several seconds if little in the picture is moving.
+If you'd like to see it done first, write a book of one delivery, and open the game with it:
+
+    echo '1 5000 p125 b4' > tmp/example.book
+    tmp/main --book tmp/example.book
+
+Press w to watch it, and then Space to play. The rope pays out for just over 4 s and brakes, and the
+helper takes all 5.000 kg. Press q to quit.
 
 ## Playing
 | Key | What it does |
@@ -28,8 +39,6 @@ plays on unseen until that's full, which can take several seconds if little in t
 | Enter | Start the chosen cliff, or go on after a weighing |
 | Esc | Go to the list of cliffs, where ↑ and ↓ choose one |
 | q | Quit |
-
-Tap a rope key and don't hold it: it lasts until you press another.
 
 - **To grow a swing,** haul at its bottom and pay out at its ends. **To calm it,** do the opposite.
   The panel shows the key for each. A gust gives you the first small swing to work with.
@@ -60,27 +69,44 @@ same, above nothing, in less time.
 - **Race** the ghost, a pale, hollow basket that shows where your best was at the same moment. A best
   of nothing has none.
 
-Each new best is added to the book, which is `.honey-book` in your home folder, or the file given by
-`--book`. A line such as `1 5000 p125 b4` has the cliff, the grams delivered, and the keys: h (haul),
-b (brake) or p (pay out), each with its ticks, 30 to the second. An s by itself switches the slow
-rope, as in `1 5000 p100 s p43`.
+Each new best is added to the end of the book, which is `.honey-book` in your home folder, or the file
+given by `--book`. A line such as `1 5000 p125 b4` has the cliff, the grams delivered, and the keys:
+h (haul), b (brake) or p (pay out), each with its ticks, 30 to the second. An s by itself switches the
+slow rope, as in `1 5000 p100 s p43`.
 
 The game plays every line as it starts. One is good only if its keys end the delivery on their last
 tick, at that weight. Each cliff's best good line counts, the first on a tie, so you can join a
 friend's book to yours. One byte order mark at the start of a line is ignored. Bad lines are
 counted on the list, and left in the file.
 
+## If you have trouble
+### The game says "Not saved"
 If the book can't be saved, the weighing and the list say "Not saved", and the next weighing tries
 again. So does leaving, by q, Ctrl-C or a signal that the game catches (SIGTERM, SIGINT, SIGHUP or
 SIGQUIT). If that fails too, the game says why on standard error, and below that gives each unsaved
 line for you to paste into a book. Then q exits with 1, Ctrl-C with 130, and a signal by that signal.
 
+### The terminal is slow or stuck
+If the terminal stops taking output, at most half a second more is played, and a try, practice or
+replay goes on from there when the terminal does. So a slow terminal slows the game down. But the game
+can't know what a link, such as SSH or the system's own buffer, has accepted and not yet shown. It
+plays on unseen until that's full, which can take several seconds if little in the picture is moving.
+
 On a stuck terminal, q and Ctrl-C wait for it to come back, but a signal saves at once, and ends the
-game some 5 s later. A terminal that's still stuck by then, or has closed, can't show the lines. To
-get them even then, send standard error to a file.
+game some 5 s later. A terminal that's still stuck by then, or has closed, can't show unsaved lines,
+so those bests are lost. To get them even then, send standard error to a file.
+
+### There's no color
+Without color, as with `NO_COLOR=1`, the basket is drawn as `###`. Its honey shows above it as `ooo`,
+or as fewer of them once much is spilled, but only where it has a row of its own. On a small terminal
+the two often share a row, and then you see just `###`, as with a full basket at the top at 76 by 22.
+The panel always says how much honey is left. The trace at a weighing needs color to tell its three
+keys apart.
 
 ## What's proved
-The proofs cover the game's rules. Which key does what, and all that's drawn, are only tested.
+What's proved holds for every way of playing, and `stet prove` checks it. What's only tested has been
+tried on chosen and generated cases, which `stet test --scripts` runs. The proofs cover the game's
+rules. Which key does what, all that's drawn and nearly all of the physics are only tested.
 
 **The honey**
 - When a delivery is over, delivered and spilled honey add up to the 5 kg that it began with, and
@@ -189,6 +215,17 @@ Nothing checks the decoration, such as how bees circle and drops fall.
 ## The code
 In src/, the physics is rig, route, rock and wind. The rules are honey, helper, bees and delivery,
 and cliffs has the six cliffs. game has the player's progress, replay plays a delivery again, and
-swing works out the cues. book has the bests, book_line their text, and book_file their file. view
-lays out the screens and reads the keys, and outbox has what the terminal hasn't taken yet. The other
-modules draw for view.
+swing works out the cues. book has the bests, book_line their text, and book_file their file. leaving
+saves or prints what's unsaved at the end. view lays out the screens and reads the keys, and outbox
+has what the terminal hasn't taken yet. The other modules draw for view, and of those only basket
+knows what changes without color.
+
+A module's tests are beside it, and the view's are split by screen or feature, in view_*.tests. The
+tests share these helpers:
+- pilot plays by a plan or by keys that are written as in the book, and wild plays at random.
+- player presses keys at the view, and ink reads a picture back into meters.
+- machine runs whole games on a simulated machine, and main.fakes gives main a fake terminal.
+- test/keyboard.stet names the keys.
+
+The audit, ink, the pilot's reading of keys and the spec functions are kept apart from the code that
+they check, so that one slip can't hide in both.
